@@ -1,0 +1,33 @@
+// A car is a straight row of one, two or three squares.
+import ./grid { Direction, Square }
+
+pub type Length = Int where 1 <= it <= 3
+
+// `first` is the car's top or left end.
+pub data Car { first: Square, length: Length, is_vertical: Bool }
+
+pub fn Car.width(self) -> Int {
+  if @is_vertical { 1 } else { @length }
+}
+
+pub fn Car.height(self) -> Int {
+  if @is_vertical { @length } else { 1 }
+}
+
+// The car's bottom or right end.
+pub fn Car.last(self) -> Square { Square(@first.x + @width() - 1, @first.y + @height() - 1) }
+
+pub fn Car.covers(self, square: Square) -> Bool {
+  @first.x <= square.x < @first.x + @width() and @first.y <= square.y < @first.y + @height()
+}
+
+pub fn Car.overlaps(self, other: Car) -> Bool {
+  @first.x < other.first.x + other.width()
+    and other.first.x < @first.x + @width()
+    and @first.y < other.first.y + other.height()
+    and other.first.y < @first.y + @height()
+}
+
+pub fn Car.shifted(self, direction: Direction) -> Car {
+  Car { ..self, first: @first.step(direction) }
+}
