@@ -1,6 +1,6 @@
 // A parking lot, and what's true of it however its cars are moved.
 import ./car { Car }
-import ./grid { Square }
+import ./grid { Direction, Square }
 
 // The parts of a lot that never move. `exit` is the square just inside the gate.
 pub data Ground { width: Int, height: Int, lampposts: List<Square>, exit: Square }
@@ -27,6 +27,34 @@ pub fn Lot.park(edit self, car: Car) -> Bool {
   if not @ground.fits(car) or @cars.any(other => other.overlaps(car)) { return false }
   @cars.push(car)
   true
+}
+
+// Whether car `i` would hit the fence or a lamppost if it moved. The gate counts as fence.
+pub fn Lot.hits_obstacle(self, i: Int, direction: Direction) -> Bool {
+  not @ground.fits(@cars[i].shifted(direction))
+}
+
+// Whether car `i` would run into car `j` if it moved and `j` didn't.
+pub fn Lot.bumps(self, i: Int, j: Int, direction: Direction) -> Bool {
+  i != j and @cars[i].shifted(direction).overlaps(@cars[j])
+}
+
+// Some cars can move together if none hits an obstacle, or a car that stays behind.
+pub spec fn Lot.can_shift(self, moves: [Bool], direction: Direction) -> Bool {
+  moves.size == @cars.size and every i in 0..moves.size {
+    if moves[i] {
+      not @hits_obstacle(i, direction)
+        and every j in 0..moves.size { moves[j] or not @bumps(i, j, direction) }
+    }
+  }
+}
+
+pub fn Lot.shifted(self, moves: [Bool], direction: Direction) -> Lot {
+  proved require @can_shift(moves, direction)
+
+  cars =
+    List.filled_by(@cars.size, i => if moves[i] { @cars[i].shifted(direction) } else { @cars[i] })
+  Lot { ground: @ground, cars }
 }
 
 // This is what the owners care about, said square by square and without `fits` or `overlaps`.
