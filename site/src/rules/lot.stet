@@ -9,6 +9,23 @@ pub fn Ground.has(self, square: Square) -> Bool {
   0 <= square.x < @width and 0 <= square.y < @height
 }
 
+pub fn Ground.squares(self) -> List<Square> {
+  claim every square: Square { result.has(square) == @has(square) }
+
+  var squares = List<Square>()
+  for y in 0..@height {
+    invariant every s: Square { squares.has(s) == (@has(s) and s.y < y) }
+
+    for x in 0..@width {
+      invariant every s: Square { squares.has(s) == (@has(s) and (s.y, s.x) < (y, x)) }
+
+      squares.push(Square(x, y))
+    }
+  }
+
+  squares
+}
+
 // Whether a car is wholly inside the fence and clear of the lampposts.
 pub fn Ground.fits(self, car: Car) -> Bool {
   @has(car.first) and @has(car.last()) and not @lampposts.any(post => car.covers(post))
@@ -27,6 +44,22 @@ pub fn Lot.park(edit self, car: Car) -> Bool {
   if not @ground.fits(car) or @cars.any(other => other.overlaps(car)) { return false }
   @cars.push(car)
   true
+}
+
+// The places in `cars` of those that pass a test.
+pub fn Lot.cars_where(self, is_wanted: pure fn(Car) -> Bool) -> List<Int> {
+  claim every i: Int {
+    result.has(i) == (0 <= i < @cars.size and is_wanted(@cars[i]))
+  }
+
+  var found = List<Int>()
+  for at, car in @cars {
+    invariant every i: Int { found.has(i) == (0 <= i < at and is_wanted(@cars[i])) }
+
+    if is_wanted(car) { found.push(at) }
+  }
+
+  found
 }
 
 // Whether car `i` would hit the fence or a lamppost if it moved. The gate counts as fence.
