@@ -1,0 +1,73 @@
+// One attempt at one lot. Everything that a player does to the lot goes through a Game.
+import extra/undo
+import ./grid { Direction, Square }
+import ./landing { Verdict }
+import ./lot { Lot }
+import ./ship { Ship }
+import ./tug { tugged }
+
+pub data Position { lot: Lot, spot: Square, tugs: Int = 0 }
+
+pub type Game {
+  pub readonly ship: Ship,
+  pub readonly now: Position,
+  pub readonly has_landed: Bool = false,
+  history: undo.History<Position>,
+}
+  claim if @has_landed { landing.may_land(@now.lot, @ship.hull_at(@now.spot)) }
+
+// The ship arrives over the middle of the lot.
+pub fn Game.new(ship: Ship, take lot: Lot) -> Game {
+  spot = Square((lot.ground.width - ship.width) / 2, (lot.ground.height - ship.height) / 2)
+  Game { ship, now: Position { lot, spot }, history: undo.History<Position>.new() }
+}
+
+pub fn Game.hull(self) -> List<Square> { @ship.hull_at(@now.spot) }
+
+pub fn Game.verdict(self) -> Verdict { landing.judge(@now.lot, @hull()) }
+
+pub fn Game.hover(edit self, spot: Square) {
+  claim @now.lot == old @now.lot and @now.tugs == old @now.tugs
+
+  if not @has_landed { @now.spot = @ship.nearest_spot(spot, @now.lot.ground) }
+}
+
+// A tug that moves nothing isn't counted, and returns false.
+pub fn Game.tug(edit self, direction: Direction) -> Bool {
+  claim if not @has_landed { @now.lot == tugged(old @now.lot, old @hull(), direction) }
+  claim result == (@now.lot != old @now.lot)
+  claim @now.tugs == old @now.tugs + if result { 1 } else { 0 }
+
+  if @has_landed { return false }
+  lot = tugged(@now.lot, @hull(), direction)
+  if lot == @now.lot { return false }
+  @history.record(@now)
+  @now.lot = lot
+  @now.tugs += 1
+  true
+}
+
+pub fn Game.land(edit self) -> Bool {
+  claim result == (not old @has_landed and landing.may_land(@now.lot, @hull()))
+  claim @has_landed == (result or old @has_landed)
+  claim @now == old @now
+
+  if @has_landed or @verdict() is not :clear { return false }
+  @has_landed = true
+  true
+}
+
+pub fn Game.can_undo(self) -> Bool { not @has_landed and @history.can_undo() }
+
+// Takes back the last tug, and returns the ship to where that was made.
+pub fn Game.undo(edit self) {
+  if not @has_landed { @history.undo(edit @now) }
+}
+
+// However the game went, a ship on the ground isn't standing on anyone's car.
+pub proof fn no_car_is_crushed(game: Game) {
+  require game.has_landed
+  claim every car in game.now.lot.cars {
+    every square in game.hull() { not car.covers(square) }
+  }
+}
