@@ -1,0 +1,17 @@
+import ../rules/samples { lot_of }
+
+test "a lot with room already needs no tugs" {
+  found = solve(:nibbler, lot_of("..... ..... ..... .a... ^----"), 5, 5)
+  expect found == Solution { moves: [], landing_spot: Square(0, 0) }
+}
+
+test "a car that has three squares to go takes three tugs" {
+  lot = lot_of("...a. .*... ..... .*... ----^")
+  found = solve(:nibbler, lot, 5, 5) else panic("this lot can be solved")
+  expect found.moves.size == 3 and found.works(:nibbler, lot)
+  expect solve(:nibbler, lot, 5, 2) is none
+}
+
+test "there's no solution if the ship fits nowhere" {
+  expect solve(:nibbler, lot_of("..... ..*.. ....a ^----"), 5, 5) is none
+}
