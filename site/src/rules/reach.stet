@@ -68,9 +68,9 @@ fn one_link_further(
     }
   }
 
+  frontier = List.filled_by(found.size, i => i).filter(i => found[i] == steps)
   List.filled_by(found.size, to => {
-    is_next = found[to] is none
-      and any from in 0..found.size { found[from] == steps and leads_to(from, to) }
+    is_next = found[to] is none and frontier.any(from => leads_to(from, to))
     if is_next { some(steps + 1) } else { found[to] }
   })
 }
