@@ -29,7 +29,7 @@ pub fn solve(ship: Ship, lot: Lot, breadth: Size, max_tugs: Int) -> Solution? {
       return Solution { moves: best.moves, landing_spot: best.spot }
     }
 
-    if best.moves.size == max_tugs { break }
+    if best.moves.size >= max_tugs { break }
 
     var next = List<Attempt>()
     for attempt in attempts {

@@ -9,6 +9,15 @@ pub table Direction | dx: Int | dy: Int {
   right             | 1       | 0
 }
 
+pub fn Direction.opposite(self) -> Direction {
+  match self {
+    :up => :down
+    :down => :up
+    :left => :right
+    :right => :left
+  }
+}
+
 pub fn Square.new(x: Int, y: Int) -> Square { Square { x, y } }
 
 pub fn Square.step(self, direction: Direction) -> Square {
