@@ -1,10 +1,131 @@
 @import "stet/look";
 
-@palette { color: #6dffb0 }
+@palette { color: #8f7bff }
 
-body { margin: 0; background: #15122b }
+:root {
+  --radius: 12px;
+  --night: #17132e;
+  --raised: #262048;
+  --line: #40376f;
+  --dim: #b3abd9;
+  --beam: #6ed7ff;
+  --go: #6dffb0;
+  --gold: #ffc45e;
+  --alarm: #ff8b94;
+}
 
-main { display: grid; height: 100dvh }
+body { margin: 0; background: var(--night) }
 
-.stage { position: relative; overflow: hidden }
-.stage canvas { position: absolute; inset: 0; width: 100%; height: 100% }
+button { background: var(--raised); border: 1px solid var(--line); touch-action: manipulation }
+button:hover:enabled { filter: brightness(1.2) }
+
+main {
+  display: grid;
+  grid-template: "header stage" auto "briefing stage" 1fr "helm stage" auto / 21rem minmax(0, 1fr);
+  min-height: 100dvh;
+  background: var(--night);
+}
+
+/* The title */
+
+main > header { grid-area: header; display: grid; gap: 1rem; padding: 1.5rem 1.25rem 0 }
+h1 { margin: 0; color: var(--gold); font-size: 2.75rem; font-weight: 900; line-height: 1 }
+h1 small { display: block; color: white; font-size: 0.45em; font-weight: 700; letter-spacing: 0 }
+
+/* The briefing */
+
+.briefing {
+  grid-area: briefing;
+  display: grid;
+  grid-template-columns: 1fr auto;
+  align-content: start;
+  gap: 1rem;
+  padding: 1.75rem 1.25rem 0;
+}
+.briefing hgroup { display: block }
+.briefing h2, .briefing dd { margin: 0; font-size: 1.3rem; font-weight: 800; line-height: 1.25 }
+.briefing dl { display: flex; gap: 1rem; margin: 0; text-align: center }
+.briefing dl div { display: block }
+.briefing dd { color: var(--beam); font-variant-numeric: tabular-nums }
+.briefing :is(dt, small, hgroup p) {
+  display: block;
+  margin: 0 0 0.2rem;
+  color: var(--dim);
+  font-size: 0.7rem;
+  font-weight: 700;
+  letter-spacing: 0.08em;
+  text-transform: uppercase;
+}
+.briefing blockquote {
+  grid-column: 1 / -1;
+  margin: 0;
+  padding: 0.9rem 1rem;
+  border: 0;
+  border-radius: 4px 16px 16px;
+  background: var(--raised);
+  color: white;
+  font-size: 1rem;
+}
+.briefing blockquote small { color: var(--go) }
+
+/* The lot */
+
+.stage { grid-area: stage; position: relative; overflow: hidden; user-select: none }
+.stage canvas { position: absolute; width: 100%; height: 100%; cursor: grab; touch-action: none }
+.stage canvas.dragging { cursor: grabbing }
+
+.tug {
+  position: absolute;
+  width: 44px;
+  height: 44px;
+  padding: 0;
+  translate: -50% -50%;
+  border: 2px solid var(--beam);
+  border-radius: 50%;
+  background: rgb(12 34 60 / 0.85);
+  box-shadow: 0 0 14px rgb(110 215 255 / 0.45);
+  color: white;
+  transition: left 0.12s, top 0.12s;
+}
+.tug svg { width: 22px; height: 22px; stroke-width: 3 }
+.tug:hover { background: var(--beam); color: var(--night) }
+.dragging ~ .tugs { opacity: 0.25 }
+
+/* The helm */
+
+.helm { grid-area: helm; display: grid; gap: 0.6rem; padding: 1.25rem }
+.helm p { display: grid; align-content: end; min-height: 3em; margin: 0; font-size: 1rem }
+.helm .clear { color: var(--go) }
+.helm .trapped { color: var(--alarm) }
+.helm .result { gap: 0.4rem; text-align: center }
+.land { width: 100%; height: 3.4rem; color: var(--dim); font-size: 1.2rem; font-weight: 800 }
+.land.ready { border: 0; background: var(--go); box-shadow: 0 0 22px #6dffb055; color: var(--night) }
+.tools { display: flex; gap: 0.5rem }
+.tools button { flex: 1; min-height: 2.6rem; padding-inline: 0.5rem }
+
+.stars { display: inline-flex; justify-content: center; gap: 0.1em; color: var(--line) }
+.stars span { display: flex }
+.stars svg { width: 1em; height: 1em; fill: currentcolor }
+.stars .earned { color: var(--gold) }
+.result .stars { font-size: 2.6rem; animation: pop 0.5s cubic-bezier(0.3, 1.8, 0.6, 1) }
+@keyframes pop { from { scale: 0 } }
+
+/* On a tall screen the parts are stacked, and the arrows sit in a row under the lot. */
+
+@media (max-aspect-ratio: 1) {
+  main { grid-template: "header" auto "briefing" auto "stage" minmax(20rem, 1fr) "helm" auto / 100% }
+  main > header { grid-template-columns: 1fr auto; align-items: center; padding: 0.7rem 0.9rem 0 }
+  h1 { font-size: 1.6rem }
+  .briefing { gap: 0.4rem; padding: 0.7rem 0.9rem }
+  .briefing h2, .briefing dd { font-size: 1.1rem }
+  .briefing blockquote { padding: 0.45rem 0.7rem; font-size: 0.85rem }
+  .briefing blockquote small { display: none }
+  .stage canvas { height: calc(100% - 3.5rem) }
+  .tugs { position: absolute; inset: auto 0.9rem 0; display: flex; gap: 0.5rem }
+  .tug { position: static; flex: 1; translate: none; border-radius: var(--radius); box-shadow: none }
+  .helm { gap: 0.5rem; padding: 0.4rem 0.9rem 0.9rem }
+  .helm p { align-content: center; font-size: 0.9rem; text-align: center }
+  .helm .result { gap: 0 }
+  .result .stars { font-size: 1.3rem }
+  .land { height: 2.8rem }
+}

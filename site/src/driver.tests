@@ -20,15 +20,23 @@ pub fn color(tab: BrowserTab, x: F64, y: F64) -> TestColor {
   tab.color_at(css("canvas"), left, top)
 }
 
+// Paint is brighter than the asphalt or the beam, and less yellow than dough or salt.
+fn is_paint(shade: TestColor) -> Bool { max(shade.r, shade.b) > 170 and shade.b > shade.g - 12 }
+
+// A square's middle may be a window or under the ship, so this looks where a car's sides would be.
+fn has_car(tab: BrowserTab, x: F64, y: F64) -> Bool {
+  [(0.5, 0.805), (0.805, 0.5), (0.25, 0.21), (0.75, 0.79)].any(
+    ((dx, dy)) => is_paint(color(tab, x + dx, y + dy))
+  )
+}
+
 // Reads a lot of 7 by 5 off the canvas, with a `#` for each square that has a car's paint.
 pub fn drawn_cars(tab: BrowserTab) -> Text {
   var rows = List<Text>()
   for y in 0..5 {
     var row = ""
     for x in 0..7 {
-      // A square's middle may be a window, so this looks where a car's side would be.
-      sides = [color(tab, F64(x) + 0.5, F64(y) + 0.805), color(tab, F64(x) + 0.805, F64(y) + 0.5)]
-      row.add(if sides.any(side => max(side.r, side.b) > 170) { "#" } else { "." })
+      row.add(if has_car(tab, F64(x), F64(y)) { "#" } else { "." })
     }
 
     rows.push(row)
@@ -36,3 +44,33 @@ pub fn drawn_cars(tab: BrowserTab) -> Text {
 
   rows.join(" ")
 }
+
+// Reads the beam off the canvas. Along each row, every bright edge leads into it or out of it.
+pub fn drawn_beam(tab: BrowserTab) -> Text {
+  var rows = List<Text>()
+  for y in 0..5 {
+    var row = "", is_inside = false
+    for x in 0..7 {
+      // The ship may hide one part of an edge.
+      if [0.25, 0.75].any(part => color(tab, F64(x), F64(y) + part).g > 200) {
+        is_inside = not is_inside
+      }
+
+      row.add(if is_inside { "#" } else { "." })
+    }
+
+    rows.push(row)
+  }
+
+  rows.join(" ")
+}
+
+pub fn point(tab: BrowserTab, x: F64, y: F64) {
+  (left, top) = pixel(tab, x, y)
+  tab.point_at(css("canvas"), left, top)
+}
+
+pub fn status(tab: BrowserTab) -> Text { tab.texts(css(".helm [role=status]")).join("") }
+
+// The tugs so far and the par, as in "2 of 3".
+pub fn score(tab: BrowserTab) -> Text { tab.texts(css(".briefing dd")).join(" of ") }

@@ -1,5 +1,44 @@
 // The lot that's being played, and what the player can do to it.
 import ./puzzles/campaign { levels }
+import ./puzzles/level { Level }
 import ./rules/game { Game }
+import ./rules/grid { Direction, Square }
+import ./wording
 
-pub var game = Game(levels[0].puzzle.ship, levels[0].puzzle.lot)
+pub var level: Level = levels[0]
+pub var game = Game(@level.puzzle.ship, @level.puzzle.lot)
+
+// A reply to the player's last action, which stands in for the usual status until their next.
+var remark: Text? = none
+
+pub live verdict = @game.verdict()
+pub live caught = @game.caught()
+pub live status = @remark else wording.describe(@verdict, @caught.size)
+
+pub fn fly_to(spot: Square) {
+  if spot == @game.now.spot { return }
+  @remark = none
+  @game.hover(spot)
+}
+
+pub fn pull(direction: Direction) {
+  @remark = if @game.tug(direction) { none } else { wording.nothing_moved(@caught.size) }
+}
+
+pub fn land() {
+  @remark = if @game.land() {
+    none
+  } else {
+    "Can't land. {wording.describe(@verdict, @caught.size)}"
+  }
+}
+
+pub fn undo() {
+  @remark = none
+  @game.undo()
+}
+
+pub fn restart() {
+  @remark = none
+  @game = Game(@level.puzzle.ship, @level.puzzle.lot)
+}

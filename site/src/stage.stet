@@ -1,26 +1,111 @@
 // The canvas, and the controls that lie over it.
 import browser
+import icons { Icon }
 import ./picture/camera { Camera, Point }
+import ./picture/motion { Motion }
 import ./picture/pen { Pen }
 import ./picture/scene
+import ./rules/grid { Direction, Square }
 import ./session
 
 // The canvas's size, in CSS pixels.
 var size = Point(800.0, 600.0)
 live view_of_lot = Camera(session.game.now.lot.ground, @size.x, @size.y)
 
+// The pointer that's dragging the ship, and the point of the ship that it holds.
+type Grip { pointer: Int, offset: Point }
+
+var grip: Grip? = none
+
 pub view Stage() {
   <div class="stage">
-    <canvas role="img" aria-label="The parking lot" on.mount={await animate(element)}></canvas>
+    <canvas
+      role="img"
+      aria-label="The parking lot"
+      class.dragging={@grip is not none}
+      on.mount={await animate(element)}
+      on.pointerdown={grab(event)}
+      on.pointermove={drag(event)}
+      on.pointerup={let_go(event)}
+      on.pointercancel={let_go(event)}
+    ></canvas>
+    if not session.game.has_landed {
+      <div class="tugs">
+        for direction in [Direction.left, :up, :down, :right] { <TugButton direction={direction}/> }
+      </div>
+    }
   </div>
 }
 
+view TugButton(direction: Direction) {
+  live at = beside_ship(direction)
+
+  <button
+    class="tug"
+    aria-label="Tug {direction.name}"
+    style.left="{@at.x}px"
+    style.top="{@at.y}px"
+    on.click={session.pull(direction)}
+  >
+    match direction {
+      :up => <Icon name={icons.chevrons_up}/>
+      :down => <Icon name={icons.chevrons_down}/>
+      :left => <Icon name={icons.chevrons_left}/>
+      :right => <Icon name={icons.chevrons_right}/>
+    }
+  </button>
+}
+
+// The pixel for a button that's just off one side of the ship, but never off the canvas.
+fn beside_ship(side: Direction) -> Point {
+  gap = 28.0
+  spot = session.game.now.spot
+  (dx, dy) = (F64(side.dx), F64(side.dy))
+  x = F64(spot.x) + F64(session.game.ship.width) * (1.0 + dx) / 2.0
+  y = F64(spot.y) + F64(session.game.ship.height) * (1.0 + dy) / 2.0
+  edge = @view_of_lot.to_pixels(Point(x, y))
+  Point(
+    max(gap, min(edge.x + dx * gap, @size.x - gap)),
+    max(gap, min(edge.y + dy * gap, @size.y - gap)),
+  )
+}
+
+// A press on the ship holds it by that point. A press anywhere else calls it over.
+fn grab(event: PointerEvent) {
+  if event.button != 0 { return }
+  at = @view_of_lot.from_pixels(event.x, event.y)
+  spot = session.game.now.spot
+  (width, height) = (F64(session.game.ship.width), F64(session.game.ship.height))
+  (x, y) = (at.x - F64(spot.x), at.y - F64(spot.y))
+  is_on_ship = 0.0 <= x <= width and 0.0 <= y <= height
+  offset = if is_on_ship { Point(x, y) } else { Point(width / 2.0, height / 2.0) }
+  @grip = Grip { pointer: event.id, offset }
+  drag(event)
+}
+
+fn drag(event: PointerEvent) {
+  held = @grip else return
+  if held.pointer != event.id { return }
+  at = @view_of_lot.from_pixels(event.x, event.y)
+  session.fly_to(Square(rounded(at.x - held.offset.x), rounded(at.y - held.offset.y)))
+}
+
+fn let_go(event: PointerEvent) {
+  if @grip?.pointer == event.id { @grip = none }
+}
+
+fn rounded(number: F64) -> Int { number.round().to_int() else panic("a length isn't finite") }
+
 fn animate(canvas: HTMLCanvasElement) {
   pen = canvas.get_context("2d") else return
+  var motion = Motion(session.game)
+  var last_frame = await Window.next_frame()
   loop {
-    _ = await Window.next_frame()
+    now = await Window.next_frame()
+    motion.follow(session.game, (now - last_frame) / 1000.0)
+    last_frame = now
     fit(canvas, pen)
-    scene.draw(pen, session.game)
+    scene.draw(pen, session.game, motion)
   }
 }
 
@@ -28,8 +113,8 @@ fn animate(canvas: HTMLCanvasElement) {
 fn fit(canvas: HTMLCanvasElement, pen: Pen) {
   @size = Point(F64(max(canvas.client_width, 1)), F64(max(canvas.client_height, 1)))
   ratio = window.device_pixel_ratio
-  width = (@size.x * ratio).round().to_int_clamped(1, 16384)
-  height = (@size.y * ratio).round().to_int_clamped(1, 16384)
+  width = rounded(@size.x * ratio)
+  height = rounded(@size.y * ratio)
   if canvas.width != width { canvas.width = width }
   if canvas.height != height { canvas.height = height }
 

@@ -4,7 +4,7 @@ import ./grid { Direction, Square }
 import ./landing { Verdict }
 import ./lot { Lot }
 import ./ship { Ship }
-import ./tug { tugged }
+import ./tug { is_caught, tugged }
 
 pub data Position { lot: Lot, spot: Square, tugs: Int = 0 }
 
@@ -23,6 +23,11 @@ pub fn Game.new(ship: Ship, take lot: Lot) -> Game {
 }
 
 pub fn Game.hull(self) -> List<Square> { @ship.hull_at(@now.spot) }
+
+pub fn Game.caught(self) -> List<Int> {
+  beam = @hull()
+  @now.lot.cars_where(car => is_caught(car, beam))
+}
 
 pub fn Game.verdict(self) -> Verdict { landing.judge(@now.lot, @hull()) }
 

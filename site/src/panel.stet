@@ -1,0 +1,65 @@
+// The panel beside the lot, with the score, the status and the buttons.
+import icons { Icon }
+import ./session
+import ./wording
+
+pub view Briefing() {
+  <section class="briefing">
+    <hgroup>
+      <h2>{session.level.title}</h2>
+    </hgroup>
+    <dl>
+      <div><dt>"Tugs"</dt><dd>{session.game.now.tugs}</dd></div>
+      <div><dt>"Par"</dt><dd>{session.level.par()}</dd></div>
+    </dl>
+    <blockquote>
+      <small>"Captain of the {session.game.ship.title}"</small>
+      {session.level.message}
+    </blockquote>
+  </section>
+}
+
+pub view Helm() {
+  <section class="helm">
+    if session.game.has_landed { <Result/> } else { <Controls/> }
+  </section>
+}
+
+view Controls() {
+  live is_clear = session.verdict is :clear
+
+  <p role="status" class.clear={@is_clear} class.trapped={session.verdict is :boxes_in(_)}>
+    {session.status}
+  </p>
+  <button class="land" class.ready={@is_clear} on.click={session.land()}>
+    <Icon name={icons.arrow_down_to_line}/>"Land"
+  </button>
+  <div class="tools">
+    <button disabled={not session.game.can_undo()} on.click={session.undo()}>
+      <Icon name={icons.undo_2}/>"Undo"
+    </button>
+    <button disabled={session.game.now.tugs == 0} on.click={session.restart()}>
+      <Icon name={icons.rotate_ccw}/>"Restart"
+    </button>
+  </div>
+}
+
+view Result() {
+  live tugs = session.game.now.tugs
+
+  <p role="status" class="clear result">
+    <Stars count={session.level.stars_for(@tugs)}/>
+    <span class="praise">{wording.praise(@tugs, session.level.par())}</span>
+  </p>
+  <div class="tools">
+    <button on.click={session.restart()}><Icon name={icons.rotate_ccw}/>"Play again"</button>
+  </div>
+}
+
+pub view Stars(count: Int) {
+  <span class="stars" role="img" aria-label="{count} of 3 stars">
+    for i in 0..3 {
+      <span class.earned={i < count}><Icon name={icons.star}/></span>
+    }
+  </span>
+}

@@ -1,0 +1,40 @@
+import test_tabs { css, wait }
+import ./driver { drawn_cars, open_game, score, status }
+
+with test_tabs
+
+test "a tug moves the cars, and then the ship can land on par" {
+  tab = open_game()
+  expect status(tab) == "2 cars are under the hull." and score(tab) == "0 of 1"
+  tab.click("Tug up")
+  wait(1s)
+  expect drawn_cars(tab) == "#.#.##. ....... ....... ....... #......"
+  expect status(tab) == "Clear to land! Every car can reach the exit."
+  tab.click("Land")
+  expect status(tab) == "Landed in 1 tug, right on par."
+  expect tab.count(css(".result .earned")) == 3 and tab.count(css(".tug")) == 0
+}
+
+test "landing too soon is refused, with the reason" {
+  tab = open_game()
+  tab.click("Land")
+  expect status(tab) == "Can't land. 2 cars are under the hull."
+}
+
+test "a tug against the lampposts moves nothing, and isn't counted" {
+  tab = open_game()
+  tab.click("Tug down")
+  expect status(tab) == "Nothing moved. Every car under the hull is blocked that way."
+  expect score(tab) == "0 of 1" and tab.is_disabled("Undo")
+}
+
+test "undo takes back one tug, and restart takes back them all" {
+  tab = open_game()
+  for label in ["Tug left", "Tug left", "Tug up"] { tab.click(label) }
+  tab.click("Undo")
+  wait(1s)
+  expect drawn_cars(tab) == "#...... .###... ....... ....... #......" and score(tab) == "2 of 1"
+  tab.click("Restart")
+  wait(1s)
+  expect drawn_cars(tab) == "#...... ..#.##. ....... ....... #......" and score(tab) == "0 of 1"
+}

@@ -1,0 +1,41 @@
+import test_tabs { css, wait }
+import ./driver { drawn_beam, drawn_cars, open_game, pixel, point }
+
+with test_tabs
+
+test "the first lot's cars and the beam are drawn where the rules have them" {
+  tab = open_game()
+  expect drawn_cars(tab) == "#...... ..#.##. ....... ....... #......"
+  expect drawn_beam(tab) == "....... ..#.##. .#.#.#. ..###.. ......."
+}
+
+test "a drag carries the ship by the point that was grabbed, until it's let go" {
+  tab = open_game()
+  point(tab, 1.5, 2.5)
+  tab.pointer_down()
+  point(tab, 2.3, 3.7)
+  tab.pointer_up()
+  point(tab, 0.5, 0.5)
+  wait(1s)
+  expect drawn_beam(tab) == "....... ....... ...#.## ..#.#.# ...###."
+}
+
+test "a click away from the ship calls it over" {
+  tab = open_game()
+  point(tab, 2.5, 0.5)
+  tab.pointer_down()
+  tab.pointer_up()
+  wait(1s)
+  expect drawn_beam(tab) == "#.#.#.. .###... ....... ....... ......."
+}
+
+test "with two fingers down, only the later one steers" {
+  tab = open_game()
+  (x, y) = pixel(tab, 3.5, 2.5)
+  tab.finger_down(css("canvas"), x, y)
+  tab.finger_down(css("canvas"), x + 80.0, y, finger: 2)
+  tab.finger_move(css("canvas"), x, y - 80.0, finger: 2)
+  tab.finger_move(css("canvas"), x, y + 160.0)
+  wait(1s)
+  expect drawn_beam(tab) == ".#.##.. #.#.#.. .###... ....... ......."
+}

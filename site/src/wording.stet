@@ -1,0 +1,31 @@
+// What the page says about a position.
+import ./rules/landing { Verdict }
+
+pub fn describe(verdict: Verdict, caught: Int) -> Text {
+  in_beam = if caught == 0 { "" } else { "{count_cars(caught)} under the hull. " }
+  match verdict {
+    :over_the_fence => "{in_beam}The ship hangs over the fence."
+    :on_lampposts(posts) =>
+      "{in_beam}{posts.size.with_noun("lamppost is", "lampposts are")} in the way."
+    :on_cars(cars) => "{count_cars(cars.size)} under the hull."
+    :boxes_in(cars) =>
+      "The hull is clear, but {cars.size.with_noun("car", "cars")} would have no path to the exit."
+    :clear => "Clear to land! Every car can reach the exit."
+  }
+}
+
+fn count_cars(count: Int) -> Text { count.with_noun("car is", "cars are") }
+
+pub fn nothing_moved(caught: Int) -> Text {
+  if caught == 0 {
+    "Nothing moved. There's no car under the hull."
+  } else {
+    "Nothing moved. Every car under the hull is blocked that way."
+  }
+}
+
+pub fn praise(tugs: Int, par: Int) -> Text {
+  landed = "Landed in {tugs.with_noun("tug", "tugs")}"
+  if tugs < par { return "{landed}. That beats our own navigator!" }
+  if tugs == par { "{landed}, right on par." } else { "{landed}. It can be done in {par}." }
+}
