@@ -23,9 +23,9 @@ pub fn color(tab: BrowserTab, x: F64, y: F64) -> TestColor {
 // Paint is brighter than the asphalt or the beam, and less yellow than dough or salt.
 fn is_paint(shade: TestColor) -> Bool { max(shade.r, shade.b) > 170 and shade.b > shade.g - 12 }
 
-// A square's middle may be a window or under the ship, so this looks where a car's sides would be.
+// A square's middle may be a window or under the cockpit, so this looks toward its corners.
 fn has_car(tab: BrowserTab, x: F64, y: F64) -> Bool {
-  [(0.5, 0.805), (0.805, 0.5), (0.25, 0.21), (0.75, 0.79)].any(
+  [(0.25, 0.79), (0.75, 0.21), (0.25, 0.21), (0.75, 0.79)].any(
     ((dx, dy)) => is_paint(color(tab, x + dx, y + dy))
   )
 }
@@ -74,3 +74,13 @@ pub fn status(tab: BrowserTab) -> Text { tab.texts(css(".helm [role=status]")).j
 
 // The tugs so far and the par, as in "2 of 3".
 pub fn score(tab: BrowserTab) -> Text { tab.texts(css(".briefing dd")).join(" of ") }
+
+// The color of the round badge that's centered on a point, if there is one.
+pub fn badge(tab: BrowserTab, x: F64, y: F64) -> Text {
+  TestColor { r, g, b, .. } = color(tab, x - 0.145, y)
+  match (r, g, b) {
+    (255, 51, 85) => "red"
+    (17, 163, 92) => "green"
+    else => "none"
+  }
+}

@@ -1,4 +1,5 @@
 // The lot that's being played, and what the player can do to it.
+import ./picture/motion { Jolt, Motion }
 import ./puzzles/campaign { levels }
 import ./puzzles/level { Level }
 import ./rules/game { Game }
@@ -7,6 +8,7 @@ import ./wording
 
 pub var level: Level = levels[0]
 pub var game = Game(@level.puzzle.ship, @level.puzzle.lot)
+pub var animation = Motion(@game)
 
 // A reply to the player's last action, which stands in for the usual status until their next.
 var remark: Text? = none
@@ -15,6 +17,8 @@ pub live verdict = @game.verdict()
 pub live caught = @game.caught()
 pub live status = @remark else wording.describe(@verdict, @caught.size)
 
+pub fn animate(seconds: F64) { @animation.follow(@game, seconds) }
+
 pub fn fly_to(spot: Square) {
   if spot == @game.now.spot { return }
   @remark = none
@@ -22,7 +26,10 @@ pub fn fly_to(spot: Square) {
 }
 
 pub fn pull(direction: Direction) {
-  @remark = if @game.tug(direction) { none } else { wording.nothing_moved(@caught.size) }
+  (before, held) = (copy @game.now.lot.cars, copy @caught)
+  @remark = if @game.tug(direction) { none } else { wording.nothing_moved(held.size) }
+  stuck = held.filter(i => @game.now.lot.cars[i] == before[i])
+  @animation.jolt = Jolt { direction, stuck }
 }
 
 pub fn land() {

@@ -2,7 +2,6 @@
 import browser
 import icons { Icon }
 import ./picture/camera { Camera, Point }
-import ./picture/motion { Motion }
 import ./picture/pen { Pen }
 import ./picture/scene
 import ./rules/grid { Direction, Square }
@@ -16,6 +15,11 @@ live view_of_lot = Camera(session.game.now.lot.ground, @size.x, @size.y)
 type Grip { pointer: Int, offset: Point }
 
 var grip: Grip? = none
+
+// The tug whose button the pointer is over.
+var aim: Direction? = none
+
+live survey = scene.Survey(session.game)
 
 pub view Stage() {
   <div class="stage">
@@ -45,7 +49,12 @@ view TugButton(direction: Direction) {
     aria-label="Tug {direction.name}"
     style.left="{@at.x}px"
     style.top="{@at.y}px"
-    on.click={session.pull(direction)}
+    on.pointerenter={@aim = direction}
+    on.pointerleave={@aim = none}
+    on.click={
+      @aim = none
+      session.pull(direction)
+    }
   >
     match direction {
       :up => <Icon name={icons.chevrons_up}/>
@@ -98,14 +107,13 @@ fn rounded(number: F64) -> Int { number.round().to_int() else panic("a length is
 
 fn animate(canvas: HTMLCanvasElement) {
   pen = canvas.get_context("2d") else return
-  var motion = Motion(session.game)
   var last_frame = await Window.next_frame()
   loop {
     now = await Window.next_frame()
-    motion.follow(session.game, (now - last_frame) / 1000.0)
+    session.animate((now - last_frame) / 1000.0)
     last_frame = now
     fit(canvas, pen)
-    scene.draw(pen, session.game, motion)
+    scene.draw(pen, session.game, @survey, session.animation, @aim)
   }
 }
 

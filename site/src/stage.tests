@@ -1,5 +1,5 @@
 import test_tabs { css, wait }
-import ./driver { drawn_beam, drawn_cars, open_game, pixel, point }
+import ./driver { badge, drawn_beam, drawn_cars, open_game, pixel, point, status }
 
 with test_tabs
 
@@ -38,4 +38,29 @@ test "with two fingers down, only the later one steers" {
   tab.finger_move(css("canvas"), x, y + 160.0)
   wait(1s)
   expect drawn_beam(tab) == ".#.##.. #.#.#.. .###... ....... ......."
+}
+
+test "pointing at an arrow shows which cars would move, and which are stuck" {
+  tab = open_game()
+  tab.hover("Tug up")
+  wait(200ms)
+  expect [badge(tab, 2.5, 1.0), badge(tab, 5.0, 1.0), badge(tab, 0.5, 4.0)]
+    == ["green", "green", "none"]
+  tab.hover("Tug down")
+  wait(200ms)
+  expect [badge(tab, 2.5, 2.0), badge(tab, 5.0, 2.0), badge(tab, 2.5, 1.0)]
+    == ["red", "red", "none"]
+  tab.hover("Land")
+  wait(200ms)
+  expect badge(tab, 2.5, 2.0) == "none"
+}
+
+test "lampposts under the hull are counted and marked" {
+  tab = open_game()
+  point(tab, 3.5, 2.5)
+  tab.pointer_down()
+  point(tab, 4.5, 2.5)
+  wait(1s)
+  expect status(tab) == "1 car is under the hull. 2 lampposts are in the way."
+  expect badge(tab, 2.75, 2.75) == "red" and badge(tab, 4.75, 2.75) == "red"
 }

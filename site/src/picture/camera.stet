@@ -1,6 +1,6 @@
 // Fits a lot into the canvas. The picture's unit is one square, and its origin is the lot's corner.
 import ../rules/car { Car }
-import ../rules/grid { Square }
+import ../rules/grid { Direction, Square }
 import ../rules/lot { Ground }
 
 // These leave room for the mall above the lot, the street below it and the hedges at its sides.
@@ -14,6 +14,10 @@ pub fn Point.new(x: F64, y: F64) -> Point { Point { x, y } }
 
 pub fn Point.toward(self, other: Point, share: F64) -> Point {
   Point(@x + (other.x - @x) * share, @y + (other.y - @y) * share)
+}
+
+pub fn Point.moved(self, direction: Direction, distance: F64) -> Point {
+  Point(@x + F64(direction.dx) * distance, @y + F64(direction.dy) * distance)
 }
 
 pub fn corner_of(square: Square) -> Point { Point(F64(square.x), F64(square.y)) }

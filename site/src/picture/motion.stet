@@ -1,10 +1,14 @@
 // Where things are drawn. The game changes at once and the picture glides after it, so no input
 // ever has to wait for an animation.
 import ../rules/game { Game }
+import ../rules/grid { Direction }
 import ./camera { Point, corner_of, middle_of_car }
 
+// A tug that has just been made. `stuck` has the cars that it caught but couldn't move.
+pub data Jolt { direction: Direction, stuck: List<Int>, age: F64 = 0.0 }
+
 // Times are in seconds, and `age` counts from when the ship began to fly in.
-pub data Motion { cars: List<Point>, ship: Point, age: F64 = 0.0 }
+pub data Motion { cars: List<Point>, ship: Point, age: F64 = 0.0, jolt: Jolt? = none }
 
 pub fn Motion.new(game: Game) -> Motion {
   Motion { cars: game.now.lot.cars.map(middle_of_car), ship: Point(-9.0, -5.0) }
@@ -12,11 +16,32 @@ pub fn Motion.new(game: Game) -> Motion {
 
 pub fn Motion.follow(edit self, game: Game, seconds: F64) {
   @age += seconds
+  if edit @jolt is some(jolt) { jolt.age += seconds }
   ship_speed = if @age < 1.0 { 5.0 } else { 22.0 }
   @ship = @ship.toward(corner_of(game.now.spot), 1.0 - (-ship_speed * seconds).exp())
   for i, car in game.now.lot.cars {
     @cars[i] = @cars[i].toward(middle_of_car(car), 1.0 - (-12.0 * seconds).exp())
   }
+}
+
+// How much is left of the latest tug's flash, from 1 down to 0.
+pub fn Motion.flash(self) -> F64 {
+  jolt = @jolt else return 0.0
+  1.0 - ramp(jolt.age, 0.0, 0.45)
+}
+
+// A stuck car rattles where it stands.
+pub fn Motion.car_at(self, i: Int) -> Point {
+  jolt = @jolt else return @cars[i]
+  if not jolt.stuck.has(i) { return @cars[i] }
+  @cars[i].moved(jolt.direction, 0.07 * @flash() * (jolt.age * 45.0).sin())
+}
+
+// The ship bobs over its beam, and heaves in the direction of a tug.
+pub fn Motion.sway(self) -> Point {
+  bob = Point(0.0, 0.025 * (@age * 2.0).sin())
+  jolt = @jolt else return bob
+  bob.moved(jolt.direction, @flash() * (1.0 - @flash()))
 }
 
 // The ship flies in plump, and then pulls itself thin so that the player can see under it.

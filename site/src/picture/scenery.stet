@@ -83,11 +83,6 @@ fn draw_asphalt(pen: Pen, ground: Ground) {
     shade = if (square.x + square.y) % 2 == 0 { "#262940" } else { "#292c45" }
     box(pen, shade, F64(square.x) + 0.022, F64(square.y) + 0.008, 0.956, 0.984)
   }
-
-  exit = middle_of(ground.exit)
-  box(pen, "#262940", exit.x - 0.48, exit.y + 0.48, 0.96, 0.34)
-  label(pen, "#ffd75e", "EXIT", exit.x, exit.y - 0.08, 0.26)
-  label(pen, "#ffd75e", "▼", exit.x, exit.y + 0.2, 0.24)
 }
 
 fn draw_fence(pen: Pen, ground: Ground) {
@@ -111,6 +106,10 @@ fn draw_fence(pen: Pen, ground: Ground) {
 
 // The barrier swings from shut at 0 to open at 1.
 pub fn draw_gate(pen: Pen, ground: Ground, openness: F64) {
+  exit = middle_of(ground.exit)
+  box(pen, "#262940", exit.x - 0.46, exit.y - 0.3, 0.92, 1.1)
+  label(pen, "#ffd75e", "EXIT", exit.x, exit.y - 0.08, 0.26)
+  label(pen, "#ffd75e", "▼", exit.x, exit.y + 0.2, 0.24)
   placed(pen, F64(ground.exit.x), F64(ground.height) + 0.1, () => {
     pen.rotate(openness * 1.57)
     for i in 0..5 {

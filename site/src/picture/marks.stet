@@ -1,0 +1,70 @@
+// Draws the marks that explain a position: what's caught, what's blocked and what's boxed in.
+import browser
+import ../rules/car { Car }
+import ../rules/grid { Direction, Square }
+import ./camera { Point }
+import ./pen { Pen, box, disc, label, placed, stroke }
+
+const alarm = "#ff3355"
+
+pub fn draw_halo(pen: Pen, car: Car, at: Point, rgb: Str) {
+  (width, height) = (F64(car.width()) - 0.12, F64(car.height()) - 0.12)
+  box(
+    pen,
+    "rgb({rgb} / 0.55)",
+    at.x - width / 2.0,
+    at.y - height / 2.0,
+    width,
+    height,
+    radius: 0.28,
+  )
+}
+
+// These are the squares that would still lead to the exit after a landing.
+pub fn draw_open_road(pen: Pen, squares: [Square]) {
+  pen.begin_path()
+  for square in squares {
+    for next in [square.step(:right), square.step(:down)] {
+      if squares.has(next) {
+        pen.move_to(F64(square.x), F64(square.y))
+        pen.line_to(F64(next.x), F64(next.y))
+      }
+    }
+  }
+
+  pen.line_cap = :round
+  pen.set_line_dash([0.0, 0.2499])
+  stroke(pen, "#58c98e", 0.07)
+}
+
+pub fn draw_warning(pen: Pen, at: Point, time: F64) {
+  size = 0.19 + 0.015 * (time * 6.0).sin()
+  draw_badge(pen, alarm, at, size)
+  label(pen, "#ffffff", "!", at.x, at.y, size * 1.5)
+}
+
+pub fn draw_cross(pen: Pen, at: Point) {
+  draw_badge(pen, alarm, at, 0.19)
+  pen.begin_path()
+  for slope in [-0.07, 0.07] {
+    pen.move_to(at.x - 0.07, at.y - slope)
+    pen.line_to(at.x + 0.07, at.y + slope)
+  }
+
+  stroke(pen, "#ffffff", 0.05)
+}
+
+pub fn draw_arrow(pen: Pen, at: Point, direction: Direction) {
+  draw_badge(pen, "#11a35c", at, 0.19)
+  placed(pen, at.x, at.y, () => {
+    pen.rotate(F64(direction.dy).atan2(F64(direction.dx)))
+    pen.begin_path()
+    for (x, y) in [(-0.04, -0.09), (0.05, 0.0), (-0.04, 0.09)] { pen.line_to(x, y) }
+    stroke(pen, "#ffffff", 0.05)
+  })
+}
+
+fn draw_badge(pen: Pen, color: Str, at: Point, radius: F64) {
+  disc(pen, "#ffffff", at.x, at.y, radius + 0.03)
+  disc(pen, color, at.x, at.y, radius)
+}
