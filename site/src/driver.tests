@@ -24,7 +24,7 @@ pub fn color(tab: BrowserTab, x: F64, y: F64) -> TestColor {
 fn is_paint(shade: TestColor) -> Bool { max(shade.r, shade.b) > 170 and shade.b > shade.g - 12 }
 
 // A square's middle may be a window or under the cockpit, so this looks toward its corners.
-fn has_car(tab: BrowserTab, x: F64, y: F64) -> Bool {
+pub fn has_car(tab: BrowserTab, x: F64, y: F64) -> Bool {
   [(0.25, 0.79), (0.75, 0.21), (0.25, 0.21), (0.75, 0.79)].any(
     ((dx, dy)) => is_paint(color(tab, x + dx, y + dy))
   )

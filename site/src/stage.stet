@@ -2,8 +2,10 @@
 import browser
 import icons { Icon }
 import ./picture/camera { Camera, Point }
+import ./picture/finale
 import ./picture/pen { Pen }
 import ./picture/scene
+import ./picture/traffic
 import ./rules/grid { Direction, Square }
 import ./session
 
@@ -20,6 +22,12 @@ var grip: Grip? = none
 var aim: Direction? = none
 
 live survey = scene.Survey(session.game)
+
+live trips = if session.game.has_landed {
+  some(traffic.plan_trips(session.game.now.lot, session.game.hull()))
+} else {
+  none
+}
 
 pub view Stage() {
   <div class="stage">
@@ -113,7 +121,11 @@ fn animate(canvas: HTMLCanvasElement) {
     session.animate((now - last_frame) / 1000.0)
     last_frame = now
     fit(canvas, pen)
-    scene.draw(pen, session.game, @survey, session.animation, @aim)
+    if @trips is some(trips) {
+      finale.draw(pen, session.game, trips, session.animation)
+    } else {
+      scene.draw(pen, session.game, @survey, session.animation, @aim)
+    }
   }
 }
 

@@ -1,5 +1,5 @@
 import test_tabs { css, wait }
-import ./driver { badge, drawn_beam, drawn_cars, open_game, pixel, point, status }
+import ./driver { badge, drawn_beam, drawn_cars, has_car, open_game, pixel, point, status }
 
 with test_tabs
 
@@ -63,4 +63,16 @@ test "lampposts under the hull are counted and marked" {
   wait(1s)
   expect status(tab) == "1 car is under the hull. 2 lampposts are in the way."
   expect badge(tab, 2.75, 2.75) == "red" and badge(tab, 4.75, 2.75) == "red"
+}
+
+test "after a landing the cars drive away, and playing again brings them back" {
+  tab = open_game()
+  for label in ["Tug up", "Land"] { tab.click(label) }
+  wait(600ms)
+  expect drawn_cars(tab).starts_with("#.#.##. ")
+  wait(6s)
+  expect not has_car(tab, 0.0, 0.0) and not has_car(tab, 5.0, 0.0) and not has_car(tab, 0.0, 4.0)
+  tab.click("Play again")
+  wait(1s)
+  expect drawn_cars(tab) == "#...... ..#.##. ....... ....... #......"
 }

@@ -8,7 +8,13 @@ import ./camera { Point, corner_of, middle_of_car }
 pub data Jolt { direction: Direction, stuck: List<Int>, age: F64 = 0.0 }
 
 // Times are in seconds, and `age` counts from when the ship began to fly in.
-pub data Motion { cars: List<Point>, ship: Point, age: F64 = 0.0, jolt: Jolt? = none }
+pub data Motion {
+  cars: List<Point>,
+  ship: Point,
+  age: F64 = 0.0,
+  since_landing: F64 = 0.0,
+  jolt: Jolt? = none,
+}
 
 pub fn Motion.new(game: Game) -> Motion {
   Motion { cars: game.now.lot.cars.map(middle_of_car), ship: Point(-9.0, -5.0) }
@@ -16,6 +22,7 @@ pub fn Motion.new(game: Game) -> Motion {
 
 pub fn Motion.follow(edit self, game: Game, seconds: F64) {
   @age += seconds
+  @since_landing = if game.has_landed { @since_landing + seconds } else { 0.0 }
   if edit @jolt is some(jolt) { jolt.age += seconds }
   ship_speed = if @age < 1.0 { 5.0 } else { 22.0 }
   @ship = @ship.toward(corner_of(game.now.spot), 1.0 - (-ship_speed * seconds).exp())
