@@ -110,6 +110,21 @@ h1 small { display: block; color: white; font-size: 0.45em; font-weight: 700; le
 .result .stars { font-size: 2.6rem; animation: pop 0.5s cubic-bezier(0.3, 1.8, 0.6, 1) }
 @keyframes pop { from { scale: 0 } }
 
+/* The dialogs */
+
+dialog { width: min(46rem, 100vw - 1.5rem); max-width: none; background: var(--night) }
+dialog header { display: flex; align-items: center; gap: 1rem }
+dialog header h2 { flex: 1; margin: 0 }
+dialog h3 { display: flex; align-items: center; gap: 0.6rem; margin: 0.4rem 0 0; font-size: 1rem }
+dialog h3 svg { fill: var(--gold) }
+.total { margin: 0; color: var(--gold) }
+.lots { display: grid; grid-template-columns: repeat(auto-fit, minmax(6rem, 1fr)); gap: 0.5rem }
+.lot { flex-direction: column; gap: 0.25rem; height: auto; padding: 0.6rem 0.3rem; white-space: normal }
+.lot strong { color: var(--beam); font-size: 1.2rem }
+.lot > span { font-size: 0.8rem }
+.lot .stars { margin-top: auto; font-size: 1rem }
+.lot.current { border-color: var(--beam) }
+
 /* On a tall screen the parts are stacked, and the arrows sit in a row under the lot. */
 
 @media (max-aspect-ratio: 1) {

@@ -84,3 +84,8 @@ pub fn badge(tab: BrowserTab, x: F64, y: F64) -> Text {
     else => "none"
   }
 }
+
+pub fn choose(tab: BrowserTab, title: Str) {
+  tab.click("Lots")
+  tab.click(css(".lot > span", text: title))
+}

@@ -1,11 +1,13 @@
 // The panel beside the lot, with the score, the status and the buttons.
 import icons { Icon }
+import ./puzzles/campaign { levels }
 import ./session
 import ./wording
 
 pub view Briefing() {
   <section class="briefing">
     <hgroup>
+      <p>"Lot {session.number + 1} of {levels.size}"</p>
       <h2>{session.level.title}</h2>
     </hgroup>
     <dl>
@@ -19,9 +21,9 @@ pub view Briefing() {
   </section>
 }
 
-pub view Helm() {
+pub view Helm(on.next) {
   <section class="helm">
-    if session.game.has_landed { <Result/> } else { <Controls/> }
+    if session.game.has_landed { <Result on.next={on.next()}/> } else { <Controls/> }
   </section>
 }
 
@@ -44,13 +46,18 @@ view Controls() {
   </div>
 }
 
-view Result() {
+view Result(on.next) {
   live tugs = session.game.now.tugs
 
   <p role="status" class="clear result">
     <Stars count={session.level.stars_for(@tugs)}/>
     <span class="praise">{wording.praise(@tugs, session.level.par())}</span>
   </p>
+
+  <button class="land ready" autofocus on.click={on.next()}>
+    if session.next_number is none { "Choose a lot" } else { "Next lot" }
+    <Icon name={icons.arrow_right}/>
+  </button>
   <div class="tools">
     <button on.click={session.restart()}><Icon name={icons.rotate_ccw}/>"Play again"</button>
   </div>

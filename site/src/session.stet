@@ -1,21 +1,32 @@
 // The lot that's being played, and what the player can do to it.
 import ./picture/motion { Jolt, Motion }
+import ./progress
 import ./puzzles/campaign { levels }
 import ./puzzles/level { Level }
 import ./rules/game { Game }
 import ./rules/grid { Direction, Square }
 import ./wording
 
-pub var level: Level = levels[0]
+// The lot's place in the campaign, from 0.
+pub var number = progress.first_unfinished()
+pub var level: Level = levels[progress.first_unfinished()]
 pub var game = Game(@level.puzzle.ship, @level.puzzle.lot)
 pub var animation = Motion(@game)
 
 // A reply to the player's last action, which stands in for the usual status until their next.
 var remark: Text? = none
 
+pub live next_number = if @number + 1 < levels.size { some(@number + 1) } else { none }
 pub live verdict = @game.verdict()
 pub live caught = @game.caught()
 pub live status = @remark else wording.describe(@verdict, @caught.size)
+
+pub fn open_lot(place: Int) {
+  @number = place
+  @level = levels[place]
+  restart()
+  @animation = Motion(@game)
+}
 
 pub fn animate(seconds: F64) { @animation.follow(@game, seconds) }
 
@@ -33,10 +44,10 @@ pub fn pull(direction: Direction) {
 }
 
 pub fn land() {
-  @remark = if @game.land() {
-    none
+  if @game.land() {
+    progress.record(@level.title, @game.now.tugs)
   } else {
-    "Can't land. {wording.describe(@verdict, @caught.size)}"
+    @remark = "Can't land. {wording.describe(@verdict, @caught.size)}"
   }
 }
 

@@ -1,0 +1,48 @@
+// The dialog for choosing a lot. All of them are open from the start.
+import widgets/dialog
+import ./panel { Stars }
+import ./progress
+import ./puzzles/campaign { levels }
+import ./rules/ship { Ship }
+import ./session
+
+pub view Picker(on.close) {
+  live stars = levels.sum(level => progress.best.stars(level))
+
+  <dialog.Dialog aria-label="Choose a lot" class="picker" on.close={on.close()}>
+    <header>
+      <h2>"Choose a lot"</h2>
+      <p class="total">"{@stars} of {3 * levels.size} stars"</p>
+      <button on.click={on.close()}>"Close"</button>
+    </header>
+    for kind in Ship.all {
+      <h3><Silhouette kind={kind}/>{kind.title}</h3>
+      <div class="lots">
+        for i, level in levels key i {
+          if level.puzzle.ship != kind { continue }
+          <button
+            class="lot"
+            class.current={session.number == i}
+            autofocus={session.number == i}
+            on.click={
+              session.open_lot(i)
+              on.close()
+            }
+          >
+            <strong>{i + 1}</strong>
+            <span>{level.title}</span>
+            <Stars count={progress.best.stars(level)}/>
+          </button>
+        }
+      </div>
+    }
+  </dialog.Dialog>
+}
+
+view Silhouette(kind: Ship) {
+  <svg viewBox="0 0 {kind.width} {kind.height}" width={kind.width * 6} aria-hidden="true">
+    for i, square in kind.rope() key i {
+      <rect x={square.x} y={square.y} width="1" height="1" rx="0.25"/>
+    }
+  </svg>
+}

@@ -1,0 +1,23 @@
+// The player's fewest tugs for each lot that they've landed on.
+import json { Json }
+import ./level { Level }
+
+// Scores are kept by title, so that they survive a change in the order of the lots.
+pub data Scores { fewest_tugs: Map<Text, Int> = Map() }
+pub Scores is Json
+
+pub fn Scores.record(edit self, title: Str, tugs: Int) {
+  claim @fewest_tugs.get(title) == min(tugs, (old @fewest_tugs).get(title) else tugs)
+
+  // No score is ever lost or made worse.
+  claim every other, best in old @fewest_tugs {
+    @fewest_tugs.get(other) is some(now) and now <= best
+  }
+
+  @fewest_tugs[title] = min(tugs, @fewest_tugs.get(title) else tugs)
+}
+
+pub fn Scores.stars(self, level: Level) -> Int {
+  tugs = @fewest_tugs.get(level.title) else return 0
+  level.stars_for(tugs)
+}
