@@ -115,7 +115,7 @@ h1 small { display: block; color: white; font-size: 0.45em; font-weight: 700; le
 dialog { width: min(46rem, 100vw - 1.5rem); max-width: none; background: var(--night) }
 dialog header { display: flex; align-items: center; gap: 1rem }
 dialog header h2 { flex: 1; margin: 0 }
-dialog h3 { display: flex; align-items: center; gap: 0.6rem; margin: 0.4rem 0 0; font-size: 1rem }
+dialog h3 { display: flex; align-items: center; gap: 0.6rem; margin: 0.4rem 0; font-size: 1rem }
 dialog h3 svg { fill: var(--gold) }
 .total { margin: 0; color: var(--gold) }
 .lots { display: grid; grid-template-columns: repeat(auto-fit, minmax(6rem, 1fr)); gap: 0.5rem }

@@ -10,13 +10,11 @@ pub fn open_game() -> BrowserTab {
   tab
 }
 
-// In that window, a lot of 7 by 5 has squares of 80 pixels, and is centered from side to side.
-pub fn pixel(tab: BrowserTab, x: F64, y: F64) -> (F64, F64) {
-  (tab.bounding_box(css("canvas")).width / 2.0 + (x - 3.5) * 80.0, 152.0 + y * 80.0)
-}
+// In that window, a lot of 7 by 5 has squares of 80 pixels.
+pub fn pixel(x: F64, y: F64) -> (F64, F64) { (52.0 + x * 80.0, 152.0 + y * 80.0) }
 
 pub fn color(tab: BrowserTab, x: F64, y: F64) -> TestColor {
-  (left, top) = pixel(tab, x, y)
+  (left, top) = pixel(x, y)
   tab.color_at(css("canvas"), left, top)
 }
 
@@ -66,7 +64,7 @@ pub fn drawn_beam(tab: BrowserTab) -> Text {
 }
 
 pub fn point(tab: BrowserTab, x: F64, y: F64) {
-  (left, top) = pixel(tab, x, y)
+  (left, top) = pixel(x, y)
   tab.point_at(css("canvas"), left, top)
 }
 

@@ -81,10 +81,14 @@ fn beside_ship(side: Direction) -> Point {
   x = F64(spot.x) + F64(session.game.ship.width) * (1.0 + dx) / 2.0
   y = F64(spot.y) + F64(session.game.ship.height) * (1.0 + dy) / 2.0
   edge = @view_of_lot.to_pixels(Point(x, y))
-  Point(
-    max(gap, min(edge.x + dx * gap, @size.x - gap)),
-    max(gap, min(edge.y + dy * gap, @size.y - gap)),
-  )
+
+  // Each also keeps out of the corners, where two of them would otherwise meet.
+  (margin_x, margin_y) = if side.dx == 0 { (3.0 * gap, gap) } else { (gap, 3.0 * gap) }
+  Point(within(edge.x + dx * gap, @size.x, margin_x), within(edge.y + dy * gap, @size.y, margin_y))
+}
+
+fn within(position: F64, length: F64, margin: F64) -> F64 {
+  max(margin, min(position, length - margin))
 }
 
 // A press on the ship holds it by that point. A press anywhere else calls it over.

@@ -1,5 +1,5 @@
 import test_tabs { css, wait }
-import ./driver { badge, drawn_beam, drawn_cars, has_car, open_game, pixel, point, status }
+import ./driver { badge, choose, drawn_beam, drawn_cars, has_car, open_game, pixel, point, status }
 
 with test_tabs
 
@@ -31,7 +31,7 @@ test "a click away from the ship calls it over" {
 
 test "with two fingers down, only the later one steers" {
   tab = open_game()
-  (x, y) = pixel(tab, 3.5, 2.5)
+  (x, y) = pixel(3.5, 2.5)
   tab.finger_down(css("canvas"), x, y)
   tab.finger_down(css("canvas"), x + 80.0, y, finger: 2)
   tab.finger_move(css("canvas"), x, y - 80.0, finger: 2)
@@ -75,4 +75,20 @@ test "after a landing the cars drive away, and playing again brings them back" {
   tab.click("Play again")
   wait(1s)
   expect drawn_cars(tab) == "#...... ..#.##. ....... ....... #......"
+}
+
+test "the four arrows stay apart and in the window when the ship is in a corner" {
+  tab = open_game()
+  choose(tab, "Black Hole Friday")
+  for (x, y) in [(2.0, 2.0), (660.0, 2.0), (2.0, 652.0), (660.0, 652.0)] {
+    tab.point_at(css("canvas"), x, y)
+    tab.pointer_down()
+    tab.pointer_up()
+    wait(500ms)
+    boxes = ["up", "down", "left", "right"].map(side => tab.bounding_box("Tug {side}"))
+    for i, a in boxes {
+      expect 336.0 <= a.x <= 1000.0 - a.width and 0.0 <= a.y <= 656.0 - a.height
+      expect boxes[..i].all(b => max((a.x - b.x).abs(), (a.y - b.y).abs()) >= a.width)
+    }
+  }
 }

@@ -10,7 +10,7 @@ const far = 40.0
 pub fn draw_surroundings(pen: Pen, ground: Ground) {
   (width, height) = (F64(ground.width), F64(ground.height))
   box(pen, "#12262b", -far, -far, 2.0 * far, 2.0 * far)
-  draw_street(pen, height + 0.3)
+  draw_street(pen, height + 0.14)
   draw_trees(pen, width, height)
   box(pen, "#565a7c", -0.18, -0.6, width + 0.36, height + 0.78, radius: 0.1)
   draw_mall(pen, width)
@@ -21,7 +21,7 @@ pub fn draw_surroundings(pen: Pen, ground: Ground) {
 fn draw_street(pen: Pen, top: F64) {
   box(pen, "#3a3e5b", -far, top - 0.12, 2.0 * far, 1.84)
   box(pen, "#191b2d", -far, top, 2.0 * far, 1.6)
-  for x in -15..25 { box(pen, "#8d7c45", F64(x), top + 0.8, 0.5, 0.04) }
+  for x in -15..25 { box(pen, "#8d7c45", F64(x), top + 0.85, 0.5, 0.04) }
 }
 
 fn draw_trees(pen: Pen, width: F64, height: F64) {

@@ -19,7 +19,7 @@ pub table Ship | title: Str     | width: Int | height: Int {
 // A rope is written from end to end, with each square as its column and then its row.
 const nibbler_rope = read_rope("12 21 30 40 41 32 22 12 01 10 21 32")
 const lopside_rope = read_rope("03 12 21 30 40 51 52 43 33 23 13 02 01 10 21 32 43")
-const mother_rope = read_rope("04 13 22 31 40 50 61 62 63 54 44 34 24 13 02 01 10 20 31 42 53")
+const mother_rope = read_rope("04 13 22 31 40 50 61 62 63 54 44 34 24 13 02 01 10 20 31 42 53 63")
 
 fn read_rope(pairs: Str) -> List<Square> {
   pairs.split(' ').list().map(pair => Square(pair[0] - '0', pair[1] - '0'))
