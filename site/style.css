@@ -89,6 +89,13 @@ h1 small { display: block; color: white; font-size: 0.45em; font-weight: 700; le
 }
 .tug svg { width: 22px; height: 22px; stroke-width: 3 }
 .tug:hover { background: var(--beam); color: var(--night) }
+.tug.hinted {
+  border-color: white;
+  background: var(--gold);
+  color: var(--night);
+  animation: beckon 1.1s infinite;
+}
+@keyframes beckon { from { box-shadow: 0 0 0 0 var(--gold) } to { box-shadow: 0 0 0 16px #0000 } }
 .dragging ~ .tugs { opacity: 0.25 }
 
 /* The helm */

@@ -43,6 +43,7 @@ view Controls() {
     <button disabled={session.game.now.tugs == 0} on.click={session.restart()}>
       <Icon name={icons.rotate_ccw}/>"Restart"
     </button>
+    <button on.click={session.give_hint()}><Icon name={icons.lightbulb}/>"Hint"</button>
   </div>
 }
 

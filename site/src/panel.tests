@@ -1,5 +1,5 @@
 import test_tabs { css, wait }
-import ./driver { drawn_cars, open_game, score, status }
+import ./driver { choose, drawn_cars, open_game, score, status }
 
 with test_tabs
 
@@ -37,4 +37,22 @@ test "undo takes back one tug, and restart takes back them all" {
   tab.click("Restart")
   wait(1s)
   expect drawn_cars(tab) == "#...... ..#.##. ....... ....... #......" and score(tab) == "0 of 1"
+}
+
+test "following the hints lands the last lot on par" {
+  tab = open_game()
+  choose(tab, "Black Hole Friday")
+  for direction in ["right", "left", "up", "down", "up"] {
+    tab.click("Hint")
+    wait(500ms)
+    expect status(tab) == "Hint: tug {direction} from here."
+    tab.click(css(".hinted"))
+  }
+
+  tab.click("Hint")
+  wait(500ms)
+  tab.click("Land")
+  expect status(tab) == "Landed in 5 tugs, right on par."
+  tab.click("Choose a lot")
+  expect tab.is_visible("3 of 45 stars")
 }

@@ -1,8 +1,11 @@
 // The lot that's being played, and what the player can do to it.
+import worker
 import ./picture/motion { Jolt, Motion }
 import ./progress
 import ./puzzles/campaign { levels }
+import ./puzzles/generator { Puzzle }
 import ./puzzles/level { Level }
+import ./puzzles/navigator
 import ./rules/game { Game }
 import ./rules/grid { Direction, Square }
 import ./wording
@@ -16,6 +19,10 @@ pub var animation = Motion(@game)
 // A reply to the player's last action, which stands in for the usual status until their next.
 var remark: Text? = none
 
+// The tug that a hint is pointing at, and the plan that the latest hint came from.
+pub var hinted_tug: Direction? = none
+var last_hint: Puzzle? = none
+
 pub live next_number = if @number + 1 < levels.size { some(@number + 1) } else { none }
 pub live verdict = @game.verdict()
 pub live caught = @game.caught()
@@ -24,6 +31,7 @@ pub live status = @remark else wording.describe(@verdict, @caught.size)
 pub fn open_lot(place: Int) {
   @number = place
   @level = levels[place]
+  @last_hint = none
   restart()
   @animation = Motion(@game)
 }
@@ -32,18 +40,20 @@ pub fn animate(seconds: F64) { @animation.follow(@game, seconds) }
 
 pub fn fly_to(spot: Square) {
   if spot == @game.now.spot { return }
-  @remark = none
+  drop_advice()
   @game.hover(spot)
 }
 
 pub fn pull(direction: Direction) {
+  drop_advice()
   (before, held) = (copy @game.now.lot.cars, copy @caught)
-  @remark = if @game.tug(direction) { none } else { wording.nothing_moved(held.size) }
+  if not @game.tug(direction) { @remark = wording.nothing_moved(held.size) }
   stuck = held.filter(i => @game.now.lot.cars[i] == before[i])
   @animation.jolt = Jolt { direction, stuck }
 }
 
 pub fn land() {
+  drop_advice()
   if @game.land() {
     progress.record(@level.title, @game.now.tugs)
   } else {
@@ -52,11 +62,37 @@ pub fn land() {
 }
 
 pub fn undo() {
-  @remark = none
+  drop_advice()
   @game.undo()
 }
 
 pub fn restart() {
-  @remark = none
+  drop_advice()
   @game = Game(@level.puzzle.ship, @level.puzzle.lot)
+}
+
+// Flies the ship to where its next step should be made, and leaves that step to the player.
+pub action give_hint() {
+  skip if running
+
+  @remark = "Our navigator is thinking…"
+  (lot, puzzle, last) = (copy @game.now.lot, copy @level.puzzle, @last_hint else @level.puzzle)
+  found = await worker.run(() => navigator.plan_from(lot, puzzle, last))
+  some(some(hint)) = found else {
+    @remark = "Our navigator sees no way from here. Undo a tug, and ask again."
+    return
+  }
+
+  next = hint.solution.moves.first()
+  @game.hover(next?.spot else hint.solution.landing_spot)
+  @hinted_tug = next?.direction
+  @remark = next.map(move => "Hint: tug {move.direction.name} from here.")
+  @last_hint = hint
+}
+
+// Whatever the player does, anything that was said or is still being worked out is now stale.
+fn drop_advice() {
+  give_hint.stop()
+  @remark = none
+  @hinted_tug = none
 }

@@ -54,6 +54,7 @@ view TugButton(direction: Direction) {
 
   <button
     class="tug"
+    class.hinted={session.hinted_tug == direction}
     aria-label="Tug {direction.name}"
     style.left="{@at.x}px"
     style.top="{@at.y}px"
