@@ -67,6 +67,8 @@ h1 small { display: block; color: white; font-size: 0.45em; font-weight: 700; le
   font-size: 1rem;
 }
 .briefing blockquote small { color: var(--go) }
+.primer { grid-column: 1 / -1; margin: 0; color: var(--dim); font-size: 0.85rem; line-height: 1.6 }
+:is(.primer, .help) strong { color: var(--beam) }
 
 /* The lot */
 
@@ -131,6 +133,8 @@ dialog h3 svg { fill: var(--gold) }
 .lot > span { font-size: 0.8rem }
 .lot .stars { margin-top: auto; font-size: 1rem }
 .lot.current { border-color: var(--beam) }
+.help p { margin-block: 0.7rem; font-size: 0.95rem }
+.help dl { display: block; columns: 9rem 3; column-gap: 2.5rem }
 
 /* On a tall screen the parts are stacked, and the arrows sit in a row under the lot. */
 
@@ -141,7 +145,7 @@ dialog h3 svg { fill: var(--gold) }
   .briefing { gap: 0.4rem; padding: 0.7rem 0.9rem }
   .briefing h2, .briefing dd { font-size: 1.1rem }
   .briefing blockquote { padding: 0.45rem 0.7rem; font-size: 0.85rem }
-  .briefing blockquote small { display: none }
+  .briefing blockquote small, .primer { display: none }
   .stage canvas { height: calc(100% - 3.5rem) }
   .tugs { position: absolute; inset: auto 0.9rem 0; display: flex; gap: 0.5rem }
   .tug { position: static; flex: 1; translate: none; border-radius: var(--radius); box-shadow: none }

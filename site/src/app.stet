@@ -1,27 +1,32 @@
 // Parking for a Starship: a puzzle about clearing a pretzel-shaped space in a mall's parking lot.
 import icons { Icon }
+import ./help { Help }
+import ./keyboard
 import ./panel { Briefing, Helm }
 import ./picker { Picker }
 import ./session
 import ./stage { Stage }
 
 var is_picking = false
+var is_reading_help = false
 
 fn move_on() {
   if session.next_number is some(next) { session.open_lot(next) } else { @is_picking = true }
 }
 
 view Page() {
-  <main class="dark">
+  <main class="dark" on.keydown={keyboard.press(event)}>
     <header>
       <h1><small>"Parking for a "</small>"Starship"</h1>
       <nav class="tools">
         <button on.click={@is_picking = true}><Icon name={icons.layout_grid}/>"Lots"</button>
+        <button on.click={@is_reading_help = true}><Icon name={icons.book_open}/>"Help"</button>
       </nav>
     </header>
     <Briefing/>
     <Stage/>
     <Helm on.next={move_on()}/>
     if @is_picking { <Picker on.close={@is_picking = false}/> }
+    if @is_reading_help { <Help on.close={@is_reading_help = false}/> }
   </main>
 }

@@ -18,6 +18,11 @@ pub view Briefing() {
       <small>"Captain of the {session.game.ship.title}"</small>
       {session.level.message}
     </blockquote>
+    <ol class="primer">
+      <li><strong>"Drag"</strong>" the ship, or use the arrow keys."</li>
+      <li><strong>"Tug"</strong>" with its four arrows, or W A S D."</li>
+      <li><strong>"Land"</strong>" without boxing anyone in."</li>
+    </ol>
   </section>
 }
 

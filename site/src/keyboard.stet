@@ -1,0 +1,40 @@
+// The keys. One list drives both the game and the help, so they can't disagree.
+import widgets/shortcuts { Command }
+import ./rules/grid { Direction }
+import ./session
+
+pub type Order = fly(Direction) | tug(Direction) | land | undo | restart | hint
+
+pub const commands: List<Command<Order>> = [
+  Command { id: :fly(:up), label: "Fly up", keys: "up" },
+  Command { id: :fly(:left), label: "Fly left", keys: "left" },
+  Command { id: :fly(:down), label: "Fly down", keys: "down" },
+  Command { id: :fly(:right), label: "Fly right", keys: "right" },
+  Command { id: :tug(:up), label: "Tug up", keys: "w" },
+  Command { id: :tug(:left), label: "Tug left", keys: "a" },
+  Command { id: :tug(:down), label: "Tug down", keys: "s" },
+  Command { id: :tug(:right), label: "Tug right", keys: "d" },
+  Command { id: :land, label: "Land", keys: "l" },
+  Command { id: :undo, label: "Undo", keys: "z" },
+  Command { id: :restart, label: "Restart", keys: "r" },
+  Command { id: :hint, label: "Hint", keys: "h" },
+]
+
+var listener = shortcuts.Listener()
+
+pub fn press(event: KeyEvent) {
+  order = @listener.press(event, commands) else return
+  if session.game.has_landed and order is not :restart { return }
+
+  // A key that's held a little too long mustn't cost extra tugs.
+  if event.repeat and order is not :fly(_) { return }
+
+  match order {
+    :fly(direction) => session.fly_to(session.game.now.spot.step(direction))
+    :tug(direction) => session.pull(direction)
+    :land => session.land()
+    :undo => session.undo()
+    :restart => session.restart()
+    :hint => session.give_hint()
+  }
+}

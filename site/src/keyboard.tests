@@ -1,0 +1,44 @@
+import test_tabs { css, wait }
+import ./driver { choose, open_game, score, status }
+
+with test_tabs
+
+test "a lot can be played by keys alone" {
+  tab = open_game()
+  choose(tab, "Common Courtesy")
+  for key in ["left", "left"] { tab.press(key) }
+  expect status(tab) == "1 car is under the hull. The ship hangs over the fence."
+  for key in ["w", "z", "s", "right", "right", "l"] { tab.press(key) }
+  expect status(tab) == "Landed in 1 tug, right on par."
+  wait(1s)
+  tab.press("enter")
+  expect tab.is_visible("Lot 4 of 15")
+}
+
+test "after a landing, only the restart key does anything" {
+  tab = open_game()
+  for key in ["w", "l", "s", "z", "h", "left", "l"] { tab.press(key) }
+  expect status(tab) == "Landed in 1 tug, right on par."
+  tab.press("r")
+  expect status(tab) == "2 cars are under the hull." and score(tab) == "0 of 1"
+}
+
+test "keys don't reach the game while the help is open" {
+  tab = open_game()
+  tab.click("Help")
+  tab.press("w")
+  tab.press("escape")
+  expect score(tab) == "0 of 1"
+  tab.press("w")
+  expect score(tab) == "1 of 1"
+}
+
+test "a hint goes when the ship moves, even if it hasn't arrived yet" {
+  tab = open_game()
+  tab.press("h")
+  wait(500ms)
+  expect tab.count(css(".hinted")) == 1
+  for key in ["down", "h", "down"] { tab.press(key) }
+  wait(500ms)
+  expect tab.count(css(".hinted")) == 0 and status(tab) == "The ship hangs over the fence."
+}
