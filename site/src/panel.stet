@@ -7,7 +7,13 @@ import ./wording
 pub view Briefing() {
   <section class="briefing">
     <hgroup>
-      <p>"Lot {session.number + 1} of {levels.size}"</p>
+      <p>
+        if session.number is some(place) {
+          "Lot {place + 1} of {levels.size}"
+        } else {
+          "Daily Special"
+        }
+      </p>
       <h2>{session.level.title}</h2>
     </hgroup>
     <dl>

@@ -1,8 +1,12 @@
 // The dialog for choosing a lot. All of them are open from the start.
+import icons { Icon }
+import locale
+import worker
 import widgets/dialog
 import ./panel { Stars }
 import ./progress
 import ./puzzles/campaign { levels }
+import ./puzzles/daily
 import ./rules/ship { Ship }
 import ./session
 
@@ -36,7 +40,36 @@ pub view Picker(on.close) {
         }
       </div>
     }
+    <DailySpecial on.open={on.close()}/>
   </dialog.Dialog>
+}
+
+view DailySpecial(on.open) {
+  var is_baking = false
+  var has_failed = false
+
+  // A task stops with its view, so a lot that's finished late can't replace one chosen meanwhile.
+  task bake {
+    run while @is_baking
+
+    today = locale.local_date(Clock.now()) else panic("the clock is outside the calendar")
+    baked = await worker.run(() => daily.level_for(today))
+    @has_failed = baked is none
+    if baked is some(level) {
+      session.open_level(level)
+      await on.open()
+    }
+
+    @is_baking = false
+  }
+
+  <button class="daily" aria-busy={@is_baking} on.click={@is_baking = true}>
+    <Icon name={icons.calendar_days}/>
+    if @is_baking { "Baking today's lot…" } else { "Play the Daily Special" }
+  </button>
+  if @has_failed {
+    <p role="alert">"Today's lot couldn't be loaded. Try again when you're online."</p>
+  }
 }
 
 view Silhouette(kind: Ship) {

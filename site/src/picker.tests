@@ -62,3 +62,19 @@ test "saved scores that can't be read don't stop the game" {
   tab.reload()
   expect tab.is_visible("First Contact")
 }
+
+test "the Daily Special is today's, and hints lead to its landing" {
+  tab = open_game()
+  for label in ["Lots", "Play the Daily Special"] { tab.click(label) }
+  wait(500ms)
+  expect tab.is_visible("Daily Special") and tab.is_visible("2027-03-01")
+  for _ in 0..7 {
+    tab.click("Hint")
+    wait(500ms)
+    if tab.count(css(".hinted")) == 0 { break }
+    tab.click(css(".hinted"))
+  }
+
+  tab.click("Land")
+  expect status(tab).ends_with("right on par.")
+}

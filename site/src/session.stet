@@ -10,8 +10,8 @@ import ./rules/game { Game }
 import ./rules/grid { Direction, Square }
 import ./wording
 
-// The lot's place in the campaign, from 0.
-pub var number = progress.first_unfinished()
+// The lot's place in the campaign, from 0. It's none for the Daily Special.
+pub var number: Int? = progress.first_unfinished()
 pub var level: Level = levels[progress.first_unfinished()]
 pub var game = Game(@level.puzzle.ship, @level.puzzle.lot)
 pub var animation = Motion(@game)
@@ -23,14 +23,21 @@ var remark: Text? = none
 pub var hinted_tug: Direction? = none
 var last_hint: Puzzle? = none
 
-pub live next_number = if @number + 1 < levels.size { some(@number + 1) } else { none }
+pub live next_number = if @number is some(place) and place + 1 < levels.size {
+  some(place + 1)
+} else {
+  none
+}
+
 pub live verdict = @game.verdict()
 pub live caught = @game.caught()
 pub live status = @remark else wording.describe(@verdict, @caught.size)
 
-pub fn open_lot(place: Int) {
+pub fn open_lot(place: Int) { open_level(levels[place], place) }
+
+pub fn open_level(chosen: Level, place: Int? = none) {
   @number = place
-  @level = levels[place]
+  @level = chosen
   @last_hint = none
   restart()
   @animation = Motion(@game)
