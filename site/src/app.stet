@@ -5,6 +5,7 @@ import ./keyboard
 import ./panel { Briefing, Helm }
 import ./picker { Picker }
 import ./session
+import ./sounds
 import ./stage { Stage }
 
 var is_picking = false
@@ -21,6 +22,13 @@ view Page() {
       <nav class="tools">
         <button on.click={@is_picking = true}><Icon name={icons.layout_grid}/>"Lots"</button>
         <button on.click={@is_reading_help = true}><Icon name={icons.book_open}/>"Help"</button>
+        <button on.click={sounds.toggle()}>
+          if sounds.is_on {
+            <Icon name={icons.volume_2}/>"Mute"
+          } else {
+            <Icon name={icons.volume_x}/>"Unmute"
+          }
+        </button>
       </nav>
     </header>
     <Briefing/>

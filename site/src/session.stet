@@ -8,6 +8,7 @@ import ./puzzles/level { Level }
 import ./puzzles/navigator
 import ./rules/game { Game }
 import ./rules/grid { Direction, Square }
+import ./sounds
 import ./wording
 
 // The lot's place in the campaign, from 0. It's none for the Daily Special.
@@ -46,15 +47,23 @@ pub fn open_level(chosen: Level, place: Int? = none) {
 pub fn animate(seconds: F64) { @animation.follow(@game, seconds) }
 
 pub fn fly_to(spot: Square) {
-  if spot == @game.now.spot { return }
-  drop_advice()
+  before = @game.now.spot
   @game.hover(spot)
+  if @game.now.spot == before { return }
+  drop_advice()
+  sounds.play(:glide)
 }
 
 pub fn pull(direction: Direction) {
   drop_advice()
   (before, held) = (copy @game.now.lot.cars, copy @caught)
-  if not @game.tug(direction) { @remark = wording.nothing_moved(held.size) }
+  if @game.tug(direction) {
+    sounds.play(:tug)
+  } else {
+    @remark = wording.nothing_moved(held.size)
+    sounds.play(:thud)
+  }
+
   stuck = held.filter(i => @game.now.lot.cars[i] == before[i])
   @animation.jolt = Jolt { direction, stuck }
 }
@@ -63,8 +72,10 @@ pub fn land() {
   drop_advice()
   if @game.land() {
     progress.record(@level.title, @game.now.tugs)
+    sounds.play(:fanfare)
   } else {
     @remark = "Can't land. {wording.describe(@verdict, @caught.size)}"
+    sounds.play(if @verdict is :boxes_in(_) | :on_cars(_) { :honk } else { :thud })
   }
 }
 
