@@ -137,22 +137,38 @@ dialog h3 svg { fill: var(--gold) }
 .help p { margin-block: 0.7rem; font-size: 0.95rem }
 .help dl { display: block; columns: 9rem 3; column-gap: 2.5rem }
 
-/* On a tall screen the parts are stacked, and the arrows sit in a row under the lot. */
+/* A short window has no room for the primer, and a phone needs everything smaller. */
 
-@media (max-aspect-ratio: 1) {
-  main { grid-template: "header" auto "briefing" auto "stage" minmax(20rem, 1fr) "helm" auto / 100% }
+@media (max-height: 40rem) {
+  .primer { display: none }
+}
+
+@media (max-aspect-ratio: 1) or (max-height: 37rem) {
+  main { grid-template-columns: 19rem minmax(0, 1fr) }
   main > header { grid-template-columns: 1fr auto; align-items: center; padding: 0.7rem 0.9rem 0 }
-  h1 { font-size: 1.6rem }
-  .briefing { gap: 0.4rem; padding: 0.7rem 0.9rem }
+  nav.tools svg { display: none }
+  h1 { font-size: 1.5rem }
+  .briefing { gap: 0.4rem; padding: 0.6rem 0.9rem }
   .briefing h2, .briefing dd { font-size: 1.1rem }
   .briefing blockquote { padding: 0.45rem 0.7rem; font-size: 0.85rem }
   .briefing blockquote small, .primer { display: none }
-  .stage canvas { height: calc(100% - 3.5rem) }
-  .tugs { position: absolute; inset: auto 0.9rem 0; display: flex; gap: 0.5rem }
-  .tug { position: static; flex: 1; translate: none; border-radius: var(--radius); box-shadow: none }
-  .helm { gap: 0.5rem; padding: 0.4rem 0.9rem 0.9rem }
+  .helm { gap: 0.4rem; padding: 0.3rem 0.9rem 0.7rem }
   .helm p { align-content: center; font-size: 0.9rem; text-align: center }
   .helm .result { gap: 0 }
   .result .stars { font-size: 1.3rem }
   .land { height: 2.8rem }
+}
+
+/* On a tall screen the parts are stacked, and the arrows sit in a row under the lot. */
+
+@media (max-aspect-ratio: 1) {
+  main { grid-template: "header" auto "briefing" auto "stage" minmax(20rem, 1fr) "helm" auto / 100% }
+  .stage { overflow: visible }
+  .stage canvas { height: calc(100% - 3.5rem) }
+  .tugs { position: absolute; inset: auto 0.9rem 0; display: flex; gap: 0.5rem }
+  .tug { position: static; flex: 1; translate: none; border-radius: var(--radius); box-shadow: none }
+}
+
+@media (prefers-reduced-motion: reduce) {
+  .tug, .tug.hinted, .result .stars { animation: none; transition: none }
 }

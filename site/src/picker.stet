@@ -19,6 +19,7 @@ pub view Picker(on.close) {
       <p class="total">"{@stars} of {3 * levels.size} stars"</p>
       <button on.click={on.close()}>"Close"</button>
     </header>
+    <DailySpecial on.open={on.close()}/>
     for kind in Ship.all {
       <h3><Silhouette kind={kind}/>{kind.title}</h3>
       <div class="lots">
@@ -40,7 +41,6 @@ pub view Picker(on.close) {
         }
       </div>
     }
-    <DailySpecial on.open={on.close()}/>
   </dialog.Dialog>
 }
 

@@ -44,7 +44,13 @@ pub fn open_level(chosen: Level, place: Int? = none) {
   @animation = Motion(@game)
 }
 
-pub fn animate(seconds: F64) { @animation.follow(@game, seconds) }
+pub fn animate(seconds: F64) {
+  if Window.matches_media("(prefers-reduced-motion: reduce)") {
+    @animation = motion.at_rest(@game)
+  } else {
+    @animation.follow(@game, seconds)
+  }
+}
 
 pub fn fly_to(spot: Square) {
   before = @game.now.spot

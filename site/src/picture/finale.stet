@@ -4,14 +4,13 @@ import math { tau }
 import ../rules/game { Game }
 import ./camera { Point, middle_of }
 import ./cars
-import ./motion { Motion, ramp }
+import ./motion { Motion, ramp, touchdown }
 import ./pen { Pen, disc, glow, placed }
 import ./pretzel
 import ./scenery
 import ./traffic { Trip }
 
-// These are seconds after the player chooses to land.
-const touchdown = 0.7
+// This is in seconds after the player chooses to land.
 const gate_opens = 1.3
 
 const confetti_colors: List<Text> = ["#6dffb0", "#ffc45e", "#ff7ad1", "#6ed7ff", "#fff8e8"]

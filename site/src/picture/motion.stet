@@ -4,6 +4,9 @@ import ../rules/game { Game }
 import ../rules/grid { Direction }
 import ./camera { Point, corner_of, middle_of_car }
 
+// The seconds that the ship takes to come down.
+pub const touchdown = 0.7
+
 // A tug that has just been made. `stuck` has the cars that it caught but couldn't move.
 pub data Jolt { direction: Direction, stuck: List<Int>, age: F64 = 0.0 }
 
@@ -29,6 +32,12 @@ pub fn Motion.follow(edit self, game: Game, seconds: F64) {
   for i, car in game.now.lot.cars {
     @cars[i] = @cars[i].toward(middle_of_car(car), 1.0 - (-12.0 * seconds).exp())
   }
+}
+
+// A still picture, for people who ask for less motion. It's from just after the ship's arrival, or
+// from the moment that it touches down.
+pub fn at_rest(game: Game) -> Motion {
+  Motion { ..Motion(game), ship: corner_of(game.now.spot), age: 2.0, since_landing: touchdown }
 }
 
 // How much is left of the latest tug's flash, from 1 down to 0.
