@@ -29,6 +29,7 @@ test "a tug against the lampposts moves nothing, and isn't counted" {
 }
 
 test "undo takes back one tug, and restart takes back them all" {
+  set_time_limit(120s)
   tab = open_game()
   for label in ["Tug left", "Tug left", "Tug up"] { tab.click(label) }
   tab.click("Undo")

@@ -102,7 +102,12 @@ pub action give_hint() {
   @remark = "Our navigator is thinking…"
   (lot, puzzle, last) = (copy @game.now.lot, copy @level.puzzle, @last_hint else @level.puzzle)
   found = await worker.run(() => navigator.plan_from(lot, puzzle, last))
-  some(some(hint)) = found else {
+  answer = found else {
+    @remark = "Our navigator couldn't be reached. Try again when you're online."
+    return
+  }
+
+  hint = answer else {
     @remark = "Our navigator sees no way from here. Undo a tug, and ask again."
     return
   }

@@ -29,6 +29,13 @@ live trips = if session.game.has_landed {
   none
 }
 
+// A landing takes the buttons away, so they never hear the pointer leave.
+task forget_aim {
+  restart on session.game.has_landed
+
+  @aim = none
+}
+
 pub view Stage() {
   <div class="stage">
     <canvas

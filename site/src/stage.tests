@@ -1,5 +1,7 @@
 import test_tabs { css, wait }
-import ./driver { badge, choose, drawn_beam, drawn_cars, has_car, open_game, pixel, point, status }
+import ./driver {
+  badge, choose, color, drawn_beam, drawn_cars, has_car, open_game, pixel, point, status,
+}
 
 with test_tabs
 
@@ -91,4 +93,21 @@ test "the four arrows stay apart and in the window when the ship is in a corner"
       expect boxes[..i].all(b => max((a.x - b.x).abs(), (a.y - b.y).abs()) >= a.width)
     }
   }
+}
+
+test "dots mark the squares that lead to the exit, and no others" {
+  tab = open_game()
+  choose(tab, "Common Courtesy")
+  wait(2s)
+  middles = [(0.5, 4.5), (1.5, 3.5), (6.5, 4.5), (0.5, 2.5), (6.5, 1.5)]
+  expect middles.map(((x, y)) => color(tab, x, y).g > 180) == [true, true, true, false, false]
+}
+
+test "a forecast doesn't outlast a landing" {
+  tab = open_game()
+  tab.hover("Tug down")
+  for key in ["w", "l"] { tab.press(key) }
+  tab.click("Play again")
+  wait(1s)
+  expect badge(tab, 2.5, 2.0) == "none"
 }

@@ -4,7 +4,7 @@ import ./level { Level }
 pub const levels: List<Level> = [
   Level(
     title: "First Contact",
-    message: "We come in peace, for the sale. Two cars are in our spot. Tug them up, then land.",
+    message: "We come in peace, for the sale. Two cars are in our spot. Tug them up with an arrow button, then land.",
     ship: :nibbler,
     rows: """
       b......

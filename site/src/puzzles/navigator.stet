@@ -8,7 +8,7 @@ import ./solver { Solution }
 // `last_hint`, so that a run of hints keeps to one plan and can't go round in circles.
 pub fn plan_from(lot: Lot, puzzle: Puzzle, last_hint: Puzzle) -> Puzzle? {
   known = rest_of(puzzle, lot) else rest_of(last_hint, lot)
-  solution = try (known else solver.solve(puzzle.ship, lot, breadth: 20, max_tugs: 8))
+  solution = try (known else solver.solve(puzzle.ship, lot, breadth: 12, max_tugs: 8))
   Puzzle { ship: puzzle.ship, lot, solution }
 }
 
