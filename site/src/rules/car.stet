@@ -31,3 +31,10 @@ pub fn Car.overlaps(self, other: Car) -> Bool {
 pub fn Car.shifted(self, direction: Direction) -> Car {
   Car { ..self, first: @first.step(direction) }
 }
+
+// The rules of the tug lean on `overlaps`, so this says that it means sharing a square.
+pub proof fn overlapping_is_sharing_a_square(a: Car, b: Car, square: Square) {
+  spec corner = Square { x: max(a.first.x, b.first.x), y: max(a.first.y, b.first.y) }
+  claim if a.covers(square) and b.covers(square) { a.overlaps(b) }
+  claim if a.overlaps(b) { a.covers(corner) and b.covers(corner) }
+}

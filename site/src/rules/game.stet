@@ -39,7 +39,13 @@ pub fn Game.hover(edit self, spot: Square) {
 
 // A tug that moves nothing isn't counted, and returns false.
 pub fn Game.tug(edit self, direction: Direction) -> Bool {
-  claim if not @has_landed { @now.lot == tugged(old @now.lot, old @hull(), direction) }
+  claim @has_landed == old @has_landed and @now.spot == old @now.spot
+  claim if @has_landed {
+    not result
+  } else {
+    @now.lot == tugged(old @now.lot, old @hull(), direction)
+  }
+
   claim result == (@now.lot != old @now.lot)
   claim @now.tugs == old @now.tugs + if result { 1 } else { 0 }
 
