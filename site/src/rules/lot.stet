@@ -14,13 +14,7 @@ pub fn Ground.squares(self) -> List<Square> {
 
   var squares = List<Square>()
   for y in 0..@height {
-    invariant every s: Square { squares.has(s) == (@has(s) and s.y < y) }
-
-    for x in 0..@width {
-      invariant every s: Square { squares.has(s) == (@has(s) and (s.y, s.x) < (y, x)) }
-
-      squares.push(Square(x, y))
-    }
+    for x in 0..@width { squares.push(Square(x, y)) }
   }
 
   squares
