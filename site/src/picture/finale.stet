@@ -20,13 +20,14 @@ pub fn draw(pen: Pen, game: Game, trips: [Trip], motion: Motion) {
   time = motion.since_landing
   scenery.draw_surroundings(pen, ground)
   scenery.draw_gate(pen, ground, ramp(time, touchdown, gate_opens))
-  draw_traffic(pen, game, trips, motion)
   placed(pen, motion.ship.x, motion.ship.y, () => {
     descent = ramp(time, 0.0, touchdown)
     pretzel.draw_beam(pen, game.ship, "109 255 176", 0.5 - 0.43 * descent)
     pretzel.draw_ship(pen, game.ship, descent, motion.age)
   })
 
+  // The dough bulges a little past its squares' corners, and mustn't seem to rest on a car.
+  draw_traffic(pen, game, trips, motion)
   scenery.draw_lampposts(pen, ground)
   draw_shoppers(pen, game, time - gate_opens)
   draw_confetti(pen, game, time - touchdown)

@@ -48,7 +48,7 @@ fn trace_edge(pen: Pen, square: Square, side: Direction) {
 // `plumpness` goes from 0, when the dough is pulled thin, to 1.
 pub fn draw_ship(pen: Pen, ship: Ship, plumpness: F64, time: F64) {
   curve = smoothed(bulged(ship.rope().map(middle_of)))
-  thickness = 0.26 + 0.4 * plumpness
+  thickness = 0.26 + 0.32 * plumpness
   pen.line_cap = :round
   pen.line_join = :round
   placed(pen, 0.06, 0.12, () => {
