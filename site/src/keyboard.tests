@@ -42,3 +42,13 @@ test "a hint goes when the ship moves, even if it hasn't arrived yet" {
   wait(500ms)
   expect tab.count(css(".hinted")) == 0 and status(tab) == "The ship hangs over the fence."
 }
+
+test "each key tugs or flies its own way" {
+  tab = open_game()
+  choose(tab, "Food Court")
+  for key in "a w up right right right right d left left left down down l".split(' ') {
+    tab.press(key)
+  }
+
+  expect status(tab) == "Landed in 3 tugs, right on par."
+}

@@ -111,3 +111,11 @@ test "a forecast doesn't outlast a landing" {
   wait(1s)
   expect badge(tab, 2.5, 2.0) == "none"
 }
+
+test "the beam turns green when the ship may land" {
+  tab = open_game()
+  expect color(tab, 1.0, 2.5).g == 215
+  tab.click("Tug up")
+  wait(1s)
+  expect color(tab, 1.0, 2.5).g == 255
+}
