@@ -12,14 +12,19 @@ pub fn plan_from(lot: Lot, puzzle: Puzzle, last_hint: Puzzle) -> Puzzle? {
   Puzzle { ship: puzzle.ship, lot, solution }
 }
 
-// What's left of a puzzle's solution, if that passes through `lot`.
+// What's left of a puzzle's solution, if that passes through `lot`. A generated solution may pass
+// through it twice, and going on from the first time would only lead back here.
 fn rest_of(puzzle: Puzzle, lot: Lot) -> Solution? {
-  var reached = copy puzzle.lot, rest = copy puzzle.solution
-  while reached != lot {
-    if rest.moves.is_empty() { return none }
-    move = rest.moves.remove(0)
-    reached = tugged(reached, puzzle.ship.hull_at(move.spot), move.direction)
+  done = try lots_along(puzzle).find_last_where(reached => reached == lot)
+  Solution { moves: puzzle.solution.moves[done..], landing_spot: puzzle.solution.landing_spot }
+}
+
+// A puzzle's lot as it starts, and after each move of its solution.
+fn lots_along(puzzle: Puzzle) -> List<Lot> {
+  var lots: List<Lot> = [puzzle.lot]
+  for i, move in puzzle.solution.moves {
+    lots.push(tugged(lots[i], puzzle.ship.hull_at(move.spot), move.direction))
   }
 
-  rest
+  lots
 }

@@ -1,6 +1,24 @@
+import time { Date }
 import ../rules/grid { Square }
+import ../rules/plan
 import ../rules/samples { lot_of }
 import ./campaign { levels }
+import ./daily
+import ./level { Level }
+
+// Asks for a hint before every tug, as a player might, and returns the tugs that it took to land.
+fn follow_hints(puzzle: Puzzle, start: Lot) -> Int {
+  var lot = copy start, hint = copy puzzle, seen = Set.of([start.cars])
+  loop {
+    hint = plan_from(lot, puzzle, hint) else panic("the hints ran out")
+    move = hint.solution.moves.first() else break
+    lot = tugged(lot, puzzle.ship.hull_at(move.spot), move.direction)
+    if not seen.add(lot.cars) { panic("the hints went round in a circle") }
+  }
+
+  expect hint.solution.works(puzzle.ship, lot)
+  seen.size - 1
+}
 
 test "on the way to par, the hint is the rest of that solution" {
   puzzle = levels[14].puzzle
@@ -19,4 +37,16 @@ test "after a wrong turn, the hint is a new solution" {
 
 test "a hopeless lot gets no hint" {
   expect plan_from(lot_of("a.. ^--"), levels[0].puzzle, levels[0].puzzle) is none
+}
+
+test "hints skip a detour that comes back to where it began" {
+  steps = "1 1 left, 0 1 right, 1 1 up, 1 1 land"
+  puzzle = Level("Detour", "", :nibbler, plan.write(levels[0].puzzle.lot), steps).puzzle
+  expect puzzle.solution.works(puzzle.ship, puzzle.lot)
+  expect follow_hints(puzzle, puzzle.lot) == 1
+}
+
+test "hints land a Daily Special whose solution has a detour" {
+  puzzle = daily.level_for(Date { year: 2027, month: 1, day: each(3, 19) }).puzzle
+  expect follow_hints(puzzle, puzzle.lot) < puzzle.solution.moves.size
 }
