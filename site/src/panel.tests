@@ -57,3 +57,35 @@ test "following the hints lands the last lot on par" {
   tab.click("Choose a lot")
   expect tab.is_visible("3 of 45 stars")
 }
+
+test "after two wrong turns, the hints keep to one plan until the landing" {
+  set_time_limit(120s)
+  tab = open_game()
+  choose(tab, "A Bigger Bite")
+  for key in ["d", "w"] { tab.press(key) }
+  for direction in "up right down right left left left down".split(' ') {
+    tab.click("Hint")
+    wait(500ms)
+    expect status(tab) == "Hint: tug {direction} from here."
+    tab.click(css(".hinted"))
+  }
+
+  tab.click("Hint")
+  wait(500ms)
+  tab.click("Land")
+  expect status(tab) == "Landed in 10 tugs. It can be done in 2."
+  expect tab.count(css(".result .earned")) == 1
+}
+
+test "a hint that finds no way says so, and finds one again after an undo" {
+  set_time_limit(120s)
+  tab = open_game()
+  choose(tab, "Anchors Aweigh")
+  for key in ["w", "s", "h"] { tab.press(key) }
+  wait(500ms)
+  expect status(tab) == "Our navigator sees no way from here. Undo a tug, and ask again."
+  expect tab.count(css(".hinted")) == 0 and score(tab) == "2 of 2"
+  for key in ["z", "h"] { tab.press(key) }
+  wait(500ms)
+  expect tab.count(css(".hinted")) == 1 and score(tab) == "1 of 2"
+}

@@ -7,6 +7,15 @@ import ./solver { Solution }
 // Finds a way to land from `lot`, and returns it as a puzzle that starts there. Pass that back as
 // `last_hint`, so that a run of hints keeps to one plan and can't go round in circles.
 pub fn plan_from(lot: Lot, puzzle: Puzzle, last_hint: Puzzle) -> Puzzle? {
+  claim if result is some(hint) { identical(hint.lot, lot) and hint.ship == puzzle.ship }
+
+  // Off the puzzle's own solution, making the last hint's tug leads to less of that hint's plan.
+  claim if last_hint.solution.moves.first() is some(move)
+      and lot == tugged(last_hint.lot, last_hint.ship.hull_at(move.spot), move.direction)
+      and not lots_along(puzzle).has(lot) {
+    result is some(hint) and hint.solution.moves.size < last_hint.solution.moves.size
+  }
+
   known = rest_of(puzzle, lot) else rest_of(last_hint, lot)
   solution = try (known else solver.solve(puzzle.ship, lot, breadth: 12, max_tugs: 8))
   Puzzle { ship: puzzle.ship, lot, solution }
@@ -15,16 +24,49 @@ pub fn plan_from(lot: Lot, puzzle: Puzzle, last_hint: Puzzle) -> Puzzle? {
 // What's left of a puzzle's solution, if that passes through `lot`. A generated solution may pass
 // through it twice, and going on from the first time would only lead back here.
 fn rest_of(puzzle: Puzzle, lot: Lot) -> Solution? {
+  claim every done, reached in lots_along(puzzle) {
+    if reached == lot {
+      result is some(rest) and rest.moves.size <= puzzle.solution.moves.size - done
+    }
+  }
+
   done = try lots_along(puzzle).find_last_where(reached => reached == lot)
   Solution { moves: puzzle.solution.moves[done..], landing_spot: puzzle.solution.landing_spot }
 }
 
 // A puzzle's lot as it starts, and after each move of its solution.
 fn lots_along(puzzle: Puzzle) -> List<Lot> {
+  claim result.size == puzzle.solution.moves.size + 1 and result[0] == puzzle.lot
+  claim every i, move in puzzle.solution.moves {
+    result[i + 1] == tugged(result[i], puzzle.ship.hull_at(move.spot), move.direction)
+  }
+
   var lots: List<Lot> = [puzzle.lot]
   for i, move in puzzle.solution.moves {
     lots.push(tugged(lots[i], puzzle.ship.hull_at(move.spot), move.direction))
   }
 
   lots
+}
+
+// Whoever makes a hint's tug gets another hint, with fewer tugs to go. The one exception is a tug
+// that joins the puzzle's own solution, and the hints never leave that again.
+pub proof fn hints_make_progress(
+  lot: Lot,
+  puzzle: Puzzle,
+  last_hint: Puzzle,
+  hint: Puzzle,
+  after: Lot,
+  answer: Puzzle?,
+) {
+  require identical(plan_from(lot, puzzle, last_hint), some(hint))
+  require hint.solution.moves.first() is some(move)
+    and identical(after, tugged(lot, puzzle.ship.hull_at(move.spot), move.direction))
+  require identical(answer, plan_from(after, puzzle, hint))
+
+  spec was_on_par = lots_along(puzzle).has(lot)
+  spec is_on_par = lots_along(puzzle).has(after)
+  claim if was_on_par { is_on_par }
+  claim answer is some(next)
+    and (next.solution.moves.size < hint.solution.moves.size or (is_on_par and not was_on_par))
 }

@@ -50,3 +50,10 @@ test "hints land a Daily Special whose solution has a detour" {
   puzzle = daily.level_for(Date { year: 2027, month: 1, day: each(3, 19) }).puzzle
   expect follow_hints(puzzle, puzzle.lot) < puzzle.solution.moves.size
 }
+
+// A fresh search at every step would say "left" and "right" by turns for ever.
+test "a run of hints keeps to its plan" {
+  puzzle = levels[5].puzzle
+  beam = puzzle.ship.hull_at(Square(1, 1))
+  expect follow_hints(puzzle, tugged(tugged(puzzle.lot, beam, :right), beam, :up)) == 8
+}
