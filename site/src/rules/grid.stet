@@ -28,3 +28,17 @@ pub fn Square.step(self, direction: Direction) -> Square {
 pub fn Square.is_beside(self, other: Square) -> Bool {
   (@x - other.x).abs() + (@y - other.y).abs() == 1
 }
+
+// The rules and their claims share these helpers, so each is pinned here to plain coordinates.
+pub proof fn a_step_is_one_square(from: Square) {
+  claim from.step(:up).x == from.x and from.step(:up).y == from.y - 1
+  claim from.step(:down).x == from.x and from.step(:down).y == from.y + 1
+  claim from.step(:left).x == from.x - 1 and from.step(:left).y == from.y
+  claim from.step(:right).x == from.x + 1 and from.step(:right).y == from.y
+}
+
+pub proof fn being_beside_is_sharing_an_edge(a: Square, b: Square) {
+  spec is_above_or_below = a.x == b.x and (a.y == b.y - 1 or a.y == b.y + 1)
+  spec is_left_or_right = a.y == b.y and (a.x == b.x - 1 or a.x == b.x + 1)
+  claim a.is_beside(b) == (is_above_or_below or is_left_or_right)
+}

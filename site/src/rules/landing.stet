@@ -19,6 +19,12 @@ pub fn is_empty(lot: Lot, square: Square) -> Bool {
     and not lot.cars.any(car => car.covers(square))
 }
 
+// The landing and its claims share `is_empty`, so this says what it means.
+pub proof fn an_empty_square_is_bare_asphalt(lot: Lot, square: Square) {
+  spec has_no_car = every car in lot.cars { not car.stands_on(square.x, square.y) }
+  claim is_empty(lot, square) == (lot.ground.is_asphalt(square) and has_no_car)
+}
+
 // A path starts beside either end of the car, and keeps off lampposts, cars and the ship.
 pub spec fn is_open_path(path: [Square], car: Car, lot: Lot, hull: [Square]) -> Bool {
   path.size > 0

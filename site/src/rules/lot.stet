@@ -9,6 +9,11 @@ pub fn Ground.has(self, square: Square) -> Bool {
   0 <= square.x < @width and 0 <= square.y < @height
 }
 
+// Whether a square is inside the fence and has no lamppost, said apart from `has` and `fits`.
+pub spec fn Ground.is_asphalt(self, square: Square) -> Bool {
+  0 <= square.x < @width and 0 <= square.y < @height and every post in @lampposts { post != square }
+}
+
 pub fn Ground.squares(self) -> List<Square> {
   claim every square: Square { result.has(square) == @has(square) }
 
@@ -90,4 +95,38 @@ pub proof fn no_car_is_ever_dented(lot: Lot, index: Int, square: Square) {
   claim 0 <= square.x < lot.ground.width and 0 <= square.y < lot.ground.height
   claim not lot.ground.lampposts.has(square)
   claim every other in 0..lot.cars.size { other == index or not lot.cars[other].covers(square) }
+}
+
+// The tug and its claims share `hits_obstacle` and `bumps`, so these say what stops a car.
+pub proof fn obstacles_are_the_fence_and_lampposts(lot: Lot, i: Int, direction: Direction) {
+  require 0 <= i < lot.cars.size
+
+  spec moved = lot.cars[i].shifted(direction)
+  claim lot.hits_obstacle(i, direction) == any square: Square {
+    moved.stands_on(square.x, square.y) and not lot.ground.is_asphalt(square)
+  }
+
+  // If any of a car is past the fence, one of its ends is.
+  prove every end in [moved.first, moved.last()] { moved.stands_on(end.x, end.y) }
+}
+
+pub proof fn bumping_is_entering_another_car(lot: Lot, i: Int, j: Int, direction: Direction) {
+  require 0 <= i < lot.cars.size and 0 <= j < lot.cars.size
+
+  spec moved = lot.cars[i].shifted(direction)
+  spec other = lot.cars[j]
+  claim lot.bumps(i, j, direction)
+    == (i != j and any square: Square {
+      moved.stands_on(square.x, square.y) and other.stands_on(square.x, square.y)
+    })
+
+  // If they share any square, they share this one.
+  spec corner = Square {
+    x: max(moved.first.x, other.first.x),
+    y: max(moved.first.y, other.first.y),
+  }
+
+  prove if moved.overlaps(other) {
+    moved.stands_on(corner.x, corner.y) and other.stands_on(corner.x, corner.y)
+  }
 }

@@ -6,6 +6,11 @@ import ./reach
 
 pub fn is_caught(car: Car, beam: [Square]) -> Bool { beam.any(square => car.covers(square)) }
 
+// The tug and its claims share `is_caught`, so this says that any one of a car's squares will do.
+pub proof fn one_square_catches_a_car(car: Car, beam: [Square]) {
+  claim is_caught(car, beam) == any square in beam { car.stands_on(square.x, square.y) }
+}
+
 // Says of each car whether it's up against the fence, a lamppost or another car that's stuck.
 pub fn stuck_cars(lot: Lot, direction: Direction) -> List<Bool> {
   claim result.size == lot.cars.size
