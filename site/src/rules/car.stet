@@ -41,6 +41,10 @@ pub spec fn Car.stands_on(self, x: Int, y: Int) -> Bool {
   }
 }
 
+pub spec fn Car.is_under(self, hull: [Square]) -> Bool {
+  any square in hull { @stands_on(square.x, square.y) }
+}
+
 pub proof fn a_car_is_a_row_of_squares(car: Car, square: Square) {
   spec last = car.last()
   claim car.covers(square) == car.stands_on(square.x, square.y)

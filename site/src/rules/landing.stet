@@ -2,7 +2,7 @@
 import ./car { Car }
 import ./grid { Square }
 import ./lot { Lot }
-import ./roads { Roads }
+import ./roads { Roads, is_route }
 import ./tug { is_caught }
 
 // Only the first of these that applies is given. Cars are named by their place in the lot's list.
@@ -46,6 +46,31 @@ pub spec fn may_land(lot: Lot, hull: [Square]) -> Bool {
 pub fn judge(lot: Lot, hull: [Square]) -> Verdict {
   claim (result is :clear) == may_land(lot, hull)
 
+  // A refusal gives the first reason that applies, and names just what's in the way, once each.
+  spec is_inside = every square in hull {
+    0 <= square.x < lot.ground.width and 0 <= square.y < lot.ground.height
+  }
+
+  spec is_on_asphalt = every square in hull { lot.ground.is_asphalt(square) }
+  claim (result is :over_the_fence) == not is_inside
+  claim if result is :on_lampposts(posts) {
+    posts.size > 0 and posts == lot.ground.lampposts.filter(post => hull.has(post))
+  }
+
+  claim if result is :on_cars(named) {
+    is_on_asphalt
+      and lot.names_cars_once(named)
+      and every i, car in lot.cars { named.has(i) == car.is_under(hull) }
+  }
+
+  claim if result is :boxes_in(named) {
+    every square in hull { is_empty(lot, square) }
+      and lot.names_cars_once(named)
+      and every i, car in lot.cars { named.has(i) == not can_leave(car, lot, hull) }
+  }
+
+  claim if result is :on_cars(named) | :boxes_in(named) { named.size > 0 }
+
   if not hull.all(square => lot.ground.has(square)) { return :over_the_fence }
   lampposts = lot.ground.lampposts.filter(post => hull.has(post))
   if not lampposts.is_empty() { return :on_lampposts(lampposts) }
@@ -58,11 +83,38 @@ pub fn judge(lot: Lot, hull: [Square]) -> Verdict {
 }
 
 pub fn boxed_in(lot: Lot, hull: [Square]) -> List<Int> {
-  claim every i in result { 0 <= i < lot.cars.size }
+  claim lot.names_cars_once(result)
   claim every i, car in lot.cars { result.has(i) == not can_leave(car, lot, hull) }
 
   roads = roads_around(lot, hull)
+  prove every car in lot.cars { can_leave(car, lot, hull) == has_way_out(car, roads) } by {
+    paths_are_routes(car, lot, hull, roads)
+  }
+
   lot.cars_where(car => way_out(car, roads) is none)
+}
+
+spec fn is_way_out(route: [Square], car: Car, roads: Roads) -> Bool {
+  is_route(route, roads.open, roads.exit)
+    and (route[0].is_beside(car.first) or route[0].is_beside(car.last()))
+}
+
+spec fn has_way_out(car: Car, roads: Roads) -> Bool {
+  car.covers(roads.exit) or any route: List<Square> { is_way_out(route, car, roads) }
+}
+
+// The rule speaks of paths through a lot, and the search of routes over its open squares.
+proof fn paths_are_routes(car: Car, lot: Lot, hull: [Square], roads: Roads) {
+  require roads.exit == lot.ground.exit
+  require every square: Square {
+    roads.open.has(square) == (is_empty(lot, square) and not hull.has(square))
+  }
+
+  claim can_leave(car, lot, hull) == has_way_out(car, roads)
+
+  prove every path: List<Square> {
+    is_open_path(path, car, lot, hull) == is_way_out(path, car, roads)
+  }
 }
 
 pub fn roads_around(lot: Lot, hull: [Square]) -> Roads {
@@ -77,6 +129,9 @@ pub fn roads_around(lot: Lot, hull: [Square]) -> Roads {
 
 // A car that stands at the gate needs no squares to get there.
 pub fn way_out(car: Car, roads: Roads) -> List<Square>? {
+  claim (result is not none) == has_way_out(car, roads)
+  claim if result is some(route) and not car.covers(roads.exit) { is_way_out(route, car, roads) }
+
   if car.covers(roads.exit) { return some([]) }
   roads.route_from([car.first, car.last()])
 }

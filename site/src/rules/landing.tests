@@ -65,3 +65,23 @@ test "the cars that are boxed in agree with a flood from each car" (seed: u32) {
   trapped = boxed_in(lot, hull)
   for i, car in lot.cars { expect trapped.has(i) == not floods_to_exit(car, lot, hull) }
 }
+
+test "a refusal gives the first reason, and names all that it applies to" {
+  rows = "a*b* cc.. ...d ^---"
+  top_row: List<(Int, Int)> = [(0, 0), (1, 0), (2, 0), (3, 0)]
+  expect verdict(rows, top_row + [(4, 0)]) == :over_the_fence
+  expect verdict(rows, top_row + top_row) == :on_lampposts([Square(1, 0), Square(3, 0)])
+  expect verdict(rows, [(3, 2), (0, 1), (1, 1), (3, 2)]) == :on_cars([2, 3])
+}
+
+test "a square gets a dot just when a small car could drive out from it" (seed: u32) {
+  var rng = random.new(seed)
+  lot = random_lot(edit rng)
+  hull = List.filled_by(3, _ => random_square(edit rng))
+  walls = lot.cars.flat_map(squares_of) + lot.ground.lampposts + hull
+  dotted = roads_around(lot, hull).connected()
+  for square in lot.ground.squares() {
+    small_car = Car { first: square, length: 1, is_vertical: false }
+    expect dotted.has(square) == (not walls.has(square) and floods_to_exit(small_car, lot, hull))
+  }
+}

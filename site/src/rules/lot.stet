@@ -45,14 +45,22 @@ pub fn Lot.park(edit self, car: Car) -> Bool {
   true
 }
 
+// Whether each of some numbers is a car's place, and none is there twice.
+pub spec fn Lot.names_cars_once(self, places: [Int]) -> Bool {
+  every place in places { 0 <= place < @cars.size }
+    and every i in 1..places.size { places[i - 1] < places[i] }
+}
+
 // The places in `cars` of those that pass a test.
 pub fn Lot.cars_where(self, is_wanted: pure fn(Car) -> Bool) -> List<Int> {
+  claim @names_cars_once(result)
   claim every i: Int {
     result.has(i) == (0 <= i < @cars.size and is_wanted(@cars[i]))
   }
 
   var found = List<Int>()
   for at, car in @cars {
+    invariant every i in 1..found.size { found[i - 1] < found[i] }
     invariant every i: Int { found.has(i) == (0 <= i < at and is_wanted(@cars[i])) }
 
     if is_wanted(car) { found.push(at) }

@@ -4,11 +4,10 @@ import ./grid { Direction, Square }
 import ./lot { Lot }
 import ./reach
 
-pub fn is_caught(car: Car, beam: [Square]) -> Bool { beam.any(square => car.covers(square)) }
+pub fn is_caught(car: Car, beam: [Square]) -> Bool {
+  claim result == car.is_under(beam)
 
-// The tug and its claims share `is_caught`, so this says that any one of a car's squares will do.
-pub proof fn one_square_catches_a_car(car: Car, beam: [Square]) {
-  claim is_caught(car, beam) == any square in beam { car.stands_on(square.x, square.y) }
+  beam.any(square => car.covers(square))
 }
 
 // Says of each car whether it's up against the fence, a lamppost or another car that's stuck.
