@@ -36,13 +36,28 @@ pub fn Ship.rope(self) -> [Square] {
 
 // A ship's spot is the top left corner of the box around it.
 pub fn Ship.hull_at(self, spot: Square) -> List<Square> {
+  claim result.size == @rope().size
+  claim every i, square in @rope() {
+    result[i].x - spot.x == square.x and result[i].y - spot.y == square.y
+  }
+
   @rope().map(square => Square(spot.x + square.x, spot.y + square.y))
 }
 
 // The ship may hang over the fence as far as it likes, so long as some of its box is over the lot.
 pub fn Ship.nearest_spot(self, wanted: Square, ground: Ground) -> Square {
+  claim is_nearest_overlap(result.x, wanted.x, @width, ground.width)
+  claim is_nearest_overlap(result.y, wanted.y, @height, ground.height)
+
   Square(
     wanted.x.clamp(1 - @width, ground.width - 1),
     wanted.y.clamp(1 - @height, ground.height - 1),
   )
+}
+
+// Along one axis, a ship at `found` overlaps the lot, and no other such place is nearer `wanted`.
+spec fn is_nearest_overlap(found: Int, wanted: Int, ship_size: Int, lot_size: Int) -> Bool {
+  -ship_size < found < lot_size and every other: Int {
+    if -ship_size < other < lot_size { (found - wanted).abs() <= (other - wanted).abs() }
+  }
 }
