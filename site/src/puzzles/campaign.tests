@@ -13,3 +13,18 @@ test "par earns three stars, and up to three more tugs earn two" {
   expect level.par() == 2
   expect [1, 2, 3, 5, 6, 99].map(tugs => level.stars_for(tugs)) == [3, 3, 2, 2, 1, 1]
 }
+
+// Scores are saved by title, so a new title would lose a lot's stars, and a new par would change
+// them.
+test "every lot keeps its title and its par" {
+  expect levels.map(level => "{level.title} {level.par()}") == [
+    "First Contact 1", "Elbow Room 2", "Common Courtesy 1", "Anchors Aweigh 2", "Lunch Rush 3",
+    "A Bigger Bite 2", "Food Court 3", "Matinee 3", "Double Coupons 4", "The Long Way Round 5",
+    "Mother Is Coming 3", "Returns Desk 3", "Valet Service 4", "Late-Night Shopping 5",
+    "Black Hole Friday 5",
+  ]
+}
+
+test "no two lots share a title, and so a score" {
+  expect Set.of(levels.map(level => level.title)).size == levels.size
+}

@@ -31,5 +31,9 @@ fn parse_solution(steps: Str) -> Solution? {
 pub fn Level.par(self) -> Int { @puzzle.solution.moves.size }
 
 pub fn Level.stars_for(self, tugs: Int) -> Int {
+  spec over_par = tugs - @puzzle.solution.moves.size
+  claim 1 <= result <= 3
+  claim (result == 3) == (over_par <= 0) and (result == 1) == (over_par > 3)
+
   if tugs <= @par() { 3 } else if tugs <= @par() + 3 { 2 } else { 1 }
 }

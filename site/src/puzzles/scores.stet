@@ -14,10 +14,18 @@ pub fn Scores.record(edit self, title: Str, tugs: Int) {
     @fewest_tugs.get(other) is some(now) and now <= best
   }
 
+  // No other lot's score is improved or made up.
+  claim every other, best in @fewest_tugs {
+    other == title or (old @fewest_tugs).get(other) == best
+  }
+
   @fewest_tugs[title] = min(tugs, @fewest_tugs.get(title) else tugs)
 }
 
 pub fn Scores.stars(self, level: Level) -> Int {
+  claim result
+    == if @fewest_tugs.get(level.title) is some(best) { level.stars_for(best) } else { 0 }
+
   tugs = @fewest_tugs.get(level.title) else return 0
   level.stars_for(tugs)
 }

@@ -1,0 +1,25 @@
+import test_tabs { css }
+import ./driver { open_game, status }
+
+with test_tabs
+
+test "each saved score gives stars to its own lot, and play begins at the first without any" {
+  tab = open_game()
+  scores = `"First Contact":5,"Elbow Room":5,"Anchors Aweigh":2,"2027-03-01":1`
+  tab.store(:local, "scores", `{"fewest_tugs":{` + scores + `}}`)
+  tab.reload()
+  expect tab.is_visible("Lot 3 of 15")
+  tab.click("Lots")
+  stars = [1, 2, 3, 4, 5].map(n => tab.count(css(".lot:nth-child({n}) .earned")))
+  expect stars == [1, 2, 0, 3, 0] and tab.texts(css(".total")) == ["6 of 45 stars"]
+}
+
+test "two tabs that play at once keep each other's best scores" {
+  set_time_limit(120s)
+  (first, second) = (open_game(), open_game())
+  for label in ["Tug left", "Tug up"] { first.click(label) }
+  for label in ["Tug up", "Land", "Next lot", "Tug up", "Tug right", "Land"] { second.click(label) }
+  first.click("Land")
+  expect status(first) == "Landed in 2 tugs. It can be done in 1."
+  expect first.stored(:local, "scores") == `{"fewest_tugs":{"First Contact":1,"Elbow Room":2}}`
+}
