@@ -10,7 +10,13 @@ pub fn open_game() -> BrowserTab {
   tab
 }
 
-// In that window, a lot of 7 by 5 has squares of 80 pixels.
+// Sizes the window so that a larger lot's squares are where `pixel` looks for them.
+pub fn fit_window(tab: BrowserTab, columns: Int, rows: Int) {
+  tab.resize(440 + 80 * columns, 256 + 80 * rows)
+  wait(2s)
+}
+
+// In the first window, a lot of 7 by 5 has squares of 80 pixels.
 pub fn pixel(x: F64, y: F64) -> (F64, F64) { (52.0 + x * 80.0, 152.0 + y * 80.0) }
 
 pub fn color(tab: BrowserTab, x: F64, y: F64) -> TestColor {
@@ -19,7 +25,7 @@ pub fn color(tab: BrowserTab, x: F64, y: F64) -> TestColor {
 }
 
 // Paint is brighter than the asphalt or the beam, and less yellow than dough or salt.
-fn is_paint(shade: TestColor) -> Bool { max(shade.r, shade.b) > 170 and shade.b > shade.g - 12 }
+pub fn is_paint(shade: TestColor) -> Bool { max(shade.r, shade.b) > 170 and shade.b > shade.g - 12 }
 
 // A square's middle may be a window or under the cockpit, so this looks toward its corners.
 pub fn has_car(tab: BrowserTab, x: F64, y: F64) -> Bool {
@@ -28,40 +34,40 @@ pub fn has_car(tab: BrowserTab, x: F64, y: F64) -> Bool {
   )
 }
 
-// Reads a lot of 7 by 5 off the canvas, with a `#` for each square that has a car's paint.
-pub fn drawn_cars(tab: BrowserTab) -> Text {
-  var rows = List<Text>()
-  for y in 0..5 {
-    var row = ""
-    for x in 0..7 {
-      row.add(if has_car(tab, F64(x), F64(y)) { "#" } else { "." })
+// Writes a lot's rows with a `#` for each square that passes a test, given its top left corner.
+pub fn map_of(columns: Size, rows: Size, is_marked: fn(F64, F64) -> Bool) -> Text {
+  var lines = List<Text>()
+  for y in 0..rows {
+    var line = ""
+    for x in 0..columns {
+      line.add(if is_marked(F64(x), F64(y)) { "#" } else { "." })
     }
 
-    rows.push(row)
+    lines.push(line)
   }
 
-  rows.join(" ")
+  lines.join(" ")
+}
+
+// Reads the squares that have a car's paint off the canvas.
+pub fn drawn_cars(tab: BrowserTab, columns: Size = 7, rows: Size = 5) -> Text {
+  map_of(columns, rows, (x, y) => has_car(tab, x, y))
 }
 
 // Reads the beam off the canvas. Along each row, every bright edge leads into it or out of it.
-pub fn drawn_beam(tab: BrowserTab) -> Text {
-  var rows = List<Text>()
-  for y in 0..5 {
-    var row = "", is_inside = false
-    for x in 0..7 {
-      // The ship may hide one part of an edge.
-      if [0.25, 0.75].any(part => color(tab, F64(x), F64(y) + part).g > 200) {
-        is_inside = not is_inside
-      }
+pub fn drawn_beam(tab: BrowserTab, columns: Size = 7, rows: Size = 5) -> Text {
+  var is_inside = false
+  map_of(columns, rows, (x, y) => {
+    if x == 0.0 { is_inside = false }
 
-      row.add(if is_inside { "#" } else { "." })
-    }
-
-    rows.push(row)
-  }
-
-  rows.join(" ")
+    // The ship may hide one part of an edge.
+    if [0.25, 0.75].any(part => is_outline(color(tab, x, y + part))) { is_inside = not is_inside }
+    is_inside
+  })
 }
+
+// The outline is bright blue or green, and has less red than a pale car.
+fn is_outline(shade: TestColor) -> Bool { shade.g > 200 and shade.r < 130 }
 
 pub fn point(tab: BrowserTab, x: F64, y: F64) {
   (left, top) = pixel(x, y)
