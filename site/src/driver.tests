@@ -27,11 +27,14 @@ pub fn color(tab: BrowserTab, x: F64, y: F64) -> TestColor {
 // Paint is brighter than the asphalt or the beam, and less yellow than dough or salt.
 pub fn is_paint(shade: TestColor) -> Bool { max(shade.r, shade.b) > 170 and shade.b > shade.g - 12 }
 
-// A square's middle may be a window or under the cockpit, so this looks toward its corners.
+// A square's middle may be a window or under the cockpit, so this looks toward its corners. It
+// also looks between two, since the rope hides all four where it crosses itself.
 pub fn has_car(tab: BrowserTab, x: F64, y: F64) -> Bool {
-  [(0.25, 0.79), (0.75, 0.21), (0.25, 0.21), (0.75, 0.79)].any(
-    ((dx, dy)) => is_paint(color(tab, x + dx, y + dy))
-  )
+  points = [(0.25, 0.79), (0.75, 0.21), (0.25, 0.21), (0.75, 0.79), (0.5, 0.21)]
+  has_paint = points.any(((dx, dy)) => is_paint(color(tab, x + dx, y + dy)))
+
+  // The warning on a lamppost is as bright as paint.
+  has_paint and badge(tab, x + 0.75, y + 0.75) == "none"
 }
 
 // Writes a lot's rows with a `#` for each square that passes a test, given its top left corner.

@@ -1,9 +1,10 @@
-import test_tabs { BrowserTab, css, wait }
+import test_tabs { BrowserTab, TestColor, css, wait }
 import ../driver {
-  choose, color, drawn_beam, drawn_cars, fit_window, is_paint, map_of, open_game, point,
+  badge, choose, color, drawn_beam, drawn_cars, fit_window, is_paint, map_of, open_game, point,
 }
 import ../puzzles/campaign { levels }
 import ../rules/car { Car }
+import ../rules/lot { Lot }
 
 with test_tabs
 
@@ -51,4 +52,124 @@ test "every lot's cars, lampposts and gate are drawn where the rules have them" 
   for x in 0..ground.width {
     expect has_gate(tab, x, ground.height) == (x == ground.exit.x)
   }
+}
+
+// Dough is the only brown in a lot.
+fn is_dough(shade: TestColor) -> Bool { shade.g > shade.b + 35 and 10 * shade.g < 8 * shade.r }
+
+// The rope needn't pass through a square's very middle.
+fn has_dough(tab: BrowserTab, x: F64, y: F64) -> Bool {
+  points = [(0.5, 0.5), (0.2, 0.5), (0.8, 0.5), (0.5, 0.2), (0.5, 0.8)]
+  points.any(((dx, dy)) => is_dough(color(tab, x + dx, y + dy)))
+}
+
+// The beam tints a square's very corners, where no car or halo reaches, more than the outline's
+// glow does. Where the rope crosses itself it hides all four, so this looks between two of them.
+fn is_lit(tab: BrowserTab, x: F64, y: F64) -> Bool {
+  corners = [(0.04, 0.04), (0.96, 0.04), (0.04, 0.96), (0.96, 0.96)]
+  var shades = corners.map(((dx, dy)) => color(tab, x + dx, y + dy))
+  if shades.all(shade => shade.r > shade.g + 20) { shades = [color(tab, x + 0.5, y + 0.04)] }
+  shades.any(shade => shade.g > shade.r + 24)
+}
+
+test "each ship, its beam and its outline have its own shape, and hide no car" {
+  set_time_limit(120s)
+  (title, hull, parked) = each(
+    (
+      "Elbow Room",
+      "....... ..#.##. .#.#.#. ..###.. .......",
+      "....... .#...#. .#...#. ....... #.....#",
+    ),
+    (
+      "Double Coupons",
+      "......... ..#.##... .#.#..#.. .##.#.#.. .#####... .........",
+      "....###.. ..##..##. ##....##. ###...... ......##. ......##.",
+    ),
+    (
+      "Black Hole Friday",
+      ".......... ..##.##... .#..#..#.. .#.#.#.#.. ..#...##.. .#.####... ..........",
+      "#......... .....####. ..####...# ...#.....# ........## .....#.##. ........##",
+    ),
+  )
+
+  (columns, rows) = (hull.cut(' ').0.size, hull.split(' ').list().size)
+  tab = open_game()
+  choose(tab, title)
+  fit_window(tab, columns, rows)
+  expect drawn_beam(tab, columns, rows) == hull
+  expect map_of(columns, rows, (x, y) => is_lit(tab, x, y)) == hull
+  expect map_of(columns, rows, (x, y) => has_dough(tab, x, y)) == hull
+  expect drawn_cars(tab, columns, rows) == parked
+}
+
+// The letters that a lot's plan gives to the cars that pass a test.
+fn letters_where(lot: Lot, is_wanted: fn(Car) -> Bool) -> Text {
+  var found = ""
+  for i, car in lot.cars {
+    if is_wanted(car) { found.add("abcdefghijklm"[i..i + 1]) }
+  }
+
+  found
+}
+
+// The middle of one side of a car, or a point that's `inset` squares in from there.
+fn side_of(car: Car, side: Direction, inset: F64 = 0.0) -> (F64, F64) {
+  (left, top) = (F64(car.first.x), F64(car.first.y))
+  (right, bottom) = (F64(car.last().x + 1), F64(car.last().y + 1))
+  match side {
+    :up => ((left + right) / 2.0, top + inset)
+    :down => ((left + right) / 2.0, bottom - inset)
+    :left => (left + inset, (top + bottom) / 2.0)
+    :right => (right - inset, (top + bottom) / 2.0)
+  }
+}
+
+// The beam has b, c, l and m, so f, h and k are only ever shunted.
+test "a forecast marks the cars that would be shunted too, and crosses only caught cars" {
+  set_time_limit(120s)
+  tab = open_game()
+  choose(tab, "Black Hole Friday")
+  fit_window(tab, 10, 7)
+  forecasts = [
+    (Direction.up, "bclm", ""),
+    (:left, "bcflm", ""),
+    (:right, "bchklm", ""),
+    (:down, "blm", "c"),
+  ]
+
+  for (direction, moving, stuck) in forecasts {
+    tab.hover("Tug {direction.name}")
+    wait(200ms)
+    for (mark, expected) in [("green", moving), ("red", stuck)] {
+      marked = letters_where(levels[14].puzzle.lot, car => {
+        (x, y) = side_of(car, direction)
+        badge(tab, x, y) == mark
+      })
+
+      expect marked == expected
+    }
+  }
+}
+
+// A halo shows along a car's two long sides, of which the ship may hide one.
+fn has_halo(tab: BrowserTab, car: Car, is_its_color: fn(TestColor) -> Bool) -> Bool {
+  sides = if car.is_vertical { [Direction.left, :right] } else { [Direction.up, :down] }
+  sides.any(side => {
+    (x, y) = side_of(car, side, inset: 0.1)
+    is_its_color(color(tab, x, y))
+  })
+}
+
+test "caught cars have a blue halo, and boxed-in cars a red one" {
+  set_time_limit(120s)
+  (place, caught, trapped) = each((14, "bclm", ""), (2, "", "a"))
+  lot = levels[place].puzzle.lot
+  tab = open_game()
+  choose(tab, levels[place].title)
+  fit_window(tab, lot.ground.width, lot.ground.height)
+  expect letters_where(lot, car => has_halo(tab, car, shade => shade.b > 150)) == caught
+  expect letters_where(
+    lot,
+    car => has_halo(tab, car, shade => shade.r > 2 * shade.g and shade.b > shade.g),
+  ) == trapped
 }
