@@ -1,44 +1,16 @@
-import test_tabs { BrowserTab, TestColor, css, wait }
-import ../driver {
-  badge, choose, color, drawn_beam, drawn_cars, fit_window, is_paint, map_of, open_game, point,
-}
+import test_tabs { BrowserTab, TestColor, wait }
+import ../driver { badge, choose, color, drawn_beam, drawn_cars, fit_window, map_of, open_game }
 import ../puzzles/campaign { levels }
 import ../rules/car { Car }
 import ../rules/lot { Lot }
+import ./reader { expect_drawn, has_dough }
 
 with test_tabs
-
-// A lamp is all but white, and has the dark cap of its post just above it.
-fn has_lamppost(tab: BrowserTab, x: F64, y: F64) -> Bool {
-  lamp = color(tab, x + 0.5, y + 0.28)
-  lamp.r > 250 and lamp.g > 240 and color(tab, x + 0.5, y + 0.15).r < 60
-}
-
-// The barrier's second stripe is red.
-fn has_gate(tab: BrowserTab, column: Int, rows: Int) -> Bool {
-  stripe = color(tab, F64(column) + 0.3, F64(rows) + 0.1)
-  stripe.r > 230 and stripe.g < 110
-}
-
-// Finds each car from its top left end. Paint runs up to a square's edge only inside a car.
-fn read_cars(tab: BrowserTab, squares: [Square]) -> List<Car> {
-  var found = List<Car>()
-  for first in squares {
-    (x, y) = (F64(first.x), F64(first.y))
-    if found.any(car => car.covers(first)) or not driver.has_car(tab, x, y) { continue }
-    var width = 1, height = 1
-    while is_paint(color(tab, x + F64(width), y + 0.5)) { width += 1 }
-    while is_paint(color(tab, x + 0.5, y + F64(height))) { height += 1 }
-    found.push(Car { first, length: width * height, is_vertical: height > 1 })
-  }
-
-  found
-}
 
 test "every lot's cars, lampposts and gate are drawn where the rules have them" {
   set_time_limit(300s)
   level = levels[each(0..levels.size)]
-  (ground, parked) = (level.puzzle.lot.ground, level.puzzle.lot.cars)
+  ground = level.puzzle.lot.ground
   tab = open_game()
   choose(tab, level.title)
   for _ in 0..8 {
@@ -46,21 +18,7 @@ test "every lot's cars, lampposts and gate are drawn where the rules have them" 
   }
 
   fit_window(tab, ground.width, ground.height)
-  squares = ground.squares()
-  expect read_cars(tab, squares) == parked.sorted_by(car => (car.first.y, car.first.x))
-  expect squares.filter(at => has_lamppost(tab, F64(at.x), F64(at.y))) == ground.lampposts
-  for x in 0..ground.width {
-    expect has_gate(tab, x, ground.height) == (x == ground.exit.x)
-  }
-}
-
-// Dough is the only brown in a lot.
-fn is_dough(shade: TestColor) -> Bool { shade.g > shade.b + 35 and 10 * shade.g < 8 * shade.r }
-
-// The rope needn't pass through a square's very middle.
-fn has_dough(tab: BrowserTab, x: F64, y: F64) -> Bool {
-  points = [(0.5, 0.5), (0.2, 0.5), (0.8, 0.5), (0.5, 0.2), (0.5, 0.8)]
-  points.any(((dx, dy)) => is_dough(color(tab, x + dx, y + dy)))
+  expect_drawn(tab, level.puzzle.lot)
 }
 
 // The beam tints a square's very corners, where no car or halo reaches, more than the outline's
