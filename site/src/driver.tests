@@ -1,8 +1,9 @@
 // Helpers for the page tests, which find squares on the canvas and read their colors.
 import test_tabs { BrowserTab, TestColor, css, open_blank_tab, wait }
 
-pub fn open_game() -> BrowserTab {
+pub fn open_game(time_zone: Str = "UTC") -> BrowserTab {
   tab = open_blank_tab()
+  tab.set_time_zone(time_zone)
   tab.resize(1000, 656)
   tab.set_frame_rate(10)
   tab.visit("/")
@@ -95,4 +96,11 @@ pub fn badge(tab: BrowserTab, x: F64, y: F64) -> Text {
 pub fn choose(tab: BrowserTab, title: Str) {
   tab.click("Lots")
   tab.click(css(".lot > span", text: title))
+}
+
+// Flies the ship out past the top left corner, where it hides nothing.
+pub fn fly_away(tab: BrowserTab) {
+  for _ in 0..8 {
+    for key in ["up", "left"] { tab.press(key) }
+  }
 }

@@ -1,5 +1,7 @@
 import test_tabs { css, wait }
-import ./driver { badge, choose, open_game, score, status }
+import ./driver { badge, choose, fit_window, fly_away, open_game, score, status }
+import ./picture/reader { expect_drawn }
+import ./rules/samples { lot_of }
 
 with test_tabs
 
@@ -77,4 +79,23 @@ test "the Daily Special is today's, and hints lead to its landing" {
 
   tab.click("Land")
   expect status(tab).ends_with("right on par.")
+}
+
+// The page runs the generator as JavaScript, where daily.tests runs it as native code.
+test "players in different places get the same lot for a date" {
+  set_time_limit(120s)
+  tab = open_game(time_zone: each("Asia/Tokyo", "America/Los_Angeles"))
+  for label in ["Lots", "Play the Daily Special"] { tab.click(label) }
+  wait(500ms)
+  expect tab.is_visible("2027-03-01") and score(tab) == "0 of 6"
+  fly_away(tab)
+  fit_window(tab, 9, 6)
+  expect_drawn(tab, lot_of("......bb. dc..h..*f .cgg....f ...*..*.a .......e. ...i...e. -----^---"))
+}
+
+test "the Daily Special goes by the player's own calendar" {
+  tab = open_game(time_zone: "Pacific/Honolulu")
+  for label in ["Lots", "Play the Daily Special"] { tab.click(label) }
+  wait(500ms)
+  expect tab.is_visible("2027-02-28") and tab.is_visible("Captain of the Nibbler")
 }

@@ -1,9 +1,9 @@
 import test_tabs { wait }
 import ../driver { choose, fit_window, has_car, open_game, status }
-import ../rules/samples { lot_of }
-import ./reader { expect_drawn, has_dough, has_gate }
-import ../rules/ship { Ship }
 import ../rules/grid { Square }
+import ../rules/samples { lot_of }
+import ../rules/ship { Ship }
+import ./reader { expect_drawn, has_dough, has_gate }
 
 with test_tabs
 

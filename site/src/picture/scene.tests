@@ -1,5 +1,7 @@
 import test_tabs { BrowserTab, TestColor, wait }
-import ../driver { badge, choose, color, drawn_beam, drawn_cars, fit_window, map_of, open_game }
+import ../driver {
+  badge, choose, color, drawn_beam, drawn_cars, fit_window, fly_away, map_of, open_game,
+}
 import ../puzzles/campaign { levels }
 import ../rules/car { Car }
 import ../rules/lot { Lot }
@@ -13,10 +15,7 @@ test "every lot's cars, lampposts and gate are drawn where the rules have them" 
   ground = level.puzzle.lot.ground
   tab = open_game()
   choose(tab, level.title)
-  for _ in 0..8 {
-    for key in ["up", "left"] { tab.press(key) }
-  }
-
+  fly_away(tab)
   fit_window(tab, ground.width, ground.height)
   expect_drawn(tab, level.puzzle.lot)
 }

@@ -18,6 +18,8 @@ const lengths: List<Length> = [1, 2, 2, 2, 2, 2, 2, 2, 3, 3]
 
 // The same recipe and seed always give the same puzzle.
 pub fn generate(recipe: Recipe, seed: Int) -> Puzzle {
+  claim result.solution.works(result.ship, result.lot) and result.solution.moves.size >= recipe.tugs
+
   var rng = random.new(seed)
   loop {
     var puzzle = solved_puzzle(recipe, edit rng) else continue
@@ -31,7 +33,11 @@ pub fn generate(recipe: Recipe, seed: Int) -> Puzzle {
       puzzle.solution = shorter
     }
 
-    if puzzle.solution.moves.size >= recipe.tugs { return puzzle }
+    if puzzle.solution.moves.size < recipe.tugs { continue }
+
+    // No test can try every date, so this makes sure that nobody is set a lot with no solution.
+    if not puzzle.solution.works(puzzle.ship, puzzle.lot) { panic("a new lot's solution is wrong") }
+    return puzzle
   }
 }
 
