@@ -52,3 +52,27 @@ test "each key tugs or flies its own way" {
 
   expect status(tab) == "Landed in 3 tugs, right on par."
 }
+
+test "a held key keeps flying, but tugs only once" {
+  tab = open_game()
+  for key in ["a", "down"] {
+    tab.key_down(key)
+    tab.key_repeat(key)
+    tab.key_up(key)
+  }
+
+  expect score(tab) == "1 of 1" and status(tab) == "The ship hangs over the fence."
+}
+
+test "a tug with nothing in the beam says so, and is free" {
+  tab = open_game()
+  for key in ["down", "down", "w"] { tab.press(key) }
+  expect status(tab) == "Nothing moved. There's no car under the hull." and score(tab) == "0 of 1"
+}
+
+test "a hint that's still being worked out doesn't outlast a tug, an undo or a restart" {
+  tab = open_game()
+  for key in ["a", "h", each("a", "z", "r")] { tab.press(key) }
+  wait(500ms)
+  expect tab.count(css(".hinted")) == 0 and status(tab).ends_with("under the hull.")
+}

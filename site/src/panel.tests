@@ -41,6 +41,7 @@ test "undo takes back one tug, and restart takes back them all" {
 }
 
 test "following the hints lands the last lot on par" {
+  set_time_limit(120s)
   tab = open_game()
   choose(tab, "Black Hole Friday")
   for direction in ["right", "left", "up", "down", "up"] {

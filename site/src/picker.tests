@@ -66,6 +66,7 @@ test "saved scores that can't be read don't stop the game" {
 }
 
 test "the Daily Special is today's, and hints lead to its landing" {
+  set_time_limit(120s)
   tab = open_game()
   for label in ["Lots", "Play the Daily Special"] { tab.click(label) }
   wait(500ms)

@@ -119,3 +119,25 @@ test "the beam turns green when the ship may land" {
   wait(1s)
   expect color(tab, 1.0, 2.5).g == 255
 }
+
+test "a touch that's interrupted lets go of the ship" {
+  tab = open_game()
+  (x, y) = pixel(3.5, 2.5)
+  tab.finger_down(css("canvas"), x, y)
+  expect tab.count(css("canvas.dragging")) == 1
+  tab.cancel_touch()
+  expect tab.count(css("canvas.dragging")) == 0
+}
+
+test "on a dense screen, the picture and the pointer still agree" {
+  set_time_limit(120s)
+  tab = open_game()
+  tab.resize(1000, 656, pixel_ratio: 2.0)
+  wait(200ms)
+  point(tab, 2.5, 0.5)
+  tab.pointer_down()
+  tab.pointer_up()
+  wait(1s)
+  expect tab.attribute(css("canvas"), "width") == "1328"
+  expect drawn_beam(tab) == "#.#.#.. .###... ....... ....... ......."
+}
