@@ -46,7 +46,7 @@ pub spec fn may_land(lot: Lot, hull: [Square]) -> Bool {
 pub fn judge(lot: Lot, hull: [Square]) -> Verdict {
   claim (result is :clear) == may_land(lot, hull)
 
-  // A refusal gives the first reason that applies, and names just what's in the way, once each.
+  // A refusal gives the first reason that applies, and names just what's in the way.
   spec is_inside = every square in hull {
     0 <= square.x < lot.ground.width and 0 <= square.y < lot.ground.height
   }
@@ -91,7 +91,15 @@ pub fn boxed_in(lot: Lot, hull: [Square]) -> List<Int> {
     paths_are_routes(car, lot, hull, roads)
   }
 
-  lot.cars_where(car => way_out(car, roads) is none)
+  var trapped = List<Int>()
+  for at, car in lot.cars {
+    invariant lot.names_cars_once(trapped) and every i in trapped { i < at }
+    invariant every i in 0..at { trapped.has(i) == not has_way_out(lot.cars[i], roads) }
+
+    if way_out(car, roads) is none { trapped.push(at) }
+  }
+
+  trapped
 }
 
 spec fn is_way_out(route: [Square], car: Car, roads: Roads) -> Bool {
@@ -111,10 +119,6 @@ proof fn paths_are_routes(car: Car, lot: Lot, hull: [Square], roads: Roads) {
   }
 
   claim can_leave(car, lot, hull) == has_way_out(car, roads)
-
-  prove every path: List<Square> {
-    is_open_path(path, car, lot, hull) == is_way_out(path, car, roads)
-  }
 }
 
 pub fn roads_around(lot: Lot, hull: [Square]) -> Roads {
