@@ -25,27 +25,43 @@ The brief leaves some things open, and these are the choices made here.
 - An open path is a line of empty squares from either end of a car to the exit, with no diagonal steps. Cars can turn any corner. The ship, lampposts and other cars all block a path, even if those cars could leave first. A car that stands on the exit needs no path.
 - The gate is shut until the ship lands, so no car can be tugged out of the lot.
 - The ship may hang over the fence while it tugs. Flying is free, and so is a tug that moves nothing.
-- Par is the shortest solution that a search found, so it may be possible to beat it, above all in the Daily Special. Off that solution, a hint uses a quick search, which can miss a way that exists.
+- Par is the shortest solution that a search found, so it may be possible to beat it, above all in the Daily Special. Off that solution, a hint uses a quick search, which can miss a way that exists. Hints skip any detour in a Daily Special's solution, so on some days they beat par.
+- The Daily Special goes by the player's own calendar, and a date has the same lot everywhere.
+- Undo goes back up to 1,000 tugs, and can't take back a landing.
 
 ## What's proved
 
-These hold for any lot, for calls that return. It isn't proved that the code never panics.
+These hold for any lot, for calls that return. It isn't proved that the code never panics, or that a search ends.
 
-- No car ever shares a square with another car or a lamppost, or leaves the lot.
-- A tug moves exactly the cars that rules 1 to 3 say, each by one square and in one piece, and loses none. It's counted just when it moves something, and flying moves no car.
-- A hovering ship's landing is allowed just when rule 4 holds, so a fair one is never refused. A ship that has landed isn't on any car.
-- Recording a score never drops an earlier one or makes it worse.
+- **Cars.** No car ever shares a square with another car or a lamppost, or leaves the lot.
+- **Tugs.** A tug moves exactly the cars that rules 1 to 3 say, each by one square and in one piece, and loses none. It's counted just when it moves something.
+- **Flying.** The ship goes where it's sent, or to the nearest spot that keeps some of the box around it over the lot. That moves no car and costs no tug.
+- **Landing.** A hovering ship's landing is allowed just when rule 4 holds, so a fair one is never refused. A ship that has landed isn't on any car, and no move changes that game again.
+- **Refusals.** The reason is the first that applies of the fence, lampposts, cars under the hull and boxed-in cars. It names all the lampposts or cars that it applies to, and no others.
+- **Undo.** An undo after a tug brings back the cars, the count and the ship's spot, even if the ship has flown since. Going further back is only tested.
+- **Hints.** Whoever makes a hint's tug gets another hint with fewer tugs to go, apart from at most one switch onto the lot's own solution. So hints can't go round in circles. That a first hint is found, and that the last leaves room to land, are only tested.
+- **Scores.** Recording a score keeps the better of the new and the old for that lot, and changes no other lot's. Par or better earns three stars, up to three more tugs two, and any other landing one.
 
-The proofs take the squares of each car and of each hull as given. Working those out is only tested.
+The words that these rules share with the code, such as a car's squares, "caught", "empty", "beside" and "blocked", are each proved to match a separate definition in plain coordinates.
+
+The proofs stop at the page. None says that it passes the rules the right lot, score or earlier hint, or draws and says what they answer. They also take each ship's shape as given, and the reading of a lot from its text plan.
+
+## What's checked as it runs
+
+Each Daily Special's solution is replayed by the rules before the lot is given out. If it didn't end in a landing, the generator would panic.
 
 ## What's only tested
 
-- Tugs and boxed-in cars agree with slow, separate models on random lots.
-- Each of the fifteen lots can be solved in par. A Daily Special is built backward from a landing, and the tests replay the solutions of a few.
-- Hints, undo, stars and saving.
-- The page: dragging, touch, keys, small screens and what it says. The cars, the beam and the marks are read back from the canvas's pixels, on the smallest lots.
+- Tugs, boxed-in cars and the green dots agree with slow, separate models on random lots, and so does a run of tugs, flights and undos.
+- The ships' shapes, and that each of the fifteen lots can be solved in par.
+- Seven dates are pinned to their Daily Specials, and one is read back from the page in two time zones. No lot repeats in a sample month.
+- Following the hints lands the ship, from the start and after wrong turns, on a few lots.
+- Saving, including two tabs that play at once.
+- The page: dragging, touch, keys, small screens and what it says.
+- The picture, from the canvas's pixels: the cars, lampposts and gate of all fifteen lots, and each ship's dough, beam and outline. Forecasts, halos, warnings and the landing are each read on a lot or two.
+- After each lot's landing, every car's way home keeps off the ship, the lampposts and the parked cars.
 
-No test hears the sounds, and the rest of the artwork was checked by eye.
+No test hears the sounds, or sees what's said when a hint or a Daily Special can't be loaded. The rest of the artwork was checked by eye.
 
 ## The code
 
