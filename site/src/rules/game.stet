@@ -109,6 +109,11 @@ fn last_recorded(take history: undo.History<Position>, take position: Position) 
   if history.undo(edit position) { position } else { none }
 }
 
+// Flying leaves the history alone, so this says that it doesn't change what an undo brings back.
+pub proof fn undo_goes_by_history_alone(game: Game, flown: Position) {
+  claim last_recorded(game.history, flown) == last_recorded(game.history, game.now)
+}
+
 // However the game went, a ship on the ground isn't standing on anyone's car.
 pub proof fn no_car_is_crushed(game: Game) {
   require game.has_landed
