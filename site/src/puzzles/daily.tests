@@ -1,4 +1,6 @@
 import ../rules/samples { rows_of }
+import ./generator { Puzzle }
+import ./solver { Solution }
 
 test "each ship's daily lot can be solved" {
   puzzle = level_for(Date { year: 2027, month: 1, day: each(1, 2, 3) }).puzzle
@@ -26,4 +28,13 @@ test "no two days of a month have the same lot" {
   set_time_limit(120s)
   lots = List.filled_by(31, i => level_for(Date { year: 2027, month: 1, day: i + 1 }).puzzle.lot)
   expect Set.of(lots.map(rows_of)).size == 31
+}
+
+test "par doesn't count a tug that could simply be left out" {
+  level = level_for(Date { year: 2027, month: 1, day: 8 })
+  Puzzle { ship, lot, solution } = level.puzzle
+  for skipped in 0..level.par() {
+    moves = solution.moves[..skipped] + solution.moves[skipped + 1..]
+    expect not Solution { ..solution, moves }.works(ship, lot)
+  }
 }
