@@ -1,4 +1,5 @@
 import ../rules/landing
+import ./padding { expect_every_tug_needed }
 import ./solver
 
 test "every lot can be solved in par, needs a tug, and starts with nobody boxed in" {
@@ -27,4 +28,8 @@ test "every lot keeps its title and its par" {
 
 test "no two lots share a title, and so a score" {
   expect Set.of(levels.map(level => level.title)).size == levels.size
+}
+
+test "every lot's par needs every one of its tugs" {
+  expect_every_tug_needed(levels[each(0..levels.size)].puzzle)
 }

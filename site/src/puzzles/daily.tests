@@ -1,5 +1,6 @@
 import ../rules/samples { rows_of }
 import ./generator { Puzzle }
+import ./padding { expect_every_tug_needed }
 import ./solver { Solution }
 
 test "each ship's daily lot can be solved" {
@@ -37,4 +38,10 @@ test "par doesn't count a tug that could simply be left out" {
     moves = solution.moves[..skipped] + solution.moves[skipped + 1..]
     expect not Solution { ..solution, moves }.works(ship, lot)
   }
+}
+
+test "on any date, par needs every one of its tugs" (days: u16) {
+  set_time_limit(300s)
+  date = Date { year: 2027, month: 1, day: 1 }.plus_days(days) else panic("it's before 2207")
+  expect_every_tug_needed(level_for(date).puzzle)
 }
