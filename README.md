@@ -25,7 +25,7 @@ The brief leaves some things open, and these are the choices made here.
 - An open path is a line of empty squares from either end of a car to the exit, with no diagonal steps. Cars can turn any corner. The ship, lampposts and other cars all block a path, even if those cars could leave first. A car that stands on the exit needs no path.
 - The gate is shut until the ship lands, so no car can be tugged out of the lot.
 - The ship may hang over the fence while it tugs. Flying is free, and so is a tug that moves nothing.
-- Par is the shortest solution that a search found, so it may be possible to beat it, above all in the Daily Special. Off that solution, a hint uses a quick search, which can miss a way that exists. Hints skip any detour in a Daily Special's solution, so on some days they beat par.
+- Par is the shortest solution that a search found, so it may be possible to beat it, above all in the Daily Special. None of its tugs can just be left out. Off that solution, a hint uses a quick search, which can miss a way that exists.
 - The Daily Special goes by the player's own calendar, and a date has the same lot everywhere.
 - Undo goes back up to 1,000 tugs, and can't take back a landing.
 
@@ -54,6 +54,7 @@ Each Daily Special's solution is replayed by the rules before the lot is given o
 
 - Tugs, boxed-in cars and the green dots agree with slow, separate models on random lots, and so does a run of tugs, flights and undos.
 - The ships' shapes, and that each of the fifteen lots can be solved in par.
+- That par needs every one of its tugs, on the fifteen lots and on random dates.
 - Seven dates are pinned to their Daily Specials, and one is read back from the page in two time zones. No lot repeats in a sample month.
 - Following the hints lands the ship, from the start and after wrong turns, on a few lots.
 - Saving, including two tabs that play at once.

@@ -16,12 +16,12 @@ fn special_of(date: Str) -> (Text, Int, Text) {
 
 // If a change alters these, players on the old page and the new one get different lots.
 test special_of {
-  "2027-01-08" => ("Nibbler", 5, "b.....f .aa*..f ....... ed.*cc. g...... -^-----")
-  "2027-01-11" => ("Nibbler", 5, ".....bc ef.*.bc e...*.c ..daa.g ....... -^-----")
+  "2027-01-08" => ("Nibbler", 3, "b.....f .aa*..f ....... ed.*cc. g...... -^-----")
+  "2027-01-11" => ("Nibbler", 3, "....b.e .*....e .d..... .aa..*c ...gffc --^----")
   "2028-02-29" => ("Nibbler", 3, "....... .aa.... .**.b.c egd.... ......f ---^---")
-  "2099-12-31" => ("Nibbler", 5, ".aa.... ..*..b. ...d.b. .*f.e.c ......g --^----")
+  "2099-12-31" => ("Nibbler", 3, ".aa.... ..*..b. ...d.b. .*f.e.c ......g --^----")
   "2027-03-01" => ("Lopside", 6, "......bb. dc..h..*f .cgg....f ...*..*.a .......e. ...i...e. -----^---")
-  "2027-01-10" => ("Mother Dough", 6, ".......hh. iee*...... ..g....... d...*.*... d......... .....aabbj ff.c.....j --------^-")
+  "2027-01-10" => ("Mother Dough", 4, ".......hh. iee*...... ..g....... d...*.*... d......... .....aabbj ff.c.....j --------^-")
   "1969-12-31" => ("Mother Dough", 4, "ii........ c...h...d. e......... j.g....... a.g*...*.. a.*..f..bb .......... -----^----")
 }
 

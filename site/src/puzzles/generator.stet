@@ -33,6 +33,9 @@ pub fn generate(recipe: Recipe, seed: Int) -> Puzzle {
       puzzle.solution = shorter
     }
 
+    // Many of a scramble's tugs clear nothing that matters, and par mustn't count those.
+    puzzle.solution = solver.shortest_within(puzzle.solution.moves, puzzle.ship, puzzle.lot)
+      else panic("a new lot's solution leaves room to land")
     if puzzle.solution.moves.size < recipe.tugs { continue }
 
     // No test can try every date, so this makes sure that nobody is set a lot with no solution.

@@ -21,8 +21,8 @@ pub fn plan_from(lot: Lot, puzzle: Puzzle, last_hint: Puzzle) -> Puzzle? {
   Puzzle { ship: puzzle.ship, lot, solution }
 }
 
-// What's left of a puzzle's solution, if that passes through `lot`. A generated solution may pass
-// through it twice, and going on from the first time would only lead back here.
+// What's left of a puzzle's solution, if that passes through `lot`. If it does so twice, going on
+// from the first time would only lead back here.
 fn rest_of(puzzle: Puzzle, lot: Lot) -> Solution? {
   claim every done, reached in lots_along(puzzle) {
     if reached == lot {

@@ -46,9 +46,9 @@ test "hints skip a detour that comes back to where it began" {
   expect follow_hints(puzzle, puzzle.lot) == 1
 }
 
-test "hints land a Daily Special whose solution has a detour" {
+test "hints land a Daily Special right on par" {
   puzzle = daily.level_for(Date { year: 2027, month: 1, day: each(3, 19) }).puzzle
-  expect follow_hints(puzzle, puzzle.lot) < puzzle.solution.moves.size
+  expect follow_hints(puzzle, puzzle.lot) == puzzle.solution.moves.size
 }
 
 // A fresh search at every step would say "left" and "right" by turns for ever.

@@ -10,7 +10,9 @@ pub fn expect_every_tug_needed(puzzle: Puzzle) {
   for choice in 0..choices {
     var lot = copy puzzle.lot
     for i, move in moves {
-      if (choice >> i) & 1 == 1 { lot = tugged(lot, puzzle.ship.hull_at(move.spot), move.direction) }
+      if (choice >> i) & 1 == 1 {
+        lot = tugged(lot, puzzle.ship.hull_at(move.spot), move.direction)
+      }
     }
 
     spots = lot.ground.squares()

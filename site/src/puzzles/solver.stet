@@ -122,3 +122,19 @@ pub fn Solution.works(self, ship: Ship, start: Lot) -> Bool {
   for move in @moves { lot = tugged(lot, ship.hull_at(move.spot), move.direction) }
   landing.judge(lot, ship.hull_at(@landing_spot)) is :clear
 }
+
+// The shortest solution that's made by leaving out any of some moves, wherever it then lands. This
+// tries every choice of them, so it suits only a few.
+pub fn shortest_within(moves: [Move], ship: Ship, lot: Lot) -> Solution? {
+  room = lot.ground.squares().first_where(spot => landing.judge(lot, ship.hull_at(spot)) is :clear)
+  if room is some(landing_spot) { return Solution { moves: [], landing_spot } }
+
+  var found = List<Solution>()
+  for i, move in moves {
+    after = tugged(lot, ship.hull_at(move.spot), move.direction)
+    rest = shortest_within(moves[i + 1..], ship, after) else continue
+    found.push(Solution { ..rest, moves: [move] + rest.moves })
+  }
+
+  found.min_by(solution => solution.moves.size)
+}
