@@ -141,3 +141,14 @@ test "on a dense screen, the picture and the pointer still agree" {
   expect tab.attribute(css("canvas"), "width") == "1328"
   expect drawn_beam(tab) == "#.#.#.. .###... ....... ....... ......."
 }
+
+test "tabbing to an arrow shows its forecast, until the focus leaves" {
+  tab = open_game()
+  tab.focus("Mute")
+  for _ in 0..2 { tab.press("tab") }
+  wait(200ms)
+  expect tab.is_focused("Tug up") and badge(tab, 2.5, 1.0) == "green"
+  tab.focus("Land")
+  wait(200ms)
+  expect badge(tab, 2.5, 1.0) == "none"
+}
