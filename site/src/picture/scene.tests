@@ -94,8 +94,10 @@ test "a forecast marks the cars that would be shunted too, and crosses only caug
     (:down, "blm", "c"),
   ]
 
+  has_mouse = each(true, false)
   for (direction, moving, stuck) in forecasts {
-    tab.hover("Tug {direction.name}")
+    arrow = "Tug {direction.name}"
+    if has_mouse { tab.hover(arrow) } else { tab.focus(arrow) }
     wait(200ms)
     for (mark, expected) in [("green", moving), ("red", stuck)] {
       marked = letters_where(levels[14].puzzle.lot, car => {
