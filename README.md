@@ -3,7 +3,7 @@
 A puzzle on a canvas. An alien ship shaped like a lopsided pretzel wants to park at the mall, and its tractor beam has the same shape as the space that it needs. There are three ships, fifteen lots, and a Daily Special that's generated from the date.
 
 - **Drag** the ship to hover anywhere, or use the arrow keys.
-- **Tug** with the four arrow buttons, or W, A, S and D. Pointing at a button shows what it would move.
+- **Tug** with the four arrow buttons, or W, A, S and D. Pointing at a button, or tabbing to it, shows what it would move.
 - **Land** (L) when the beam turns green. Fewer tugs earn more stars, and the browser keeps your best.
 - Undo (Z), Restart (R) and Hint (H) cost nothing.
 

@@ -18,7 +18,7 @@ type Grip { pointer: Int, offset: Point }
 
 var grip: Grip? = none
 
-// The tug whose button the pointer is over.
+// The tug whose button the player has pointed at, or tabbed to.
 var aim: Direction? = none
 
 live survey = scene.Survey(session.game)
@@ -67,6 +67,8 @@ view TugButton(direction: Direction) {
     style.top="{@at.y}px"
     on.pointerenter={@aim = direction}
     on.pointerleave={@aim = none}
+    on.focus={@aim = direction}
+    on.blur={@aim = none}
     on.click={
       @aim = none
       session.pull(direction)
