@@ -100,3 +100,11 @@ test "the Daily Special goes by the player's own calendar" {
   wait(500ms)
   expect tab.is_visible("2027-02-28") and tab.is_visible("Captain of the Nibbler")
 }
+
+test "Enter on the lot that's being played goes back to it, with its tugs" {
+  tab = open_game()
+  for label in ["Tug left", "Lots"] { tab.click(label) }
+  wait(1s)
+  tab.press("enter")
+  expect tab.count(css("dialog")) == 0 and score(tab) == "1 of 1"
+}
