@@ -108,3 +108,31 @@ test "Enter on the lot that's being played goes back to it, with its tugs" {
   tab.press("enter")
   expect tab.count(css("dialog")) == 0 and score(tab) == "1 of 1"
 }
+
+test "nothing short of a restart or another lot loses a game's tugs or its undo" {
+  set_time_limit(120s)
+  tab = open_game()
+  lot = each(css(".lot > span", text: "Lunch Rush"), "Play the Daily Special")
+  for target in ["Lots", lot] { tab.click(target) }
+  wait(1s)
+  tab.press("w")
+  errands: List<List<Text>> = [
+    ["Help", "Close"],
+    ["Mute"],
+    ["Hint"],
+    ["Lots", "Close"],
+    ["Lots", lot],
+  ]
+  for errand in errands {
+    for target in errand { tab.click(target) }
+    wait(600ms)
+    expect score(tab).starts_with("1 of ") and tab.is_enabled("Undo")
+  }
+}
+
+test "choosing the lot that has just been landed on starts it afresh" {
+  tab = open_game()
+  for label in ["Tug up", "Land"] { tab.click(label) }
+  choose(tab, "First Contact")
+  expect score(tab) == "0 of 1" and status(tab) == "2 cars are under the hull."
+}
