@@ -36,7 +36,9 @@ pub live status = @remark else wording.describe(@verdict, @caught.size)
 
 pub fn open_lot(place: Int) { open_level(levels[place], place) }
 
+// Choosing the lot that's being played goes back to it, so that its tugs aren't lost.
 pub fn open_level(chosen: Level, place: Int? = none) {
+  if chosen == @level and not @game.has_landed { return }
   @number = place
   @level = chosen
   @last_hint = none
