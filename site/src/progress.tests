@@ -1,4 +1,4 @@
-import test_tabs { css }
+import test_tabs { css, wait }
 import ./driver { open_game, status }
 
 with test_tabs
@@ -22,4 +22,20 @@ test "two tabs that play at once keep each other's best scores" {
   first.click("Land")
   expect status(first) == "Landed in 2 tugs. It can be done in 1."
   expect first.stored(:local, "scores") == `{"fewest_tugs":{"First Contact":1,"Elbow Room":2}}`
+}
+
+test "a landing on the Daily Special can be seen after a reload" {
+  set_time_limit(120s)
+  tab = open_game()
+  for label in ["Lots", "Play the Daily Special"] { tab.click(label) }
+  wait(500ms)
+  for step in 0..=6 {
+    tab.click("Hint")
+    wait(500ms)
+    tab.click(if step < 6 { css(".hinted") } else { "Land" })
+  }
+
+  tab.reload()
+  tab.click("Lots")
+  expect tab.is_visible("Your best today is 6 tugs.")
 }
