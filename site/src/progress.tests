@@ -1,5 +1,6 @@
 import test_tabs { css, wait }
 import ./driver { open_game, status }
+import ./puzzles/campaign { levels }
 
 with test_tabs
 
@@ -38,4 +39,22 @@ test "a landing on the Daily Special can be seen after a reload" {
   tab.reload()
   tab.click("Lots")
   expect tab.is_visible("Your best today is 6 tugs.")
+}
+
+test "every lot that can be chosen shows its own best, and no other's" {
+  set_time_limit(120s)
+  (zone, fewest) = each(("UTC", "7 tugs"), ("Pacific/Honolulu", "1 tug"))
+  tab = open_game(time_zone: zone)
+  tab.click("Lots")
+  expect tab.count(css(".daily-best")) == 0
+
+  var scores = `"2027-02-28":1,"2027-03-01":7,"2027-03-02":4`
+  for i, level in levels { scores.add(",\"{level.title}\":{level.par() + i % 5}") }
+  tab.store(:local, "scores", `{"fewest_tugs":{` + scores + `}}`)
+  for i, level in levels {
+    expect tab.name_of(css(".lot", showing: level.title))
+      .ends_with("{[3, 2, 2, 2, 1][i % 5]} of 3 stars")
+  }
+
+  expect tab.texts(css(".daily-best")) == ["Your best today is {fewest}."]
 }
