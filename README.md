@@ -4,7 +4,7 @@ A puzzle on a canvas. An alien ship shaped like a lopsided pretzel wants to park
 
 - **Drag** the ship to hover anywhere, or use the arrow keys.
 - **Tug** with the four arrow buttons, or W, A, S and D. Pointing at a button, or tabbing to it, shows what it would move.
-- **Land** (L) when the beam turns green. Fewer tugs earn more stars, and the browser keeps your best.
+- **Land** (L) when the beam turns green. Fewer tugs earn more stars, and the browser keeps your best, which Lots shows.
 - Undo (Z), Restart (R) and Hint (H) cost nothing.
 
 It's written in Stet, whose pages are experimental, and it has only been tried in Chromium.

@@ -1,6 +1,7 @@
 // The dialog for choosing a lot. All of them are open from the start.
 import icons { Icon }
 import locale
+import time { Date }
 import worker
 import widgets/dialog
 import ./panel { Stars }
@@ -44,7 +45,12 @@ pub view Picker(on.close) {
   </dialog.Dialog>
 }
 
+fn local_today() -> Date {
+  locale.local_date(Clock.now()) else panic("the clock is outside the calendar")
+}
+
 view DailySpecial(on.open) {
+  var title = daily.title_for(local_today())
   var is_baking = false
   var has_failed = false
 
@@ -52,7 +58,7 @@ view DailySpecial(on.open) {
   task bake {
     run while @is_baking
 
-    today = locale.local_date(Clock.now()) else panic("the clock is outside the calendar")
+    today = local_today()
     baked = await worker.run(() => daily.level_for(today))
     @has_failed = baked is none
     if baked is some(level) {
@@ -67,6 +73,9 @@ view DailySpecial(on.open) {
     <Icon name={icons.calendar_days}/>
     if @is_baking { "Baking today's lot…" } else { "Play the Daily Special" }
   </button>
+  if progress.best.fewest_tugs.get(@title) is some(tugs) {
+    <p class="daily-best">"Your best today is {tugs.with_noun("tug", "tugs")}."</p>
+  }
   if @has_failed {
     <p role="alert">"Today's lot couldn't be loaded. Try again when you're online."</p>
   }

@@ -10,10 +10,13 @@ const recipes: List<Recipe> = [
   Recipe { ship: :mother_dough, width: 10, height: 7, lampposts: 3, cars: 10, tugs: 4 },
 ]
 
+// A lot's best score is saved under its title.
+pub fn title_for(date: Date) -> Text { "{date}" }
+
 pub fn level_for(date: Date) -> Level {
   day = Int(date.day_number())
   Level {
-    title: "{date}",
+    title: title_for(date),
     message: "A fresh lot, baked today. Every ship in the galaxy gets this one, so compare scores.",
     puzzle: generator.generate(recipes[day.floor_mod(recipes.size)], day),
   }
