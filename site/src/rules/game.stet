@@ -44,7 +44,11 @@ pub fn Game.caught(self) -> List<Int> {
   @now.lot.cars_where(car => is_caught(car, beam))
 }
 
-pub fn Game.verdict(self) -> Verdict { landing.judge(@now.lot, @hull()) }
+pub fn Game.verdict(self) -> Verdict {
+  claim result == landing.judge(@now.lot, @ship.hull_at(@now.spot))
+
+  landing.judge(@now.lot, @hull())
+}
 
 pub fn Game.hover(edit self, spot: Square) {
   claim @now.lot == old @now.lot and @now.tugs == old @now.tugs

@@ -83,7 +83,7 @@ fn Roads.nearest_beside(self, ends: [Square]) -> Int? {
   List
     .filled_by(@open.size, i => i)
     .filter(i => @steps[i] is not none and ends.any(end => @open[i].is_beside(end)))
-    .min_by(i => @steps[i] else 0)
+    .min_by(i => @steps[i] else panic("only connected squares are left"))
 }
 
 fn Roads.downhill_from(self, start: Int) -> List<Square> {
