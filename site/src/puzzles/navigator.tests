@@ -1,5 +1,6 @@
+import random
 import time { Date }
-import ../rules/grid { Square }
+import ../rules/grid { Direction, Square }
 import ../rules/plan
 import ../rules/samples { lot_of }
 import ./campaign { levels }
@@ -56,4 +57,15 @@ test "a run of hints keeps to its plan" {
   puzzle = levels[5].puzzle
   beam = puzzle.ship.hull_at(Square(1, 1))
   expect follow_hints(puzzle, tugged(tugged(puzzle.lot, beam, :right), beam, :up)) == 8
+}
+
+// The claims would allow a plan that ends where the ship can't land.
+test "after any tug on any lot, a hint that's found leads to a landing" (seed: u32) {
+  set_time_limit(300s)
+  var rng = random.new(seed)
+  puzzle = levels[rng.below(levels.size)].puzzle
+  along = lots_along(puzzle)
+  beam = puzzle.ship.hull_at(Square(rng.between(-4, 6), rng.between(-2, 4)))
+  lot = tugged(along[rng.below(along.size)], beam, Direction.all[rng.below(4)])
+  if along.has(lot) or plan_from(lot, puzzle, puzzle) is not none { _ = follow_hints(puzzle, lot) }
 }
