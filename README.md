@@ -13,6 +13,12 @@ It's written in Stet, whose pages are experimental, and it has only been tried i
     stet test           # the page tests need Chromium
     stet prove
 
+## Questions for the owner
+
+- **Should an unfinished game be kept?** Only best scores are saved. A reload, another lot or Restart drops the tugs so far without asking, and Undo can't bring them back. Keeping them would take a saved game for each lot.
+- **Should a hint tug back to a known solution?** After one wrong tug on lots 9 to 15, it usually sees no way and says to undo, though a single tug would often lead back. Suggesting that tug would give more hints, but it counts against the player's stars, and an undo doesn't.
+- **Is "an open path" too strict?** A car is boxed in by one that could drive off first, and a bus can't leave by a gap beside its middle. Allowing either would permit more landings, and could lower pars.
+
 ## The rules
 
 1. A car is caught if any of its squares is under the hull. The pretzel's holes aren't hull.
@@ -25,8 +31,9 @@ The brief leaves some things open, and these are the choices made here.
 - An open path is a line of empty squares from either end of a car to the exit, with no diagonal steps. Cars can turn any corner. The ship, lampposts and other cars all block a path, even if those cars could leave first. A car that stands on the exit needs no path.
 - The gate is shut until the ship lands, so no car can be tugged out of the lot.
 - The ship may hang over the fence while it tugs. Flying is free, and so is a tug that moves nothing.
-- Par is the shortest solution that a search found, so it may be possible to beat it, above all in the Daily Special. None of its tugs can just be left out. Off that solution, a hint uses a quick search, which can miss a way that exists.
+- Par is the shortest solution that a search found, so it may be possible to beat it, above all in the Daily Special. None of its tugs can just be left out. Off that solution, a hint uses a quick search, which often misses a way that exists.
 - The Daily Special goes by the player's own calendar, and a date has the same lot everywhere.
+- Choosing the lot that's being played goes back to that game, unless the ship has landed.
 - Undo goes back up to 1,000 tugs, and can't take back a landing.
 
 ## What's proved
@@ -56,8 +63,8 @@ Each Daily Special's solution is replayed by the rules before the lot is given o
 - The ships' shapes, and that each of the fifteen lots can be solved in par.
 - That par needs every one of its tugs, on the fifteen lots and on random dates.
 - Seven dates are pinned to their Daily Specials, and one is read back from the page in two time zones. No lot repeats in a sample month.
-- Following the hints lands the ship, from the start and after wrong turns, on a few lots.
-- Saving, including two tabs that play at once.
+- Following the hints lands the ship, from the start of a few lots, and after a random tug on any of the fifteen if a hint is found.
+- Saving, including two tabs that play at once, and that each lot shows its own best. A browser that's killed may still lose its last minute of scores.
 - The page: dragging, touch, keys, small screens and what it says.
 - The picture, from the canvas's pixels: the cars, lampposts and gate of all fifteen lots, and each ship's dough, beam and outline. Forecasts, halos, warnings and the landing are each read on a lot or two.
 - After each lot's landing, every car's way home keeps off the ship, the lampposts and the parked cars.
