@@ -13,12 +13,6 @@ It's written in Stet, whose pages are experimental, and it has only been tried i
     stet test           # the page tests need Chromium
     stet prove
 
-## Questions for the owner
-
-- **Should an unfinished game be kept?** Only best scores are saved. A reload, another lot or Restart drops the tugs so far without asking, and Undo can't bring them back. Keeping them would take a saved game for each lot.
-- **Should a hint tug back to a known solution?** After one wrong tug on lots 9 to 15, it usually sees no way and says to undo, though a single tug would often lead back. Suggesting that tug would give more hints, but it counts against the player's stars, and an undo doesn't.
-- **Is "an open path" too strict?** A car is boxed in by one that could drive off first, and a bus can't leave by a gap beside its middle. Allowing either would permit more landings, and could lower pars.
-
 ## The rules
 
 1. A car is caught if any of its squares is under the hull. The pretzel's holes aren't hull.
@@ -33,8 +27,25 @@ The brief leaves some things open, and these are the choices made here.
 - The ship may hang over the fence while it tugs. Flying is free, and so is a tug that moves nothing.
 - Par is the shortest solution that a search found, so it may be possible to beat it, above all in the Daily Special. None of its tugs can just be left out. Off that solution, a hint uses a quick search, which often misses a way that exists.
 - The Daily Special goes by the player's own calendar, and a date has the same lot everywhere.
-- Choosing the lot that's being played goes back to that game, unless the ship has landed.
 - Undo goes back up to 1,000 tugs, and can't take back a landing.
+- A hint that finds no way gives the fewest undos that put the cars back on the lot's own solution, or on the plan of the latest hint since the lot was opened. If Undo can't go back that far, it says to restart. It undoes nothing itself.
+
+### Unfinished games
+
+A game is unfinished if it has a counted tug and no landing.
+
+- Each lot keeps its own, and Lots marks it, as in "2 tugs in". Choosing the lot brings back its cars, the ship's spot, the count and every undo.
+- The page opens on the lot that was last open, if its game is unfinished, and otherwise on the first lot that has no landing.
+- Landing, Restart or undoing every tug drops that lot's game, and no other.
+- A Daily Special's game comes back only on its own date. One that's open at midnight plays on.
+- A tab never changes the game that another is showing. On the same lot, the latest change is kept.
+- A kept game that can't be read, or no longer fits its lot, is dropped. If the browser refuses to save, play goes on.
+
+### What must always hold
+
+- A game that comes back is one that the rules reach from that lot's start, in just the number of tugs that it shows.
+- Whoever does as Hint says, from any position, ends by landing.
+- No best score is lost or made worse.
 
 ## What's proved
 
