@@ -23,3 +23,8 @@ test "a bent, broken or overlong car is refused" {
 test "a plan needs even rows and a gate" {
   expect parse(each("", "^", "..\n--", "...\n^-")) is none
 }
+
+test "an unknown mark is refused, in a row or in the fence" {
+  expect parse(each("A..\n.a.\n-^-", "...\n.a.\n-^x")) is none
+  expect parse("...\n.a.\n-^-")?.cars.size == 1
+}
