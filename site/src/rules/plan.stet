@@ -15,6 +15,7 @@ pub fn parse(plan: Str) -> Lot? {
   var rows = plan.lines()
   fence = try rows.pop()
   if rows.is_empty() or rows.any(row => row.size != fence.size) { return none }
+  if not rows.all(is_row) or not is_fence(fence) { return none }
 
   exit = Square(try fence.find('^'), rows.size - 1)
   lampposts = find_all(rows, '*')
@@ -27,6 +28,13 @@ pub fn parse(plan: Str) -> Lot? {
 
   lot
 }
+
+fn is_row(line: Str) -> Bool {
+  line.bytes.all(mark => mark is '.' | '*' or letters.bytes.has(mark))
+}
+
+// A lot has one gate, so a second would be lost.
+fn is_fence(line: Str) -> Bool { line.replace("-", "") == "^" }
 
 fn find_all(rows: [Str], mark: u8) -> List<Square> {
   var found = List<Square>()
