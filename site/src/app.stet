@@ -8,6 +8,8 @@ import ./session
 import ./sounds
 import ./stage { Stage }
 
+with sounds.Speaker = sounds.WebAudio {}
+
 var is_picking = false
 var is_reading_help = false
 

@@ -15,6 +15,21 @@ pub fn toggle() { @muted.set(not @muted.value) }
 
 pub fn play(sound: Sound) {
   if not @is_on { return }
+  Speaker.play(sound)
+}
+
+// This is a port so that a test can listen.
+pub port Speaker {
+  play(sound: Sound)
+}
+
+pub data WebAudio {}
+
+pub WebAudio is Speaker {
+  fn play(self, sound: Sound) { synthesize(sound) }
+}
+
+fn synthesize(sound: Sound) {
   match sound {
     :glide => tone(:sine, 520.0, 600.0, 0.05, volume: 0.03)
     :tug => {
