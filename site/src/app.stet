@@ -1,5 +1,6 @@
 // Parking for a Starship: a puzzle about clearing a pretzel-shaped space in a mall's parking lot.
 import icons { Icon }
+import ./background
 import ./help { Help }
 import ./keyboard
 import ./panel { Briefing, Helm }
@@ -8,6 +9,7 @@ import ./session
 import ./sounds
 import ./stage { Stage }
 
+with background.WorkerScript = background.LeftToBrowser {}
 with sounds.Speaker = sounds.WebAudio {}
 
 var is_picking = false

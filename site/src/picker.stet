@@ -2,8 +2,8 @@
 import icons { Icon }
 import locale
 import time { Date }
-import worker
 import widgets/dialog
+import ./background
 import ./panel { Stars }
 import ./progress
 import ./puzzles/campaign { levels }
@@ -59,7 +59,7 @@ view DailySpecial(on.open) {
     run while @is_baking
 
     today = local_today()
-    baked = await worker.run(() => daily.level_for(today))
+    baked = await background.run(() => daily.level_for(today))
     @has_failed = baked is none
     if baked is some(level) {
       session.open_level(level)

@@ -1,5 +1,5 @@
 // The lot that's being played, and what the player can do to it.
-import worker
+import ./background
 import ./picture/motion { Jolt, Motion }
 import ./progress
 import ./puzzles/campaign { levels }
@@ -103,7 +103,7 @@ pub action give_hint() {
 
   @remark = "Our navigator is thinking…"
   (lot, puzzle, last) = (copy @game.now.lot, copy @level.puzzle, @last_hint else @level.puzzle)
-  found = await worker.run(() => navigator.plan_from(lot, puzzle, last))
+  found = await background.run(() => navigator.plan_from(lot, puzzle, last))
   answer = found else {
     @remark = "Our navigator couldn't be reached. Try again when you're online."
     return
