@@ -86,4 +86,4 @@ No test hears the sounds, or sees what's said when a hint or a Daily Special can
 
 It's all in site/src. rules/ has the rules and their claims. puzzles/ has the lots, the solver, the generator and the scores, and picture/ draws. None of those has vars or views. session.stet has the state of play, and the other files beside it are the page.
 
-The page uses Stet's look, icons, dialog, shortcuts and extra/undo. It leaves out toasts, since every message belongs to the current position and stays in one status line, and tooltips, since they would cover the forecast that an arrow shows.
+The page uses Stet's look, icons, dialog and shortcuts. It leaves out extra/undo, since a kept game needs every tug from the start and a History neither shows its steps nor holds them all, toasts, since every message belongs to the current position and stays in one status line, and tooltips, since they would cover the forecast that an arrow shows.

@@ -1,24 +1,39 @@
 // One attempt at one lot. Everything that a player does to the lot goes through a Game.
-import extra/undo
 import ./grid { Direction, Square }
 import ./landing { Verdict }
 import ./lot { Lot }
 import ./ship { Ship }
 import ./tug { is_caught, tugged }
 
+const max_undos = 1000
+
 pub data Position { lot: Lot, spot: Square, tugs: Int = 0 }
+
+// A counted tug, and the position that it was made in.
+pub data Tug { from: Position, direction: Direction }
 
 pub type Game {
   pub readonly ship: Ship,
   pub readonly now: Position,
   pub readonly has_landed: Bool = false,
-  history: undo.History<Position>,
+  // Every tug that counts, oldest first. Only the last `undos` of them can be taken back.
+  pub readonly history: List<Tug> = [],
+  pub readonly undos: Int = 0,
 }
   claim if @has_landed { landing.may_land(@now.lot, @ship.hull_at(@now.spot)) }
-  claim @history.max_steps == 1000
-  // No move swaps the ship, and a landing is final.
+  claim 0 <= @undos <= min(@history.size, 1000)
+  // The rules lead from the start to where the cars are now, in just the tugs that are counted.
+  claim @now.tugs == @history.size
+  claim every i, made in @history {
+    made.from.tugs == i
+      and @lot_after(i + 1) == tugged(made.from.lot, @ship.hull_at(made.from.spot), made.direction)
+      and @lot_after(i + 1) != made.from.lot
+  }
+  // No move swaps the ship or the start, and a landing is final.
   claim every method {
-    @ship == old @ship and if old @has_landed { identical(self, old self) }
+    @ship == old @ship
+      and @lot_after(0) == old @lot_after(0)
+      and if old @has_landed { identical(self, old self) }
   }
 
 // The ship arrives over the middle of the lot.
@@ -27,7 +42,12 @@ pub fn Game.new(ship: Ship, take lot: Lot) -> Game {
   claim not result.has_landed and not result.can_undo()
 
   spot = Square((lot.ground.width - ship.width) / 2, (lot.ground.height - ship.height) / 2)
-  Game { ship, now: Position { lot, spot }, history: undo.History<Position>.new() }
+  Game { ship, now: Position { lot, spot } }
+}
+
+// The lot as it was when the count stood at `tugs`.
+pub fn Game.lot_after(self, tugs: Int) -> read Lot {
+  if tugs == @history.size { @now.lot } else { @history[tugs].from.lot }
 }
 
 pub fn Game.hull(self) -> List<Square> {
@@ -52,7 +72,9 @@ pub fn Game.verdict(self) -> Verdict {
 
 pub fn Game.hover(edit self, spot: Square) {
   claim @now.lot == old @now.lot and @now.tugs == old @now.tugs
-  claim @has_landed == old @has_landed and identical(@history, old @history)
+  claim @has_landed == old @has_landed
+    and identical(@history, old @history)
+    and @undos == old @undos
   claim @has_landed or @now.spot == @ship.nearest_spot(spot, @now.lot.ground)
 
   if not @has_landed { @now.spot = @ship.nearest_spot(spot, @now.lot.ground) }
@@ -70,7 +92,9 @@ pub fn Game.tug(edit self, direction: Direction) -> Bool {
   claim result == (@now.lot != old @now.lot)
   claim @now.tugs == old @now.tugs + if result { 1 } else { 0 }
   claim if result {
-    @can_undo() and last_recorded(@history, @now) == old @now
+    @can_undo()
+      and @undos == min(old @undos + 1, 1000)
+      and @history == old @history + [Tug { from: old @now, direction }]
   } else {
     identical(self, old self)
   }
@@ -78,7 +102,8 @@ pub fn Game.tug(edit self, direction: Direction) -> Bool {
   if @has_landed { return false }
   lot = tugged(@now.lot, @hull(), direction)
   if lot == @now.lot { return false }
-  @history.record(@now)
+  @history.push(Tug { from: @now, direction })
+  @undos = min(@undos + 1, max_undos)
   @now.lot = lot
   @now.tugs += 1
   true
@@ -94,28 +119,22 @@ pub fn Game.land(edit self) -> Bool {
   true
 }
 
-pub fn Game.can_undo(self) -> Bool { not @has_landed and @history.can_undo() }
+pub fn Game.can_undo(self) -> Bool { not @has_landed and @undos > 0 }
 
 // Takes back the last tug, and returns the ship to where that was made.
 pub fn Game.undo(edit self) {
   claim @has_landed == old @has_landed
   claim if old @can_undo() {
-    old last_recorded(@history, @now) == @now
+    @now == (old @history)[old @now.tugs - 1].from
+      and @history == (old @history)[..@now.tugs]
+      and @undos == old @undos - 1
   } else {
     identical(self, old self)
   }
 
-  if not @has_landed { @history.undo(edit @now) }
-}
-
-// The position that an undo would bring back. A History doesn't show it, so this asks a copy.
-fn last_recorded(take history: undo.History<Position>, take position: Position) -> Position? {
-  if history.undo(edit position) { position } else { none }
-}
-
-// Flying leaves the history alone, so this says that it doesn't change what an undo brings back.
-pub proof fn undo_goes_by_history_alone(game: Game, flown: Position) {
-  claim last_recorded(game.history, flown) == last_recorded(game.history, game.now)
+  if not @can_undo() { return }
+  @now = (@history.pop() else panic("there's a tug for each undo")).from
+  @undos -= 1
 }
 
 // However the game went, a ship on the ground isn't standing on anyone's car.

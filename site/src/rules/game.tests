@@ -89,3 +89,16 @@ test "undo goes back a thousand tugs" {
   while game.can_undo() { game.undo() }
   expect game.now == new_game().now
 }
+
+test "undo goes back no further than a thousand tugs, though the history does" {
+  var game = new_game()
+  for _ in 0..501 {
+    game.hover(Square(1, 0))
+    expect game.tug(:right)
+    game.hover(Square(2, 0))
+    expect game.tug(:left)
+  }
+
+  while game.can_undo() { game.undo() }
+  expect game.now.tugs == 2 and game.history.map(made => made.direction) == [:right, :left]
+}
