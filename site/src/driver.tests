@@ -98,6 +98,14 @@ pub fn choose(tab: BrowserTab, title: Str) {
   tab.click(css(".lot > span", text: title))
 }
 
+// Presses keys that are separated by spaces, and waits for each hint.
+pub fn play(tab: BrowserTab, keys: Str) {
+  for key in keys.split(' ') {
+    tab.press(key)
+    if key == "h" { wait(200ms) }
+  }
+}
+
 // Flies the ship out past the top left corner, where it hides nothing.
 pub fn fly_away(tab: BrowserTab) {
   for _ in 0..8 {

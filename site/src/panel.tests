@@ -1,5 +1,5 @@
 import test_tabs { css, wait }
-import ./driver { choose, drawn_cars, open_game, score, status }
+import ./driver { choose, drawn_cars, open_game, play, score, status }
 
 with test_tabs
 
@@ -84,9 +84,33 @@ test "a hint that finds no way says so, and finds one again after an undo" {
   choose(tab, "Anchors Aweigh")
   for key in ["w", "s", "h"] { tab.press(key) }
   wait(500ms)
-  expect status(tab) == "Our navigator sees no way from here. Undo a tug, and ask again."
+  expect status(tab) == "Our navigator sees no way from here. Undo 2 tugs, and ask again."
   expect tab.count(css(".hinted")) == 0 and score(tab) == "2 of 2"
   for key in ["z", "h"] { tab.press(key) }
   wait(500ms)
   expect tab.count(css(".hinted")) == 1 and score(tab) == "1 of 2"
+}
+
+test "a hint that finds no way says how far it is back to the lot's solution" {
+  set_time_limit(120s)
+  tab = open_game()
+  choose(tab, "Valet Service")
+  play(tab, "w d w h")
+  expect status(tab) == "Our navigator sees no way from here. Undo 3 tugs, and ask again."
+  expect score(tab) == "3 of 4"
+  play(tab, "z z h")
+  expect status(tab) == "Our navigator sees no way from here. Undo a tug, and ask again."
+  play(tab, "z h")
+  expect status(tab) == "Hint: tug down from here."
+}
+
+test "a hint doesn't ask for the tugs that followed hints to be undone" {
+  set_time_limit(120s)
+  tab = open_game()
+  choose(tab, "Valet Service")
+  play(tab, "h s h a w d h")
+  expect status(tab) == "Our navigator sees no way from here. Undo 2 tugs, and ask again."
+  expect score(tab) == "4 of 4"
+  play(tab, "z z h")
+  expect status(tab) == "Hint: tug right from here."
 }

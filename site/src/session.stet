@@ -110,7 +110,7 @@ pub action give_hint() {
   }
 
   hint = answer else {
-    @remark = "Our navigator sees no way from here. Undo a tug, and ask again."
+    @remark = wording.no_way(navigator.undos_needed(@game, puzzle, last))
     return
   }
 

@@ -24,6 +24,17 @@ pub fn nothing_moved(caught: Int) -> Text {
   }
 }
 
+// `undos` is none if Undo can't go back far enough.
+pub fn no_way(undos: Int?) -> Text {
+  advice: Text = match undos {
+    none => "Restart"
+    some(1) => "Undo a tug"
+    some(count) => "Undo {count} tugs"
+  }
+
+  "Our navigator sees no way from here. {advice}, and ask again."
+}
+
 pub fn praise(tugs: Int, par: Int) -> Text {
   landed = "Landed in {tugs.with_noun("tug", "tugs")}"
   if tugs < par { return "{landed}. That beats our own navigator!" }

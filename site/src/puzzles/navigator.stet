@@ -1,4 +1,5 @@
 // Works out hints.
+import ../rules/game { Game }
 import ../rules/lot { Lot }
 import ../rules/tug { tugged }
 import ./generator { Puzzle }
@@ -19,6 +20,32 @@ pub fn plan_from(lot: Lot, puzzle: Puzzle, last_hint: Puzzle) -> Puzzle? {
   known = rest_of(puzzle, lot) else rest_of(last_hint, lot)
   solution = try (known else solver.solve(puzzle.ship, lot, breadth: 12, max_tugs: 8))
   Puzzle { ship: puzzle.ship, lot, solution }
+}
+
+// The fewest undos that put the cars back on the puzzle's solution or the last hint's plan. It's
+// none if Undo can't go back that far.
+pub fn undos_needed(game: Game, puzzle: Puzzle, last_hint: Puzzle) -> Int? {
+  claim if result is some(undos) {
+    0 <= undos <= game.undos
+      and is_on_a_plan(game.lot_after(game.now.tugs - undos), puzzle, last_hint)
+  }
+
+  claim every undos in 0..=game.undos {
+    if is_on_a_plan(game.lot_after(game.now.tugs - undos), puzzle, last_hint) {
+      result is some(fewest) and fewest <= undos
+    }
+  }
+
+  known = lots_along(puzzle) + lots_along(last_hint)
+  for undos in 0..=game.undos {
+    if known.has(game.lot_after(game.now.tugs - undos)) { return undos }
+  }
+
+  none
+}
+
+spec fn is_on_a_plan(lot: Lot, puzzle: Puzzle, last_hint: Puzzle) -> Bool {
+  lots_along(puzzle).has(lot) or lots_along(last_hint).has(lot)
 }
 
 // What's left of a puzzle's solution, if that passes through `lot`. If it does so twice, going on

@@ -2,7 +2,7 @@ import random
 import time { Date }
 import ../rules/grid { Direction, Square }
 import ../rules/plan
-import ../rules/samples { lot_of }
+import ../rules/samples { lot_of, tug_at_random }
 import ./campaign { levels }
 import ./daily
 import ./level { Level }
@@ -68,4 +68,56 @@ test "after any tug on any lot, a hint that's found leads to a landing" (seed: u
   beam = puzzle.ship.hull_at(Square(rng.between(-4, 6), rng.between(-2, 4)))
   lot = tugged(along[rng.below(along.size)], beam, Direction.all[rng.below(4)])
   if along.has(lot) or plan_from(lot, puzzle, puzzle) is not none { _ = follow_hints(puzzle, lot) }
+}
+
+test "undos are counted to the last hint's plan, if that's nearer than the lot's solution" {
+  puzzle = levels[5].puzzle
+  var game = Game(puzzle.ship, puzzle.lot)
+  expect game.tug(:right) and game.tug(:up)
+  hint = plan_from(game.now.lot, puzzle, puzzle) else panic("this can still be solved")
+  expect game.tug(:left)
+  expect undos_needed(game, puzzle, hint) == 1 and undos_needed(game, puzzle, puzzle) == 3
+}
+
+test "a thousand undos may be asked for, but no more" {
+  puzzle = levels[12].puzzle
+  var game = Game(puzzle.ship, puzzle.lot), rng = random.new(1)
+  expect game.tug(:up) and game.tug(:right) and game.tug(:up)
+  while game.now.tugs < 1000 { tug_at_random(edit game, edit rng) }
+  expect undos_needed(game, puzzle, puzzle) == 1000
+  while game.now.tugs < 1001 { tug_at_random(edit game, edit rng) }
+  expect undos_needed(game, puzzle, puzzle) is none
+  game.undo()
+  expect undos_needed(game, puzzle, puzzle) is none
+}
+
+test "after any tugs, undos and hints, doing as the hints say ends in a landing" (seed: u32) {
+  set_time_limit(300s)
+  var rng = random.new(seed)
+  puzzle = levels[rng.below(levels.size)].puzzle
+  var game = Game(puzzle.ship, puzzle.lot), last_hint = copy puzzle
+  for _ in 0..rng.below(12) {
+    match rng.below(10) {
+      0 => last_hint = plan_from(game.now.lot, puzzle, last_hint) else continue
+      1 => game.undo()
+      else => tug_at_random(edit game, edit rng)
+    }
+  }
+
+  var has_gone_back = false
+  for _ in 0..20 {
+    last_hint = plan_from(game.now.lot, puzzle, last_hint) else {
+      expect not replace(edit has_gone_back, true)
+      undos = undos_needed(game, puzzle, last_hint) else panic("Undo can reach the start")
+      for _ in 0..undos { game.undo() }
+      continue
+    }
+
+    move = last_hint.solution.moves.first() else break
+    game.hover(move.spot)
+    expect game.tug(move.direction)
+  }
+
+  game.hover(last_hint.solution.landing_spot)
+  expect game.land()
 }

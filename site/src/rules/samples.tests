@@ -1,7 +1,8 @@
 // Small lots for the tests of the rules.
 import random
 import ./car { Car, Length }
-import ./grid { Square }
+import ./game { Game }
+import ./grid { Direction, Square }
 import ./lot { Ground, Lot }
 import ./plan
 
@@ -33,4 +34,10 @@ pub fn random_lot(edit rng: random.Rng) -> Lot {
 pub fn squares_of(car: Car) -> List<Square> {
   (x, y) = (car.first.x, car.first.y)
   List.filled_by(car.length, i => if car.is_vertical { Square(x, y + i) } else { Square(x + i, y) })
+}
+
+// Flies anywhere and tugs, which may move nothing.
+pub fn tug_at_random(edit game: Game, edit rng: random.Rng) {
+  game.hover(Square(rng.between(-4, 6), rng.between(-2, 4)))
+  _ = game.tug(Direction.all[rng.below(4)])
 }
