@@ -1,4 +1,5 @@
 // Looks for a short way to land, by a beam search. It may miss the shortest, or find none.
+import json { Json }
 import ../rules/grid { Direction, Square }
 import ../rules/landing
 import ../rules/lot { Ground, Lot }
@@ -7,6 +8,8 @@ import ../rules/ship { Ship }
 import ../rules/tug { is_caught, tugged }
 
 pub data Move { spot: Square, direction: Direction }
+pub Move is Json
+
 pub data Solution { moves: List<Move>, landing_spot: Square }
 
 // A place where the ship could land if there were no cars. `depths` has each square's distance from

@@ -119,6 +119,8 @@ pub fn Game.land(edit self) -> Bool {
   true
 }
 
+pub fn Game.is_unfinished(self) -> Bool { @now.tugs > 0 and not @has_landed }
+
 pub fn Game.can_undo(self) -> Bool { not @has_landed and @undos > 0 }
 
 // Takes back the last tug, and returns the ship to where that was made.
@@ -135,6 +137,14 @@ pub fn Game.undo(edit self) {
   if not @can_undo() { return }
   @now = (@history.pop() else panic("there's a tug for each undo")).from
   @undos -= 1
+}
+
+// A game that's played again from its start mustn't get back the undos that it had outrun.
+pub fn Game.limit_undos(edit self, undos: Int) {
+  require 0 <= undos <= @undos and not @has_landed
+  claim identical(self, Game { ..old self, undos })
+
+  @undos = undos
 }
 
 // However the game went, a ship on the ground isn't standing on anyone's car.

@@ -1,6 +1,8 @@
 // Squares and directions. Columns count from the left, and rows from the top.
+import json { Json }
 
 pub data Square { x: Int, y: Int }
+pub Square is Json
 
 pub table Direction | dx: Int | dy: Int {
   up                | 0       | -1
@@ -8,6 +10,8 @@ pub table Direction | dx: Int | dy: Int {
   left              | -1      | 0
   right             | 1       | 0
 }
+
+pub Direction is Json
 
 pub fn Direction.opposite(self) -> Direction {
   match self {

@@ -1,0 +1,49 @@
+// An unfinished game, as it's kept between visits. It comes back by being played again from the
+// lot's start, so nothing that's stored can put a car where the rules wouldn't.
+import json { Json }
+import ../rules/game { Game }
+import ../rules/grid { Square }
+import ../rules/plan
+import ./generator { Puzzle }
+import ./solver { Move }
+
+// `rows` is the plan of the lot as it was left. The game fits a lot if its moves still lead there.
+pub data Kept { moves: List<Move>, spot: Square, undos: Int, rows: Text }
+pub Kept is Json { is_saved = true }
+
+pub fn Kept.of(game: Game) -> Kept? {
+  claim (result is not none) == (game.now.tugs > 0 and not game.has_landed)
+
+  if not game.is_unfinished() { return none }
+  Kept {
+    moves: game.history.map(made => Move { spot: made.from.spot, direction: made.direction }),
+    spot: game.now.spot,
+    undos: game.undos,
+    rows: plan.write(game.now.lot),
+  }
+}
+
+// Gives none if the game doesn't fit the puzzle.
+pub fn Kept.resume(self, puzzle: Puzzle) -> Game? {
+  // Game's own claims say that the rules lead on from its start, in just the tugs that it counts.
+  claim if result is some(game) {
+    game.ship == puzzle.ship
+      and game.lot_after(0) == puzzle.lot
+      and not game.has_landed
+      and game.now.tugs == @moves.size
+      and game.now.spot == @spot
+      and game.undos == @undos
+  }
+
+  var game = Game(puzzle.ship, puzzle.lot)
+  for move in @moves {
+    game.hover(move.spot)
+    if game.now.spot != move.spot or not game.tug(move.direction) { return none }
+  }
+
+  game.hover(@spot)
+  if game.now.spot != @spot or plan.write(game.now.lot) != @rows { return none }
+  if not game.is_unfinished() or not (0 <= @undos <= game.undos) { return none }
+  game.limit_undos(@undos)
+  game
+}
