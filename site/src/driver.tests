@@ -80,6 +80,9 @@ pub fn point(tab: BrowserTab, x: F64, y: F64) {
 
 pub fn status(tab: BrowserTab) -> Text { tab.texts(css(".helm [role=status]")).join("") }
 
+// Which lot is open, as in "Lot 2 of 15".
+pub fn heading(tab: BrowserTab) -> Text { tab.texts(css(".briefing hgroup p")).join("") }
+
 // The tugs so far and the par, as in "2 of 3".
 pub fn score(tab: BrowserTab) -> Text { tab.texts(css(".briefing dd")).join(" of ") }
 

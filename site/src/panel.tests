@@ -98,6 +98,9 @@ test "a hint that finds no way says how far it is back to the lot's solution" {
   play(tab, "w d w h")
   expect status(tab) == "Our navigator sees no way from here. Undo 3 tugs, and ask again."
   expect score(tab) == "3 of 4"
+  tab.reload()
+  play(tab, "h")
+  expect status(tab) == "Our navigator sees no way from here. Undo 3 tugs, and ask again."
   play(tab, "z z h")
   expect status(tab) == "Our navigator sees no way from here. Undo a tug, and ask again."
   play(tab, "z h")

@@ -109,7 +109,7 @@ test "Enter on the lot that's being played goes back to it, with its tugs" {
   expect tab.count(css("dialog")) == 0 and score(tab) == "1 of 1"
 }
 
-test "nothing short of a restart or another lot loses a game's tugs or its undo" {
+test "nothing short of a restart loses a game's tugs or its undo" {
   set_time_limit(120s)
   tab = open_game()
   lot = each(css(".lot > span", text: "Lunch Rush"), "Play the Daily Special")
@@ -122,6 +122,7 @@ test "nothing short of a restart or another lot loses a game's tugs or its undo"
     ["Hint"],
     ["Lots", "Close"],
     ["Lots", lot],
+    ["Lots", css(".lot > span", text: "Elbow Room"), "Lots", lot],
   ]
   for errand in errands {
     for target in errand { tab.click(target) }

@@ -8,13 +8,15 @@ import ./puzzles/level { Level }
 import ./puzzles/navigator
 import ./rules/game { Game }
 import ./rules/grid { Direction, Square }
+import ./saves
 import ./sounds
 import ./wording
 
+pub var level: Level = levels[opening_place()]
+
 // The lot's place in the campaign, from 0. It's none for the Daily Special.
-pub var number: Int? = progress.first_unfinished()
-pub var level: Level = levels[progress.first_unfinished()]
-pub var game = Game(@level.puzzle.ship, @level.puzzle.lot)
+pub var number: Int? = levels.find(@level)
+pub var game = saves.resume(@level) else new_game(@level)
 pub var animation = Motion(@game)
 
 // A reply to the player's last action, which stands in for the usual status until their next.
@@ -34,16 +36,38 @@ pub live verdict = @game.verdict()
 pub live caught = @game.caught()
 pub live status = @remark else wording.describe(@verdict, @caught.size)
 
+fn opening_place() -> Int {
+  last_open = saves.last_open()
+  if levels.find_where(known => known.title == last_open) is some(place) and saves.resume(levels[place]) is not none {
+    return place
+  }
+
+  progress.first_without_landing()
+}
+
+fn new_game(chosen: Level) -> Game { Game(chosen.puzzle.ship, chosen.puzzle.lot) }
+
 pub fn open_lot(place: Int) { open_level(levels[place], place) }
 
-// Choosing the lot that's being played goes back to it, so that its tugs aren't lost.
+// Choosing the lot that's being played goes back to it, so that its tugs aren't lost. Only if it has
+// none does it take up a game that another tab has kept.
 pub fn open_level(chosen: Level, place: Int? = none) {
-  if chosen == @level and not @game.has_landed { return }
+  saves.set_last_open(chosen.title)
+  kept = saves.resume(chosen)
+  if chosen == @level and not @game.has_landed and (@game.is_unfinished() or kept is none) { return }
+  drop_advice()
   @number = place
   @level = chosen
   @last_hint = none
-  restart()
+  @game = kept else new_game(chosen)
   @animation = Motion(@game)
+}
+
+// This is only for a change that begins, alters or ends an unfinished game. Saving at any other time
+// could wipe what another tab has kept.
+fn save() {
+  saves.update(@level.title, @game)
+  saves.set_last_open(@level.title)
 }
 
 pub fn animate(seconds: F64) {
@@ -55,17 +79,25 @@ pub fn animate(seconds: F64) {
 }
 
 pub fn fly_to(spot: Square) {
-  before = @game.now.spot
-  @game.hover(spot)
-  if @game.now.spot == before { return }
+  if not move_ship(spot) { return }
   drop_advice()
   sounds.play(:glide)
+}
+
+// Returns false if the ship stays where it is.
+fn move_ship(spot: Square) -> Bool {
+  before = @game.now.spot
+  @game.hover(spot)
+  if @game.now.spot == before { return false }
+  if @game.is_unfinished() { save() }
+  true
 }
 
 pub fn pull(direction: Direction) {
   drop_advice()
   (before, held) = (copy @game.now.lot.cars, copy @caught)
   if @game.tug(direction) {
+    save()
     sounds.play(:tug)
   } else {
     @remark = wording.nothing_moved(held.size)
@@ -79,6 +111,8 @@ pub fn pull(direction: Direction) {
 pub fn land() {
   drop_advice()
   if @game.land() {
+    // Dropping the game first makes room for the score, if storage is nearly full.
+    save()
     progress.record(@level.title, @game.now.tugs)
     sounds.play(:fanfare)
   } else {
@@ -89,12 +123,16 @@ pub fn land() {
 
 pub fn undo() {
   drop_advice()
+  if not @game.can_undo() { return }
   @game.undo()
+  save()
 }
 
 pub fn restart() {
   drop_advice()
-  @game = Game(@level.puzzle.ship, @level.puzzle.lot)
+  was_unfinished = @game.is_unfinished()
+  @game = new_game(@level)
+  if was_unfinished { save() }
 }
 
 // Flies the ship to where its next step should be made, and leaves that step to the player.
@@ -115,7 +153,7 @@ pub action give_hint() {
   }
 
   next = hint.solution.moves.first()
-  @game.hover(next?.spot else hint.solution.landing_spot)
+  _ = move_ship(next?.spot else hint.solution.landing_spot)
   @hinted_tug = next?.direction
   @remark = next.map(move => "Hint: tug {move.direction.name} from here.")
   @last_hint = hint

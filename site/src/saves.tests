@@ -1,0 +1,122 @@
+import test_tabs { css, wait }
+import ./driver { choose, drawn_cars, heading, open_game, play, score, status }
+
+with test_tabs
+
+test "a reload brings back the cars, the ship and the count, until the landing" {
+  set_time_limit(120s)
+  tab = open_game()
+  choose(tab, "Elbow Room")
+  play(tab, "left left a right right right right")
+  tab.reload()
+  expect heading(tab) == "Lot 2 of 15" and score(tab) == "1 of 2"
+  expect status(tab) == "1 car is under the hull. The ship hangs over the fence."
+  play(tab, "d left left l")
+  expect status(tab) == "Landed in 2 tugs, right on par."
+  tab.reload()
+  expect heading(tab) == "Lot 1 of 15"
+  tab.click("Lots")
+  expect tab.name_of(css(".lot", showing: "Elbow Room")) == "2 Elbow Room 3 of 3 stars"
+}
+
+test "each lot keeps its own game, with its undos" {
+  set_time_limit(120s)
+  tab = open_game()
+  choose(tab, "Elbow Room")
+  play(tab, "left left a")
+  choose(tab, "Valet Service")
+  play(tab, "w d w")
+  tab.reload()
+  expect heading(tab) == "Lot 13 of 15" and score(tab) == "3 of 4"
+  choose(tab, "Elbow Room")
+  wait(2s)
+  expect drawn_cars(tab) == "....... #....#. #....#. ....... #.....#" and score(tab) == "1 of 2"
+  play(tab, "z")
+  wait(1s)
+  expect drawn_cars(tab) == "....... .#...#. .#...#. ....... #.....#" and score(tab) == "0 of 2"
+}
+
+test "landing, restarting or undoing every tug drops that lot's game, and no other" {
+  set_time_limit(120s)
+  tab = open_game()
+  play(tab, "a")
+  choose(tab, "Elbow Room")
+  play(tab, "w d {each("l", "r", "z z")}")
+  tab.reload()
+  expect heading(tab) == "Lot 1 of 15" and score(tab) == "1 of 1"
+  choose(tab, "Elbow Room")
+  expect score(tab) == "0 of 2" and tab.browser_messages().is_empty()
+}
+
+test "the spot that a hint flew to is kept" {
+  tab = open_game()
+  choose(tab, "Elbow Room")
+  play(tab, "left left a h")
+  tab.reload()
+  play(tab, "d left left l")
+  expect status(tab) == "Landed in 2 tugs, right on par."
+}
+
+test "a game that can't be read, or doesn't fit, is dropped and costs nothing else" {
+  set_time_limit(120s)
+  tab = open_game()
+  play(tab, "w l")
+  choose(tab, "Lunch Rush")
+  play(tab, "w")
+  choose(tab, "Elbow Room")
+  play(tab, "w")
+  tab.store(
+    :local,
+    "game/Elbow Room",
+    each(some("nonsense"), tab.stored(:local, "game/Lunch Rush")),
+  )
+  tab.reload()
+  expect heading(tab) == "Lot 2 of 15" and score(tab) == "0 of 2"
+  expect tab.stored_keys(:local) == ["game/Lunch Rush", "last_open", "scores"]
+  tab.click("Lots")
+  expect tab.name_of(css(".lot", showing: "First Contact")) == "1 First Contact 3 of 3 stars"
+}
+
+test "if the browser refuses to save, play goes on, and games last for the visit" {
+  set_time_limit(120s)
+  tab = open_game()
+  play(tab, "a")
+  tab.set_storage_full(true)
+  play(tab, "w")
+  choose(tab, "Elbow Room")
+  play(tab, "w")
+  choose(tab, "First Contact")
+  expect score(tab) == "2 of 1"
+  play(tab, "l")
+  expect status(tab) == "Landed in 2 tugs. It can be done in 1."
+  choose(tab, "Elbow Room")
+  tab.set_storage_full(false)
+  play(tab, "d")
+  tab.reload()
+  expect heading(tab) == "Lot 2 of 15" and score(tab) == "2 of 2"
+}
+
+test "two tabs on one lot each play their own game, and the latest change is kept" {
+  set_time_limit(120s)
+  (first, second) = (open_game(), open_game())
+  play(first, "a a")
+  expect score(second) == "0 of 1"
+  play(second, "w")
+  choose(first, "First Contact")
+  expect score(first) == "2 of 1"
+  second.reload()
+  expect score(second) == "1 of 1"
+  play(first, "up")
+  second.reload()
+  expect score(second) == "2 of 1"
+}
+
+test "a tab with no tugs of its own doesn't drop another's game, and can choose it" {
+  set_time_limit(120s)
+  (idle, busy) = (open_game(), open_game())
+  play(busy, "a a")
+  play(idle, "s left z l h r")
+  expect score(idle) == "0 of 1"
+  choose(idle, "First Contact")
+  expect score(idle) == "2 of 1"
+}
