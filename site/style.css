@@ -133,6 +133,7 @@ dialog h3 svg { fill: var(--gold) }
 .lot > span { font-size: 0.8rem }
 .lot .stars { margin-top: auto; font-size: 1rem }
 .lot.current { border-color: var(--beam) }
+.tugs-in { display: block; color: var(--go); font-size: 0.8rem; font-weight: 700; text-align: center }
 .daily { width: 100%; height: 3rem; border-color: var(--gold); color: var(--gold); font-size: 1rem }
 .daily-best { margin: 0.4rem 0 0; color: var(--gold); text-align: center }
 .help p { margin-block: 0.7rem; font-size: 0.95rem }

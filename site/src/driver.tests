@@ -101,6 +101,15 @@ pub fn choose(tab: BrowserTab, title: Str) {
   tab.click(css(".lot > span", text: title))
 }
 
+// Looks in Lots for those with an unfinished game, as in "2 Elbow Room 1 tug in".
+pub fn marked_lots(tab: BrowserTab) -> List<Text> {
+  tab.click("Lots")
+  wait(200ms)
+  marked = tab.texts(css(":has(> .tugs-in)"))
+  tab.click("Close")
+  marked
+}
+
 // Presses keys that are separated by spaces, and waits for each hint.
 pub fn play(tab: BrowserTab, keys: Str) {
   for key in keys.split(' ') {

@@ -1,6 +1,7 @@
 // The dialog for choosing a lot. All of them are open from the start.
 import icons { Icon }
 import locale
+import storage
 import time { Date }
 import widgets/dialog
 import ./background
@@ -9,10 +10,13 @@ import ./progress
 import ./puzzles/campaign { levels }
 import ./puzzles/daily
 import ./rules/ship { Ship }
+import ./saves
 import ./session
 
 pub view Picker(on.close) {
   live stars = levels.sum(level => progress.best.stars(level))
+  var tugs_in = levels.map(level => session.tugs_into(level))
+  live other_tabs = storage.watch(saves.prefix, on.outside_change: @tugs_in = levels.map(level => session.tugs_into(level)))
 
   <dialog.Dialog aria-label="Choose a lot" class="picker" on.close={on.close()}>
     <header>
@@ -37,6 +41,7 @@ pub view Picker(on.close) {
           >
             <strong>{i + 1}</strong>
             <span>{level.title}</span>
+            <TugsIn count={@tugs_in[i]}/>
             <Stars count={progress.best.stars(level)}/>
           </button>
         }
@@ -79,6 +84,11 @@ view DailySpecial(on.open) {
   if @has_failed {
     <p role="alert">"Today's lot couldn't be loaded. Try again when you're online."</p>
   }
+}
+
+// Marks a lot that has an unfinished game.
+view TugsIn(count: Int) {
+  if count > 0 { <small class="tugs-in">"{count.with_noun("tug", "tugs")} in"</small> }
 }
 
 view Silhouette(kind: Ship) {

@@ -1,5 +1,5 @@
 import test_tabs { css, wait }
-import ./driver { choose, drawn_cars, heading, open_game, play, score, status }
+import ./driver { choose, drawn_cars, heading, marked_lots, open_game, play, score, status }
 
 with test_tabs
 
@@ -28,12 +28,14 @@ test "each lot keeps its own game, with its undos" {
   play(tab, "w d w")
   tab.reload()
   expect heading(tab) == "Lot 13 of 15" and score(tab) == "3 of 4"
+  expect marked_lots(tab) == ["2 Elbow Room 1 tug in", "13 Valet Service 3 tugs in"]
   choose(tab, "Elbow Room")
   wait(2s)
   expect drawn_cars(tab) == "....... #....#. #....#. ....... #.....#" and score(tab) == "1 of 2"
   play(tab, "z")
   wait(1s)
   expect drawn_cars(tab) == "....... .#...#. .#...#. ....... #.....#" and score(tab) == "0 of 2"
+  expect marked_lots(tab) == ["13 Valet Service 3 tugs in"]
 }
 
 test "landing, restarting or undoing every tug drops that lot's game, and no other" {
@@ -87,6 +89,7 @@ test "if the browser refuses to save, play goes on, and games last for the visit
   play(tab, "w")
   choose(tab, "First Contact")
   expect score(tab) == "2 of 1"
+  expect marked_lots(tab) == ["1 First Contact 2 tugs in", "2 Elbow Room 1 tug in"]
   play(tab, "l")
   expect status(tab) == "Landed in 2 tugs. It can be done in 1."
   choose(tab, "Elbow Room")
@@ -103,7 +106,7 @@ test "two tabs on one lot each play their own game, and the latest change is kep
   expect score(second) == "0 of 1"
   play(second, "w")
   choose(first, "First Contact")
-  expect score(first) == "2 of 1"
+  expect score(first) == "2 of 1" and marked_lots(first) == ["1 First Contact 2 tugs in"]
   second.reload()
   expect score(second) == "1 of 1"
   play(first, "up")
@@ -119,4 +122,26 @@ test "a tab with no tugs of its own doesn't drop another's game, and can choose 
   expect score(idle) == "0 of 1"
   choose(idle, "First Contact")
   expect score(idle) == "2 of 1"
+}
+
+test "two tabs on different lots keep both games, and a third's marks follow them" {
+  set_time_limit(120s)
+  (first, second) = (open_game(), open_game())
+  choose(first, "Elbow Room")
+  choose(second, "Valet Service")
+  play(first, "left left a")
+  play(second, "w")
+  third = open_game()
+  expect marked_lots(third) == ["2 Elbow Room 1 tug in", "13 Valet Service 1 tug in"]
+  expect [first, second, third].map(heading) == ["Lot 2 of 15", "Lot 13 of 15", "Lot 13 of 15"]
+  third.click("Lots")
+  play(first, "right right right right d")
+  expect third.texts(css(".tugs-in")) == ["2 tugs in", "1 tug in"]
+}
+
+test "a game that doesn't fit its lot has no mark" {
+  tab = open_game()
+  play(tab, "a")
+  tab.store(:local, "game/Elbow Room", tab.stored(:local, "game/First Contact"))
+  expect marked_lots(tab) == ["1 First Contact 1 tug in"]
 }

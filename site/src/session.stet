@@ -63,6 +63,12 @@ pub fn open_level(chosen: Level, place: Int? = none) {
   @animation = Motion(@game)
 }
 
+// The count that choosing a lot would bring back.
+pub fn tugs_into(chosen: Level) -> Int {
+  if chosen == @level and @game.is_unfinished() { return @game.now.tugs }
+  saves.resume(chosen)?.now.tugs else 0
+}
+
 // This is only for a change that begins, alters or ends an unfinished game. Saving at any other time
 // could wipe what another tab has kept.
 fn save() {
