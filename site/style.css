@@ -72,6 +72,7 @@ h1 small { display: block; color: white; font-size: 0.45em; font-weight: 700; le
 
 /* The lot */
 
+.baking { grid-area: stage; place-self: center; color: var(--gold) }
 .stage { grid-area: stage; position: relative; overflow: hidden; user-select: none }
 .stage canvas { position: absolute; width: 100%; height: 100%; cursor: grab; touch-action: none }
 .stage canvas.dragging { cursor: grabbing }
@@ -135,6 +136,8 @@ dialog h3 svg { fill: var(--gold) }
 .lot.current { border-color: var(--beam) }
 .tugs-in { display: block; color: var(--go); font-size: 0.8rem; font-weight: 700; text-align: center }
 .daily { width: 100%; height: 3rem; border-color: var(--gold); color: var(--gold); font-size: 1rem }
+#daily-mark { margin: 0 }
+#daily-mark .tugs-in { margin-top: 0.4rem }
 .daily-best { margin: 0.4rem 0 0; color: var(--gold); text-align: center }
 .help p { margin-block: 0.7rem; font-size: 0.95rem }
 .help dl { display: block; columns: 9rem 3; column-gap: 2.5rem }

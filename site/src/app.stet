@@ -35,9 +35,13 @@ view Page() {
         </button>
       </nav>
     </header>
-    <Briefing/>
-    <Stage/>
-    <Helm on.next={move_on()}/>
+    if session.is_reopening {
+      <p class="baking" role="status">"Baking today's lot…"</p>
+    } else {
+      <Briefing/>
+      <Stage/>
+      <Helm on.next={move_on()}/>
+    }
     if @is_picking { <Picker on.close={@is_picking = false}/> }
     if @is_reading_help { <Help on.close={@is_reading_help = false}/> }
   </main>

@@ -101,7 +101,13 @@ pub fn choose(tab: BrowserTab, title: Str) {
   tab.click(css(".lot > span", text: title))
 }
 
-// Looks in Lots for those with an unfinished game, as in "2 Elbow Room 1 tug in".
+pub fn choose_daily(tab: BrowserTab) {
+  for label in ["Lots", "Play the Daily Special"] { tab.click(label) }
+  wait(500ms)
+}
+
+// Looks in Lots for those with an unfinished game, as in "2 Elbow Room 1 tug in". The Daily
+// Special's mark has no name before it.
 pub fn marked_lots(tab: BrowserTab) -> List<Text> {
   tab.click("Lots")
   wait(200ms)

@@ -24,6 +24,7 @@ var listener = shortcuts.Listener()
 
 pub fn press(event: KeyEvent) {
   order = @listener.press(event, commands) else return
+  if session.is_reopening { return }
   if session.game.has_landed and order is not :restart { return }
 
   // A key that's held a little too long mustn't cost extra tugs.

@@ -1,6 +1,5 @@
 // The dialog for choosing a lot. All of them are open from the start.
 import icons { Icon }
-import locale
 import storage
 import time { Date }
 import widgets/dialog
@@ -9,9 +8,11 @@ import ./panel { Stars }
 import ./progress
 import ./puzzles/campaign { levels }
 import ./puzzles/daily
+import ./puzzles/level { Level }
 import ./rules/ship { Ship }
 import ./saves
-import ./session
+import ./session { local_today }
+import ./wording
 
 pub view Picker(on.close) {
   live stars = levels.sum(level => progress.best.stars(level))
@@ -50,12 +51,8 @@ pub view Picker(on.close) {
   </dialog.Dialog>
 }
 
-fn local_today() -> Date {
-  locale.local_date(Clock.now()) else panic("the clock is outside the calendar")
-}
-
 view DailySpecial(on.open) {
-  var title = daily.title_for(local_today())
+  var date = local_today()
   var is_baking = false
   var has_failed = false
 
@@ -74,16 +71,39 @@ view DailySpecial(on.open) {
     @is_baking = false
   }
 
-  <button class="daily" aria-busy={@is_baking} on.click={@is_baking = true}>
+  <button class="daily" aria-describedby="daily-mark" aria-busy={@is_baking} on.click={@is_baking = true}>
     <Icon name={icons.calendar_days}/>
     if @is_baking { "Baking today's lot…" } else { "Play the Daily Special" }
   </button>
-  if progress.best.fewest_tugs.get(@title) is some(tugs) {
+  <DailyMark date={@date}/>
+  if progress.best.fewest_tugs.get(daily.title_for(@date)) is some(tugs) {
     <p class="daily-best">"Your best today is {tugs.with_noun("tug", "tugs")}."</p>
   }
   if @has_failed {
-    <p role="alert">"Today's lot couldn't be loaded. Try again when you're online."</p>
+    <p role="alert">{wording.daily_not_loaded}</p>
   }
+}
+
+// A kept game can only be checked against its lot. Until that's baked, this takes the game's word.
+view DailyMark(date: Date) {
+  live title = daily.title_for(date)
+  var baked: Level? = if session.level.title == @title { session.level } else { none }
+  var tugs_in = count_tugs()
+  live other_tabs = storage.watch(saves.prefix, on.outside_change: @tugs_in = count_tugs())
+
+  fn count_tugs() -> Int {
+    if @baked is some(lot) { session.tugs_into(lot) } else { saves.tugs_kept(@title) }
+  }
+
+  task check {
+    run while @tugs_in > 0 and @baked is none
+
+    day = copy date
+    @baked = await background.run(() => daily.level_for(day))
+    @tugs_in = count_tugs()
+  }
+
+  <div id="daily-mark"><TugsIn count={@tugs_in}/></div>
 }
 
 // Marks a lot that has an unfinished game.

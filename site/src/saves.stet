@@ -34,6 +34,9 @@ fn find(title: Str) -> Kept? {
   json.try_decode<Kept>(try text)
 }
 
+// The tugs in a lot's kept game, or 0 if it has none. This doesn't check that the game fits.
+pub fn tugs_kept(title: Str) -> Int { find(title)?.moves.size else 0 }
+
 // A game that can't be read, or no longer fits its lot, is dropped.
 pub fn resume(level: Level) -> Game? {
   game = find(level.title)?.resume(level.puzzle)

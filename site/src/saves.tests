@@ -1,5 +1,8 @@
-import test_tabs { css, wait }
-import ./driver { choose, drawn_cars, heading, marked_lots, open_game, play, score, status }
+import clock { FakeClock }
+import test_tabs { BrowserTab, css, wait }
+import ./driver {
+  choose, choose_daily, drawn_cars, heading, marked_lots, open_game, play, score, status,
+}
 
 with test_tabs
 
@@ -144,4 +147,78 @@ test "a game that doesn't fit its lot has no mark" {
   play(tab, "a")
   tab.store(:local, "game/Elbow Room", tab.stored(:local, "game/First Contact"))
   expect marked_lots(tab) == ["1 First Contact 1 tug in"]
+}
+
+const noon_on_2027_01_08 = 1_799_409_600_000
+
+// A hidden tab draws no frames, so this is quick.
+fn wait_a_day(tab: BrowserTab) {
+  tab.hide()
+  wait(24h)
+  tab.show()
+}
+
+test "a Daily Special's game comes back only on its own date"
+    with Clock = FakeClock { ms: noon_on_2027_01_08 } {
+  set_time_limit(120s)
+  tab = open_game()
+  choose_daily(tab)
+  play(tab, "w")
+  tab.reload()
+  wait(500ms)
+  expect tab.is_visible("2027-01-08") and score(tab) == "1 of 3" and tab.is_enabled("Undo")
+  expect marked_lots(tab) == ["1 tug in"]
+  wait_a_day(tab)
+  tab.reload()
+  wait(500ms)
+  expect heading(tab) == "Lot 1 of 15" and marked_lots(tab).is_empty()
+  choose_daily(tab)
+  expect tab.is_visible("2027-01-09") and score(tab).starts_with("0 of ")
+}
+
+test "a Daily Special that's open at midnight plays on, and leaves the next day's alone" {
+  set_time_limit(120s)
+  late = open_game()
+  choose_daily(late)
+  play(late, "w")
+  wait_a_day(late)
+  early = open_game()
+  choose_daily(early)
+  play(early, "w")
+  play(late, "s")
+  expect late.is_visible("2027-03-01") and score(late) == "2 of 6"
+  expect marked_lots(late) == ["1 tug in"]
+  choose_daily(late)
+  expect late.is_visible("2027-03-02") and score(late).starts_with("1 of ")
+}
+
+test "a Daily Special's game that doesn't fit has no mark, and isn't opened" {
+  set_time_limit(120s)
+  tab = open_game()
+  play(tab, "a")
+  choose_daily(tab)
+  play(tab, "w")
+  is_last_open = each(true, false)
+  if not is_last_open { choose(tab, "First Contact") }
+  expect marked_lots(tab) == ["1 tug in", "1 First Contact 1 tug in"]
+  tab.store(:local, "game/2027-03-01", tab.stored(:local, "game/First Contact"))
+  tab.reload()
+  wait(500ms)
+  expect heading(tab) == "Lot 1 of 15" and marked_lots(tab) == ["1 First Contact 1 tug in"]
+  choose_daily(tab)
+  expect score(tab) == "0 of 6"
+}
+
+test "keys do nothing while the Daily Special is being reopened, and work once it is" {
+  set_time_limit(120s)
+  tab = open_game()
+  play(tab, "a")
+  choose_daily(tab)
+  play(tab, "w")
+  tab.reload()
+  expect tab.is_visible("Baking today's lot…")
+  play(tab, "r")
+  wait(500ms)
+  play(tab, "s")
+  expect marked_lots(tab) == ["2 tugs in", "1 First Contact 1 tug in"]
 }

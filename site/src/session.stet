@@ -1,8 +1,11 @@
 // The lot that's being played, and what the player can do to it.
+import locale
+import time { Date }
 import ./background
 import ./picture/motion { Jolt, Motion }
 import ./progress
 import ./puzzles/campaign { levels }
+import ./puzzles/daily
 import ./puzzles/generator { Puzzle }
 import ./puzzles/level { Level }
 import ./puzzles/navigator
@@ -18,6 +21,10 @@ pub var level: Level = levels[opening_place()]
 pub var number: Int? = levels.find(@level)
 pub var game = saves.resume(@level) else new_game(@level)
 pub var animation = Motion(@game)
+
+// Whether the page is waiting to open on the Daily Special, whose lot can take seconds to bake. No
+// game is shown or played meanwhile.
+pub var is_reopening = was_left_on(daily.title_for(local_today()))
 
 // A reply to the player's last action, which stands in for the usual status until their next.
 var remark: Text? = none
@@ -45,6 +52,24 @@ fn opening_place() -> Int {
   progress.first_without_landing()
 }
 
+pub fn local_today() -> Date {
+  locale.local_date(Clock.now()) else panic("the clock is outside the calendar")
+}
+
+fn was_left_on(title: Str) -> Bool { saves.last_open() == title and saves.tugs_kept(title) > 0 }
+
+task reopen_daily {
+  run while @is_reopening
+
+  today = local_today()
+  match await background.run(() => daily.level_for(today)) {
+    none => @remark = wording.daily_not_loaded
+    some(baked) => if saves.resume(baked) is not none { open_level(baked) }
+  }
+
+  @is_reopening = false
+}
+
 fn new_game(chosen: Level) -> Game { Game(chosen.puzzle.ship, chosen.puzzle.lot) }
 
 pub fn open_lot(place: Int) { open_level(levels[place], place) }
@@ -52,6 +77,7 @@ pub fn open_lot(place: Int) { open_level(levels[place], place) }
 // Choosing the lot that's being played goes back to it, so that its tugs aren't lost. Only if it has
 // none does it take up a game that another tab has kept.
 pub fn open_level(chosen: Level, place: Int? = none) {
+  @is_reopening = false
   saves.set_last_open(chosen.title)
   kept = saves.resume(chosen)
   if chosen == @level and not @game.has_landed and (@game.is_unfinished() or kept is none) { return }

@@ -1,6 +1,8 @@
 // What the page says about a position.
 import ./rules/landing { Verdict }
 
+pub const daily_not_loaded = "Today's lot couldn't be loaded. Try again when you're online."
+
 pub fn describe(verdict: Verdict, caught: Int) -> Text {
   in_beam = if caught == 0 { "" } else { "{count_cars(caught)} under the hull. " }
   match verdict {
