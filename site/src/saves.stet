@@ -1,6 +1,7 @@
 // The unfinished games that the browser keeps. Each has a key of its own, from its lot's title, so
 // neither a damaged game nor a tab on another lot can cost any other game, or a score.
 import json
+import time { Date }
 import ./puzzles/kept { Kept }
 import ./puzzles/level { Level }
 import ./rules/game { Game }
@@ -42,6 +43,17 @@ pub fn resume(level: Level) -> Game? {
   game = find(level.title)?.resume(level.puzzle)
   if game is none { _ = store(level.title, none) }
   game
+}
+
+// Past Daily Specials can't come back, and would pile up in the room that the scores need. A date
+// that's two days behind UTC's is over in every time zone.
+task drop_past_specials {
+  today = time.date(Clock.now())
+  for key in Storage.keys(:local) {
+    title = key.strip_prefix(prefix) else continue
+    date = Date.parse(title) else continue
+    if today.day_number() - date.day_number() >= 2 { _ = store(title, none) }
+  }
 }
 
 // The title of the lot that was last chosen or played, in any tab.

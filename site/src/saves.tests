@@ -222,3 +222,18 @@ test "keys do nothing while the Daily Special is being reopened, and work once i
   play(tab, "s")
   expect marked_lots(tab) == ["2 tugs in", "1 First Contact 1 tug in"]
 }
+
+test "a visit clears away the games of dates that are over everywhere, and no scores" {
+  tab = open_game()
+  play(tab, "a")
+  scores = `{"fewest_tugs":{"Elbow Room":2,"2027-02-27":4}}`
+  tab.store(:local, "scores", scores)
+  for date in ["2026-12-31", "2027-02-27", "2027-02-28", "2027-03-02"] {
+    tab.store(:local, "game/{date}", tab.stored(:local, "game/First Contact"))
+  }
+
+  tab.reload()
+  expect tab.stored_keys(:local).filter(key => key.starts_with("game/"))
+    == ["game/2027-02-28", "game/2027-03-02", "game/First Contact"]
+  expect tab.stored(:local, "scores") == scores
+}
