@@ -1,8 +1,11 @@
 import clock { FakeClock }
+import random
 import test_tabs { BrowserTab, css, wait }
 import ./driver {
   choose, choose_daily, drawn_cars, heading, marked_lots, open_game, play, score, status,
 }
+import ./puzzles/campaign { levels }
+import ./rules/samples { tug_at_random }
 
 with test_tabs
 
@@ -236,4 +239,32 @@ test "a visit clears away the games of dates that are over everywhere, and no sc
   expect tab.stored_keys(:local).filter(key => key.starts_with("game/"))
     == ["game/2027-02-28", "game/2027-03-02", "game/First Contact"]
   expect tab.stored(:local, "scores") == scores
+}
+
+test "a game of over a thousand tugs comes back, and its hint says to restart" {
+  set_time_limit(120s)
+  var game = Game(levels[12].puzzle.ship, levels[12].puzzle.lot), rng = random.new(1)
+  expect game.tug(:up) and game.tug(:right) and game.tug(:up)
+  while game.now.tugs < 1001 { tug_at_random(edit game, edit rng) }
+  tab = open_game()
+  tab.store(:local, "game/Valet Service", Kept.of(game).map(kept => json.encode(kept)))
+  choose(tab, "Valet Service")
+  play(tab, "h")
+  expect status(tab) == "Our navigator sees no way from here. Restart, and ask again."
+  expect score(tab) == "1001 of 4"
+  play(tab, "r h")
+  expect status(tab) == "Hint: tug down from here."
+}
+
+test "a lot that's chosen while the Daily Special is being reopened stays open" {
+  set_time_limit(120s)
+  tab = open_game()
+  choose_daily(tab)
+  play(tab, "w")
+  tab.reload()
+  tab.click("Lots")
+  expect tab.count(css(".baking")) == 1
+  tab.click(css(".lot > span", text: "First Contact"))
+  wait(500ms)
+  expect heading(tab) == "Lot 1 of 15" and marked_lots(tab) == ["1 tug in"]
 }
