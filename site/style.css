@@ -134,10 +134,16 @@ dialog h3 svg { fill: var(--gold) }
 .lot > span { font-size: 0.8rem }
 .lot .stars { margin-top: auto; font-size: 1rem }
 .lot.current { border-color: var(--beam) }
-.tugs-in { display: block; color: var(--go); font-size: 0.8rem; font-weight: 700; text-align: center }
-.daily { width: 100%; height: 3rem; border-color: var(--gold); color: var(--gold); font-size: 1rem }
-#daily-mark { margin: 0 }
-#daily-mark .tugs-in { margin-top: 0.4rem }
+.tugs-in { color: var(--go); font-size: 0.8rem; font-weight: 700; white-space: nowrap }
+.daily {
+  width: 100%;
+  min-height: 3rem;
+  border-color: var(--gold);
+  color: var(--gold);
+  font-size: 1rem;
+  white-space: normal;
+}
+#daily-mark { display: contents }
 .daily-best { margin: 0.4rem 0 0; color: var(--gold); text-align: center }
 .help p { margin-block: 0.7rem; font-size: 0.95rem }
 .help dl { display: block; columns: 9rem 3; column-gap: 2.5rem }

@@ -71,11 +71,19 @@ view DailySpecial(on.open) {
     @is_baking = false
   }
 
-  <button class="daily" aria-describedby="daily-mark" aria-busy={@is_baking} on.click={@is_baking = true}>
+  <button
+    class="daily"
+    aria-labelledby="daily-label"
+    aria-describedby="daily-mark"
+    aria-busy={@is_baking}
+    on.click={@is_baking = true}
+  >
     <Icon name={icons.calendar_days}/>
-    if @is_baking { "Baking today's lot…" } else { "Play the Daily Special" }
+    <span id="daily-label">
+      if @is_baking { "Baking today's lot…" } else { "Play the Daily Special" }
+    </span>
+    <DailyMark date={@date}/>
   </button>
-  <DailyMark date={@date}/>
   if progress.best.fewest_tugs.get(daily.title_for(@date)) is some(tugs) {
     <p class="daily-best">"Your best today is {tugs.with_noun("tug", "tugs")}."</p>
   }
@@ -103,7 +111,7 @@ view DailyMark(date: Date) {
     @tugs_in = count_tugs()
   }
 
-  <div id="daily-mark"><TugsIn count={@tugs_in}/></div>
+  <span id="daily-mark"><TugsIn count={@tugs_in}/></span>
 }
 
 // Marks a lot that has an unfinished game.
