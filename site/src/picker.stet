@@ -17,7 +17,10 @@ import ./wording
 pub view Picker(on.close) {
   live stars = levels.sum(level => progress.best.stars(level))
   var tugs_in = levels.map(level => session.tugs_into(level))
-  live other_tabs = storage.watch(saves.prefix, on.outside_change: @tugs_in = levels.map(level => session.tugs_into(level)))
+  live other_tabs = storage.watch(
+    saves.prefix,
+    on.outside_change: @tugs_in = levels.map(level => session.tugs_into(level)),
+  )
 
   <dialog.Dialog aria-label="Choose a lot" class="picker" on.close={on.close()}>
     <header>
@@ -116,7 +119,9 @@ view DailyMark(date: Date) {
 
 // Marks a lot that has an unfinished game.
 view TugsIn(count: Int) {
-  if count > 0 { <small class="tugs-in">"{count.with_noun("tug", "tugs")} in"</small> }
+  if count > 0 {
+    <small class="tugs-in">"{count.with_noun("tug", "tugs")} in"</small>
+  }
 }
 
 view Silhouette(kind: Ship) {

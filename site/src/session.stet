@@ -45,7 +45,8 @@ pub live status = @remark else wording.describe(@verdict, @caught.size)
 
 fn opening_place() -> Int {
   last_open = saves.last_open()
-  if levels.find_where(known => known.title == last_open) is some(place) and saves.resume(levels[place]) is not none {
+  if levels.find_where(known => known.title == last_open) is some(place)
+      and saves.resume(levels[place]) is not none {
     return place
   }
 
@@ -74,13 +75,16 @@ fn new_game(chosen: Level) -> Game { Game(chosen.puzzle.ship, chosen.puzzle.lot)
 
 pub fn open_lot(place: Int) { open_level(levels[place], place) }
 
-// Choosing the lot that's being played goes back to it, so that its tugs aren't lost. Only if it has
-// none does it take up a game that another tab has kept.
+// Choosing the lot that's being played goes back to it, so that its tugs aren't lost. Only if it
+// has none does it take up a game that another tab has kept.
 pub fn open_level(chosen: Level, place: Int? = none) {
   @is_reopening = false
   saves.set_last_open(chosen.title)
   kept = saves.resume(chosen)
-  if chosen == @level and not @game.has_landed and (@game.is_unfinished() or kept is none) { return }
+  if chosen == @level and not @game.has_landed and (@game.is_unfinished() or kept is none) {
+    return
+  }
+
   drop_advice()
   @number = place
   @level = chosen
@@ -95,8 +99,8 @@ pub fn tugs_into(chosen: Level) -> Int {
   saves.resume(chosen)?.now.tugs else 0
 }
 
-// This is only for a change that begins, alters or ends an unfinished game. Saving at any other time
-// could wipe what another tab has kept.
+// This is only for a change that begins, alters or ends an unfinished game. Saving at any other
+// time could wipe what another tab has kept.
 fn save() {
   saves.update(@level.title, @game)
   saves.set_last_open(@level.title)
