@@ -10,6 +10,9 @@ import ./solver { Solution }
 pub fn plan_from(lot: Lot, puzzle: Puzzle, last_hint: Puzzle) -> Puzzle? {
   claim if result is some(hint) { identical(hint.lot, lot) and hint.ship == puzzle.ship }
 
+  // Whoever restarts, or makes the undos that are needed, then gets a hint.
+  claim if lot == puzzle.lot or is_on_a_plan(lot, puzzle, last_hint) { result is not none }
+
   // Off the puzzle's own solution, making the last hint's tug leads to less of that hint's plan.
   claim if last_hint.solution.moves.first() is some(move)
       and lot == tugged(last_hint.lot, last_hint.ship.hull_at(move.spot), move.direction)
