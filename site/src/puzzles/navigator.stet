@@ -3,12 +3,21 @@ import ../rules/game { Game }
 import ../rules/lot { Lot }
 import ../rules/tug { tugged }
 import ./generator { Puzzle }
-import ./solver { Solution }
+import ./solver { Move, Solution, leads_to }
+import ../rules/ship { Ship }
 
 // Finds a way to land from `lot`, and returns it as a puzzle that starts there. Pass that back as
 // `last_hint`, so that a run of hints keeps to one plan and can't go round in circles.
 pub fn plan_from(lot: Lot, puzzle: Puzzle, last_hint: Puzzle) -> Puzzle? {
   claim if result is some(hint) { identical(hint.lot, lot) and hint.ship == puzzle.ship }
+
+  // If the plans that it's given end in a landing, so does the one that it gives.
+  claim if result is some(hint)
+      and last_hint.ship == puzzle.ship
+      and is_solved(puzzle)
+      and is_solved(last_hint) {
+    is_solved(hint)
+  }
 
   // Whoever restarts, or makes the undos that are needed, then gets a hint.
   claim if lot == puzzle.lot or is_on_a_plan(lot, puzzle, last_hint) { result is not none }
@@ -47,6 +56,10 @@ pub fn undos_needed(game: Game, puzzle: Puzzle, last_hint: Puzzle) -> Int? {
   none
 }
 
+spec fn is_solved(puzzle: Puzzle) -> Bool {
+  puzzle.solution.ends_in_landing(puzzle.ship, puzzle.lot)
+}
+
 spec fn is_on_a_plan(lot: Lot, puzzle: Puzzle, last_hint: Puzzle) -> Bool {
   lots_along(puzzle).has(lot) or lots_along(last_hint).has(lot)
 }
@@ -60,8 +73,38 @@ fn rest_of(puzzle: Puzzle, lot: Lot) -> Solution? {
     }
   }
 
-  done = try lots_along(puzzle).find_last_where(reached => reached == lot)
+  claim if result is some(rest) and is_solved(puzzle) { rest.ends_in_landing(puzzle.ship, lot) }
+
+  lots = lots_along(puzzle)
+  done = try lots.find_last_where(reached => reached == lot)
+  prove every end: Lot {
+    if leads_to(puzzle.ship, puzzle.lot, puzzle.solution.moves, end) {
+      leads_to(puzzle.ship, lot, puzzle.solution.moves[done..], end)
+    }
+  } by {
+    the_rest_leads_there_too(puzzle.ship, lots, puzzle.solution.moves, done, end)
+  }
+
   Solution { moves: puzzle.solution.moves[done..], landing_spot: puzzle.solution.landing_spot }
+}
+
+proof fn the_rest_leads_there_too(ship: Ship, lots: [Lot], moves: [Move], done: Int, end: Lot) {
+  require 0 <= done <= moves.size < lots.size
+  require every i, move in moves { move.turns(ship, lots[i], lots[i + 1]) }
+  require leads_to(ship, lots[0], moves, end)
+  claim end == lots[moves.size] and leads_to(ship, lots[done], moves[done..], end)
+
+  if moves.size > 0 {
+    spec last = moves.size - 1
+    prove every before: Lot {
+      if leads_to(ship, lots[0], moves[..last], before) {
+        before == lots[last]
+          and leads_to(ship, lots[min(done, last)], moves[..last][min(done, last)..], before)
+      }
+    } by {
+      the_rest_leads_there_too(ship, lots, moves[..last], min(done, last), before)
+    }
+  }
 }
 
 // A puzzle's lot as it starts, and after each move of its solution.
@@ -70,6 +113,8 @@ fn lots_along(puzzle: Puzzle) -> List<Lot> {
   claim every i, move in puzzle.solution.moves {
     result[i + 1] == tugged(result[i], puzzle.ship.hull_at(move.spot), move.direction)
   }
+
+  claim every i, move in puzzle.solution.moves { move.turns(puzzle.ship, result[i], result[i + 1]) }
 
   var lots: List<Lot> = [puzzle.lot]
   for i, move in puzzle.solution.moves {

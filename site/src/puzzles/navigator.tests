@@ -59,7 +59,6 @@ test "a run of hints keeps to its plan" {
   expect follow_hints(puzzle, tugged(tugged(puzzle.lot, beam, :right), beam, :up)) == 8
 }
 
-// The claims would allow a plan that ends where the ship can't land.
 test "after any tug on any lot, a hint that's found leads to a landing" (seed: u32) {
   set_time_limit(300s)
   var rng = random.new(seed)

@@ -12,6 +12,26 @@ pub Move is Json
 
 pub data Solution { moves: List<Move>, landing_spot: Square }
 
+// Whether making some moves in turn takes the cars from `start` to `end`.
+pub spec fn leads_to(ship: Ship, start: Lot, moves: [Move], end: Lot) -> Bool {
+  move = moves.last() else return start == end
+  any before: Lot {
+    leads_to(ship, start, moves[..moves.size - 1], before) and move.turns(ship, before, end)
+  }
+}
+
+pub spec fn Move.turns(self, ship: Ship, before: Lot, after: Lot) -> Bool {
+  ship.hull_at(@spot) returns _
+    and tugged(before, ship.hull_at(@spot), @direction) returns _
+    and tugged(before, ship.hull_at(@spot), @direction) == after
+}
+
+pub spec fn Solution.ends_in_landing(self, ship: Ship, start: Lot) -> Bool {
+  any end: Lot {
+    leads_to(ship, start, @moves, end) and landing.may_land(end, ship.hull_at(@landing_spot))
+  }
+}
+
 // A place where the ship could land if there were no cars. `depths` has each square's distance from
 // somewhere that a car could then be left, row by row.
 type Site { spot: Square, hull: List<Square>, depths: List<Int> }
@@ -19,8 +39,15 @@ type Site { spot: Square, hull: List<Square>, depths: List<Int> }
 // A lot that the search has reached, with the site that looks best there.
 type Attempt { lot: Lot, moves: List<Move>, spot: Square, trouble: Int }
 
+spec fn Attempt.is_sound(self, ship: Ship, start: Lot) -> Bool {
+  leads_to(ship, start, @moves, @lot)
+    and if @trouble == 0 { landing.may_land(@lot, ship.hull_at(@spot)) }
+}
+
 // After each round of tugs, only the `breadth` most promising lots are followed up.
 pub fn solve(ship: Ship, lot: Lot, breadth: Size, max_tugs: Int) -> Solution? {
+  claim if result is some(found) { found.ends_in_landing(ship, lot) }
+
   sites = landing_sites(ship, lot.ground)
   if sites.is_empty() { return none }
 
@@ -28,6 +55,8 @@ pub fn solve(ship: Ship, lot: Lot, breadth: Size, max_tugs: Int) -> Solution? {
   var seen = Set.of([lot.cars])
   var attempts: List<Attempt> = [assess(lot, [], sites)]
   while attempts.first() is some(best) {
+    invariant every tried in attempts { tried.is_sound(ship, lot) }
+
     if best.trouble == 0 {
       return Solution { moves: best.moves, landing_spot: best.spot }
     }
@@ -36,8 +65,14 @@ pub fn solve(ship: Ship, lot: Lot, breadth: Size, max_tugs: Int) -> Solution? {
 
     var next = List<Attempt>()
     for attempt in attempts {
+      invariant every tried in next { tried.is_sound(ship, lot) }
+
       for move in distinct_moves(attempt.lot, beams) {
+        invariant every tried in next { tried.is_sound(ship, lot) }
+
         after = tugged(attempt.lot, ship.hull_at(move.spot), move.direction)
+        prove move.turns(ship, attempt.lot, after)
+        prove leads_to(ship, lot, attempt.moves + [move], after)
         if seen.add(after.cars) { next.push(assess(after, attempt.moves + [move], sites)) }
       }
     }
@@ -76,23 +111,36 @@ fn distinct_moves(lot: Lot, beams: [(Square, List<Square>)]) -> List<Move> {
 }
 
 fn landing_sites(ship: Ship, ground: Ground) -> List<Site> {
+  claim every site in result { site.hull == ship.hull_at(site.spot) }
+
   empty_lot = Lot(ground)
   squares = ground.squares()
-  squares.filter_map(spot => {
+  var sites = List<Site>()
+  for spot in squares {
     hull = ship.hull_at(spot)
-    if landing.judge(empty_lot, hull) is not :clear or hull.has(ground.exit) { return none }
+    if landing.judge(empty_lot, hull) is not :clear or hull.has(ground.exit) { continue }
     parking = landing.roads_around(empty_lot, hull).connected()
-    depths = reach.distances(
+    steps = reach.distances(
       squares.size,
       i => parking.has(squares[i]),
       (i, j) => squares[i].is_beside(squares[j]),
     )
 
-    Site { spot, hull, depths: depths.map(depth => Int(depth else panic("a grid is connected"))) }
-  })
+    depths = steps.map(depth => Int(depth else panic("a grid is connected")))
+    sites.push(Site { spot, hull, depths })
+  }
+
+  sites
 }
 
 fn assess(take lot: Lot, take moves: List<Move>, sites: [Site]) -> Attempt {
+  claim result.lot == old lot and result.moves == old moves
+  claim if result.trouble == 0 {
+    any site in sites {
+      site.spot == result.spot and landing.may_land(result.lot, site.hull)
+    }
+  }
+
   var spot = sites[0].spot, least = Int.max_value()
   for site in sites {
     trouble = trouble_at(site, lot)
@@ -104,6 +152,8 @@ fn assess(take lot: Lot, take moves: List<Move>, sites: [Site]) -> Attempt {
 
 // A guess at how much work a site still needs. It's 0 only if the rules allow the landing.
 fn trouble_at(site: Site, lot: Lot) -> Int {
+  claim if result == 0 { landing.may_land(lot, site.hull) }
+
   width = lot.ground.width
   digging = lot.cars.sum(car => {
     (first, last) = (car.first, car.last())
@@ -121,8 +171,15 @@ fn trouble_at(site: Site, lot: Lot) -> Int {
 
 // Plays a solution by the rules, and says whether it ends in a landing.
 pub fn Solution.works(self, ship: Ship, start: Lot) -> Bool {
+  claim if result { @ends_in_landing(ship, start) }
+
   var lot = copy start
-  for move in @moves { lot = tugged(lot, ship.hull_at(move.spot), move.direction) }
+  for done, move in @moves {
+    invariant leads_to(ship, start, @moves[..done], lot)
+
+    lot = tugged(lot, ship.hull_at(move.spot), move.direction)
+  }
+
   landing.judge(lot, ship.hull_at(@landing_spot)) is :clear
 }
 

@@ -23,9 +23,10 @@ pub type Game {
   claim if @has_landed { landing.may_land(@now.lot, @ship.hull_at(@now.spot)) }
   claim 0 <= @undos <= min(@history.size, 1000)
   // The rules lead from the start to where the cars are now, in just the tugs that are counted.
-  claim @now.tugs == @history.size
+  claim @now.tugs == @history.size and @lot_after(@now.tugs) == @now.lot
   claim every i, made in @history {
     made.from.tugs == i
+      and @lot_after(i) == made.from.lot
       and @lot_after(i + 1) == tugged(made.from.lot, @ship.hull_at(made.from.spot), made.direction)
       and @lot_after(i + 1) != made.from.lot
   }
