@@ -6,6 +6,7 @@ A puzzle on a canvas. An alien ship shaped like a lopsided pretzel wants to park
 - **Tug** with the four arrow buttons, or W, A, S and D. Pointing at a button, or tabbing to it, shows what it would move.
 - **Land** (L) when the beam turns green. Fewer tugs earn more stars, and the browser keeps your best, which Lots shows.
 - Undo (Z), Restart (R) and Hint (H) cost nothing.
+- **Leave** when you like. Each lot keeps its unfinished game.
 
 It's written in Stet, whose pages are experimental, and it has only been tried in Chromium.
 
@@ -35,11 +36,12 @@ The brief leaves some things open, and these are the choices made here.
 A game is unfinished if it has a counted tug and no landing.
 
 - Each lot keeps its own, and Lots marks it, as in "2 tugs in". Choosing the lot brings back its cars, the ship's spot, the count and every undo.
-- The page opens on the lot that was last open, if its game is unfinished, and otherwise on the first lot that has no landing.
+- The page opens on the lot that was last open, if its game is unfinished, and otherwise on the first lot that has no landing. With several tabs, the last lot to be chosen or played in any of them counts as last open.
 - Landing, Restart or undoing every tug drops that lot's game, and no other.
-- A Daily Special's game comes back only on its own date. One that's open at midnight plays on.
-- A tab never changes the game that another is showing. On the same lot, the latest change is kept.
-- A kept game that can't be read, or no longer fits its lot, is dropped. If the browser refuses to save, play goes on.
+- A Daily Special's game comes back only on its own date. One that's open at midnight plays on. To open on it, the page first bakes its lot again. If that can't be loaded, it says so, opens on the first lot that has no landing, and keeps the game.
+- A tab never changes the game that another is showing. On the same lot, the latest change is kept. Flying is a change, but nothing that a tab does before its first counted tug is.
+- Choosing the lot that's being played goes back to this tab's game, and its mark shows that count. If this tab has no tugs there, or has landed, it takes up any game that another has kept.
+- A kept game that can't be read, or no longer fits its lot, is dropped. If the browser refuses to save, play goes on, and games last until the page is closed or reloaded.
 
 ### What must always hold
 
@@ -56,8 +58,10 @@ These hold for any lot, for calls that return. It isn't proved that the code nev
 - **Flying.** The ship goes where it's sent, or to the nearest spot that keeps some of the box around it over the lot. That moves no car and costs no tug.
 - **Landing.** A hovering ship's landing is allowed just when rule 4 holds, so a fair one is never refused. A ship that has landed isn't on any car, and no move changes that game again.
 - **Refusals.** The reason is the first that applies of the fence, lampposts, cars under the hull and boxed-in cars. It names all the lampposts or cars that it applies to, and no others.
-- **Undo.** An undo after a tug brings back the cars, the count and the ship's spot, even if the ship has flown since. Going further back is only tested.
-- **Hints.** Whoever makes a hint's tug gets another hint with fewer tugs to go, apart from at most one switch onto the lot's own solution. So hints can't go round in circles. That a first hint is found, and that the last leaves room to land, are only tested.
+- **Undo.** Each undo brings back the cars, the count and the ship's spot from before the latest tug that still counts, even if the ship has flown since. That goes for up to 1,000 in a row.
+- **Kept games.** Whatever was stored, a game that comes back is one that the rules reach from that lot's start, in just the number of tugs that it counts. That a game does come back, as it was left, is only tested.
+- **Hints.** Whoever makes a hint's tug gets another hint with fewer tugs to go, apart from at most one switch onto the lot's own solution. So hints can't go round in circles. Every hint's plan ends with room to land, provided that the lot's own solution does. That the ship can fly to each spot in a plan is only tested.
+- **Going back.** The undos that a hint asks for are the fewest that reach the lot's solution or the latest hint's plan, and Undo can make them all. It asks for a restart only if there's no such number. After either, asking again finds a way.
 - **Scores.** Recording a score keeps the better of the new and the old for that lot, and changes no other lot's. Par or better earns three stars, up to three more tugs two, and any other landing one.
 
 The words that these rules share with the code, such as a car's squares, "caught", "empty", "beside" and "blocked", are each proved to match a separate definition in plain coordinates.
@@ -74,16 +78,19 @@ Each Daily Special's solution is replayed by the rules before the lot is given o
 - The ships' shapes, and that each of the fifteen lots can be solved in par.
 - That par needs every one of its tugs, on the fifteen lots and on random dates.
 - Seven dates are pinned to their Daily Specials, and one is read back from the page in two time zones. No lot repeats in a sample month.
-- Following the hints lands the ship, from the start of a few lots, and after a random tug on any of the fifteen if a hint is found.
-- Saving, including two tabs that play at once, and that each lot shows its own best. A browser that's killed may still lose its last minute of scores.
+- Doing as the hints say lands the ship, from the start of a few lots, and after random tugs, undos and hints on any of the fifteen.
+- Whatever character is typed anywhere in a sample plan, it's refused or shows in the lot.
+- Saving scores, including two tabs that play at once, and that each lot shows its own best. A browser that's killed may still lose its last minute of scores and tugs.
+- Keeping games: random ones come back as they were left, and so do ones of over 1,000 tugs. The page is tried with reloads, several tabs, midnight, damaged games and full storage, and its marks are read back.
+- That sounds are played unless they're muted, and what's said when a hint or a Daily Special can't be loaded. These tests stand in for the speaker and for the failed download.
 - The page: dragging, touch, keys, small screens and what it says.
 - The picture, from the canvas's pixels: the cars, lampposts and gate of all fifteen lots, and each ship's dough, beam and outline. Forecasts, halos, warnings and the landing are each read on a lot or two.
 - After each lot's landing, every car's way home keeps off the ship, the lampposts and the parked cars.
 
-No test hears the sounds, or sees what's said when a hint or a Daily Special can't be loaded. The rest of the artwork was checked by eye.
+No test hears the tones themselves. The rest of the artwork was checked by eye.
 
 ## The code
 
-It's all in site/src. rules/ has the rules and their claims. puzzles/ has the lots, the solver, the generator and the scores, and picture/ draws. None of those has vars or views. session.stet has the state of play, and the other files beside it are the page.
+It's all in site/src. rules/ has the rules and their claims. puzzles/ has the lots, the solver, the generator, the scores and the form in which a game is kept, and picture/ draws. None of those has vars or views. session.stet has the state of play, saves.stet stores unfinished games, and the other files beside them are the page.
 
-The page uses Stet's look, icons, dialog and shortcuts. It leaves out extra/undo, since a kept game needs every tug from the start and a History neither shows its steps nor holds them all, toasts, since every message belongs to the current position and stays in one status line, and tooltips, since they would cover the forecast that an arrow shows.
+The page uses Stet's look, icons, dialog and shortcuts. It leaves out toasts, since every message belongs to the current position and stays in one status line, and tooltips, since they would cover the forecast that an arrow shows. It also leaves out extra/undo, since a kept game needs every tug from the start, and a History neither shows its steps nor holds them all.
