@@ -7,6 +7,7 @@ A puzzle on a canvas. An alien ship shaped like a lopsided pretzel wants to park
 - **Land** (L) when the beam turns green. Fewer tugs earn more stars, and the browser keeps your best, which Lots shows.
 - Undo (Z), Restart (R) and Hint (H) cost nothing.
 - **Leave** when you like. Each lot keeps its unfinished game.
+- **Build** a lot of your own from Lots, and send it to a friend as a link.
 
 It's written in Stet, whose pages are experimental, and it has only been tried in Chromium.
 
@@ -43,11 +44,40 @@ A game is unfinished if it has a counted tug and no landing.
 - Choosing the lot that's being played goes back to this tab's game, and its mark shows that count. If this tab has no tugs there, or has landed, it takes up any game that another has kept.
 - A kept game that can't be read, or no longer fits its lot, is dropped. If the browser refuses to save, play goes on, and games last until the page is closed or reloaded.
 
+### The workshop
+
+- There's one draft, which all tabs share. It survives reloads and Save, and so does its test landing. It begins as "My lot": the Nibbler, 7 by 5, empty, with the gate in column 4. It can be reset to that, or replaced by the open lot's start and name.
+- A lot is 7 to 12 wide and 5 to 9 high, with up to 26 cars. An edit that would overlap two things, or leave a car, a lamppost or the gate outside the fence, is refused with its reason.
+- Choose a tool (keys 1 to 8), and then a square, by a click, a tap, or the arrow keys and Enter. A car starts on that square. To move a thing, drag it, or choose Move, the thing and its new square.
+- Undo (Z) takes back up to 1,000 edits, resets, copies and renamings, until the page is reloaded or another tab changes the draft.
+- A test flight goes by the usual rules, with no par, Hint, score or kept game. The open lot's game waits meanwhile.
+- Save refuses if the ship could land anywhere without a tug. Otherwise it needs a test landing of at most 50 tugs since the last edit. An undo counts as an edit, but nothing does that changes only the name, or changes nothing.
+- The shortest such landing sets par, even if it wastes tugs, and the first wins a tie. Hints follow it, but skip any tugs that only bring the cars back to where they were.
+- Save also needs a name of 1 to 30 characters, as a reader counts them, so an accented letter or an emoji is one. Spaces at its ends are dropped.
+
+### My lots
+
+- Saving a lot or opening its link adds it to My lots, newest first, and opens it. It never changes after that.
+- Lots with the same ship, size, gate, lampposts and cars are one lot, and a one-square car has no direction. Adding it again opens the one that's there, with its name, par and place in the list.
+- Each has its own best, stars, unfinished game and mark, whatever its name. Its stars aren't among the 45.
+- A link holds the whole lot after its `#`, which is taken off the address once it's read. One that can't be read, or whose lot Save would refuse, changes nothing, and the page says so. If copying a link is refused, it's shown.
+- Delete asks first, and removes the lot and its game, but not its best. If it's open, the first lot that has no landing opens. Another tab that has it open plays on, but keeps no game.
+- A stored lot that's damaged is left out, until it's added again. If the browser refuses to store one, the page says so, and it can be played and shared for this visit.
+
+### The picture
+
+- The tug buttons lie beside the canvas, and cover none of it.
+- The view slides and shrinks as far as it must to keep the whole ship in it, once that has flown in.
+- The hull's squares are lit and its holes are dark. A caught car has a yellow ring, and cars and lampposts show through the dough.
+
 ### What must always hold
 
 - A game that comes back is one that the rules reach from that lot's start, in just the number of tugs that it shows.
 - Whoever does as Hint says, from any position, ends by landing.
 - No best score is lost or made worse.
+- Every one of My lots, wherever it came from, can be landed in just its par, and not without a tug.
+- A copied link gives a fresh browser the same lot, name and par.
+- Building, receiving or deleting a lot never changes a best score, or another lot's game.
 
 ## What's proved
 
