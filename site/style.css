@@ -73,22 +73,34 @@ h1 small { display: block; color: white; font-size: 0.45em; font-weight: 700; le
 /* The lot */
 
 .baking { grid-area: stage; place-self: center; color: var(--gold) }
-.stage { grid-area: stage; position: relative; overflow: hidden; user-select: none }
-.stage canvas { position: absolute; width: 100%; height: 100%; cursor: grab; touch-action: none }
+.stage { grid-area: stage; position: relative; user-select: none }
+.stage canvas {
+  position: absolute;
+  width: 100%;
+  height: calc(100% - 3.5rem);
+  cursor: grab;
+  touch-action: none;
+}
 .stage canvas.dragging { cursor: grabbing }
 
-.tug {
+.tugs {
   position: absolute;
+  inset: auto 0 0;
+  display: flex;
+  align-items: center;
+  justify-content: center;
+  gap: 1rem;
+  height: 3.5rem;
+}
+.tug {
   width: 44px;
   height: 44px;
   padding: 0;
-  translate: -50% -50%;
   border: 2px solid var(--beam);
   border-radius: 50%;
   background: rgb(12 34 60 / 0.85);
   box-shadow: 0 0 14px rgb(110 215 255 / 0.45);
   color: white;
-  transition: left 0.12s, top 0.12s;
 }
 .tug svg { width: 22px; height: 22px; stroke-width: 3 }
 .tug:hover { background: var(--beam); color: var(--night) }
@@ -99,7 +111,6 @@ h1 small { display: block; color: white; font-size: 0.45em; font-weight: 700; le
   animation: beckon 1.1s infinite;
 }
 @keyframes beckon { from { box-shadow: 0 0 0 0 var(--gold) } to { box-shadow: 0 0 0 16px #0000 } }
-.dragging ~ .tugs { opacity: 0.25 }
 
 /* The helm */
 
@@ -170,14 +181,19 @@ dialog h3 svg { fill: var(--gold) }
   .land { height: 2.8rem }
 }
 
-/* On a tall screen the parts are stacked, and the arrows sit in a row under the lot. */
+/* A phone on its side has no height to spare, so the arrows stand beside the lot. */
+
+@media (aspect-ratio > 1) and (max-height: 37rem) {
+  .stage canvas { width: calc(100% - 3.5rem); height: 100% }
+  .tugs { inset: 0 0 0 auto; flex-direction: column; width: 3.5rem; height: auto }
+}
+
+/* On a tall screen the parts are stacked, and the arrows fill their row. */
 
 @media (max-aspect-ratio: 1) {
   main { grid-template: "header" auto "briefing" auto "stage" minmax(20rem, 1fr) "helm" auto / 100% }
-  .stage { overflow: visible }
-  .stage canvas { height: calc(100% - 3.5rem) }
-  .tugs { position: absolute; inset: auto 0.9rem 0; display: flex; gap: 0.5rem }
-  .tug { position: static; flex: 1; translate: none; border-radius: var(--radius); box-shadow: none }
+  .tugs { inset-inline: 0.9rem; align-items: end; gap: 0.5rem }
+  .tug { flex: 1; border-radius: var(--radius); box-shadow: none }
 }
 
 @media (prefers-reduced-motion: reduce) {

@@ -4,7 +4,7 @@ import test_tabs { BrowserTab, TestColor, css, open_blank_tab, wait }
 pub fn open_game(time_zone: Str = "UTC") -> BrowserTab {
   tab = open_blank_tab()
   tab.set_time_zone(time_zone)
-  tab.resize(1000, 656)
+  tab.resize(1000, 712)
   tab.set_frame_rate(10)
   tab.visit("/")
   wait(2s)
@@ -13,7 +13,7 @@ pub fn open_game(time_zone: Str = "UTC") -> BrowserTab {
 
 // Sizes the window so that a larger lot's squares are where `pixel` looks for them.
 pub fn fit_window(tab: BrowserTab, columns: Int, rows: Int) {
-  tab.resize(440 + 80 * columns, 256 + 80 * rows)
+  tab.resize(440 + 80 * columns, 312 + 80 * rows)
   wait(2s)
 }
 

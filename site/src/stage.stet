@@ -1,4 +1,4 @@
-// The canvas, and the controls that lie over it.
+// The canvas, and the tug buttons beside it.
 import browser
 import icons { Icon }
 import ./picture/camera { Camera, Point }
@@ -57,14 +57,10 @@ pub view Stage() {
 }
 
 view TugButton(direction: Direction) {
-  live at = beside_ship(direction)
-
   <button
     class="tug"
     class.hinted={session.hinted_tug == direction}
     aria-label="Tug {direction.name}"
-    style.left="{@at.x}px"
-    style.top="{@at.y}px"
     on.pointerenter={@aim = direction}
     on.pointerleave={@aim = none}
     on.focus={@aim = direction}
@@ -81,24 +77,6 @@ view TugButton(direction: Direction) {
       :right => <Icon name={icons.chevrons_right}/>
     }
   </button>
-}
-
-// The pixel for a button that's just off one side of the ship, but never off the canvas.
-fn beside_ship(side: Direction) -> Point {
-  gap = 28.0
-  spot = session.game.now.spot
-  (dx, dy) = (F64(side.dx), F64(side.dy))
-  x = F64(spot.x) + F64(session.game.ship.width) * (1.0 + dx) / 2.0
-  y = F64(spot.y) + F64(session.game.ship.height) * (1.0 + dy) / 2.0
-  edge = @view_of_lot.to_pixels(Point(x, y))
-
-  // Each also keeps out of the corners, where two of them would otherwise meet.
-  (margin_x, margin_y) = if side.dx == 0 { (3.0 * gap, gap) } else { (gap, 3.0 * gap) }
-  Point(within(edge.x + dx * gap, @size.x, margin_x), within(edge.y + dy * gap, @size.y, margin_y))
-}
-
-fn within(position: F64, length: F64, margin: F64) -> F64 {
-  max(margin, min(position, length - margin))
 }
 
 // A press on the ship holds it by that point. A press anywhere else calls it over.

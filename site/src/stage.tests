@@ -79,17 +79,22 @@ test "after a landing the cars drive away, and playing again brings them back" {
   expect drawn_cars(tab) == "#...... ..#.##. ....... ....... #......"
 }
 
-test "the four arrows stay apart and in the window when the ship is in a corner" {
+test "the four arrows stay apart, in the window and off the canvas, wherever the ship is" {
+  set_time_limit(120s)
+  (width, height) = each((1280, 760), (1000, 656), (390, 800), (800, 390))
   tab = open_game()
+  tab.resize(width, height)
   choose(tab, "Black Hole Friday")
-  for (x, y) in [(2.0, 2.0), (660.0, 2.0), (2.0, 652.0), (660.0, 652.0)] {
-    tab.point_at(css("canvas"), x, y)
+  lot = tab.bounding_box(css("canvas"))
+  for (x, y) in [(0.5, 0.5), (0.01, 0.01), (0.99, 0.01), (0.01, 0.99), (0.99, 0.99)] {
+    tab.point_at(css("canvas"), x * lot.width, y * lot.height)
     tab.pointer_down()
     tab.pointer_up()
-    wait(500ms)
+    wait(200ms)
     boxes = ["up", "down", "left", "right"].map(side => tab.bounding_box("Tug {side}"))
     for i, a in boxes {
-      expect 336.0 <= a.x <= 1000.0 - a.width and 0.0 <= a.y <= 656.0 - a.height
+      expect lot.x <= a.x <= F64(width) - a.width and 0.0 <= a.y <= F64(height) - a.height
+      expect a.x >= lot.x + lot.width or a.y >= lot.y + lot.height
       expect boxes[..i].all(b => max((a.x - b.x).abs(), (a.y - b.y).abs()) >= a.width)
     }
   }
@@ -132,7 +137,7 @@ test "a touch that's interrupted lets go of the ship" {
 test "on a dense screen, the picture and the pointer still agree" {
   set_time_limit(120s)
   tab = open_game()
-  tab.resize(1000, 656, pixel_ratio: 2.0)
+  tab.resize(1000, 712, pixel_ratio: 2.0)
   wait(200ms)
   point(tab, 2.5, 0.5)
   tab.pointer_down()
