@@ -1,5 +1,6 @@
 // Helpers for the page tests, which find squares on the canvas and read their colors.
 import test_tabs { BrowserTab, TestColor, css, open_blank_tab, wait }
+import ./rules/ship { Ship }
 
 pub fn open_game(time_zone: Str = "UTC") -> BrowserTab {
   tab = open_blank_tab()
@@ -71,7 +72,7 @@ pub fn drawn_beam(tab: BrowserTab, columns: Size = 7, rows: Size = 5) -> Text {
 }
 
 // The outline is bright blue or green, and has less red than a pale car.
-fn is_outline(shade: TestColor) -> Bool { shade.g > 200 and shade.r < 130 }
+pub fn is_outline(shade: TestColor) -> Bool { shade.g > 200 and shade.r < 130 }
 
 pub fn point(tab: BrowserTab, x: F64, y: F64) {
   (left, top) = pixel(x, y)
@@ -124,9 +125,16 @@ pub fn play(tab: BrowserTab, keys: Str) {
   }
 }
 
-// Flies the ship out past the top left corner, where it hides nothing.
-pub fn fly_away(tab: BrowserTab) {
+// Flies the ship out past the top left corner, where it hides nothing, and sizes the window so that
+// a square is still 80 pixels. The view takes in the ship, so this gives how many squares the lot
+// has moved from where `pixel` looks for it.
+pub fn fly_away(tab: BrowserTab, ship: Ship, columns: Int, rows: Int) -> (F64, F64) {
+  tab.set_reduced_motion(true)
   for _ in 0..8 {
     for key in ["up", "left"] { tab.press(key) }
   }
+
+  tab.resize(328 + 80 * (columns + ship.width), 104 + 80 * (rows + ship.height))
+  wait(300ms)
+  (F64(ship.width) - 1.35, F64(ship.height) - 2.6)
 }

@@ -1,5 +1,5 @@
 import test_tabs { css, wait }
-import ./driver { badge, choose, fit_window, fly_away, open_game, score, status }
+import ./driver { badge, choose, fly_away, open_game, score, status }
 import ./picture/reader { expect_drawn }
 import ./rules/samples { lot_of }
 
@@ -89,9 +89,9 @@ test "players in different places get the same lot for a date" {
   for label in ["Lots", "Play the Daily Special"] { tab.click(label) }
   wait(500ms)
   expect tab.is_visible("2027-03-01") and score(tab) == "0 of 6"
-  fly_away(tab)
-  fit_window(tab, 9, 6)
-  expect_drawn(tab, lot_of("......bb. dc..h..*f .cgg....f ...*..*.a .......e. ...i...e. -----^---"))
+  shift = fly_away(tab, :lopside, 9, 6)
+  lot = lot_of("......bb. dc..h..*f .cgg....f ...*..*.a .......e. ...i...e. -----^---")
+  expect_drawn(tab, lot, shift)
 }
 
 test "the Daily Special goes by the player's own calendar" {

@@ -11,10 +11,13 @@ import ./session
 
 // The canvas's size, in CSS pixels.
 var size = Point(800.0, 600.0)
-live view_of_lot = Camera(session.game.now.lot.ground, @size.x, @size.y)
 
-// The pointer that's dragging the ship, and the point of the ship that it holds.
-type Grip { pointer: Int, offset: Point }
+live view_of_lot =
+  Camera.with_ship(session.game.now.lot.ground, @size, session.game.ship, session.animation.focus)
+
+// The pointer that's dragging the ship, and the point of the ship that it holds. A drag goes by the
+// camera that it began with, or the ship and the view would chase each other.
+type Grip { pointer: Int, offset: Point, camera: Camera }
 
 var grip: Grip? = none
 
@@ -88,14 +91,14 @@ fn grab(event: PointerEvent) {
   (x, y) = (at.x - F64(spot.x), at.y - F64(spot.y))
   is_on_ship = 0.0 <= x <= width and 0.0 <= y <= height
   offset = if is_on_ship { Point(x, y) } else { Point(width / 2.0, height / 2.0) }
-  @grip = Grip { pointer: event.id, offset }
+  @grip = Grip { pointer: event.id, offset, camera: @view_of_lot }
   drag(event)
 }
 
 fn drag(event: PointerEvent) {
   held = @grip else return
   if held.pointer != event.id { return }
-  at = @view_of_lot.from_pixels(event.x, event.y)
+  at = held.camera.from_pixels(event.x, event.y)
   session.fly_to(Square(rounded(at.x - held.offset.x), rounded(at.y - held.offset.y)))
 }
 

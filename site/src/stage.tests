@@ -1,6 +1,7 @@
 import test_tabs { css, wait }
 import ./driver {
-  badge, choose, color, drawn_beam, drawn_cars, has_car, open_game, pixel, point, status,
+  badge, choose, color, drawn_beam, drawn_cars, has_car, is_outline, open_game, pixel, point,
+  status,
 }
 
 with test_tabs
@@ -156,4 +157,30 @@ test "tabbing to an arrow shows its forecast, until the focus leaves" {
   tab.focus("Land")
   wait(200ms)
   expect badge(tab, 2.5, 1.0) == "none"
+}
+
+// The lot and the ship are 12.9 squares wide with their margins, and the canvas is 664 pixels.
+test "a hint that flies over the fence keeps the whole ship in view" {
+  set_time_limit(120s)
+  tab = open_game()
+  choose(tab, "Black Hole Friday")
+  tab.press("h")
+  wait(2s)
+  scale = 664.0 / 12.9
+  (left, top) = (0.6 * scale, 328.0 - 3.2 * scale)
+  for (x, y) in [(5.0, 2.5), (12.0, 2.5), (12.0, 3.5)] {
+    expect is_outline(tab.color_at(css("canvas"), left + x * scale, top + y * scale))
+  }
+}
+
+test "the ship stays put under a resting pointer while the view moves" {
+  set_time_limit(120s)
+  tab = open_game()
+  point(tab, 3.5, 2.5)
+  tab.pointer_down()
+  for x in [6.5, 6.51, 6.52] {
+    point(tab, x, 2.5)
+    wait(500ms)
+    expect status(tab) == "1 car is under the hull. The ship hangs over the fence."
+  }
 }

@@ -2,11 +2,15 @@
 import ../rules/car { Car }
 import ../rules/grid { Direction, Square }
 import ../rules/lot { Ground }
+import ../rules/ship { Ship }
 
 // These leave room for the mall above the lot, the street below it and the hedges at its sides.
 const top_margin = 1.9
 const bottom_margin = 1.3
 const side_margin = 0.6
+
+// The ship heaves a little way out of its box when it tugs.
+const ship_margin = 0.3
 
 pub data Point { x: F64, y: F64 }
 
@@ -29,12 +33,26 @@ pub fn middle_of_car(car: Car) -> Point { middle_of(car.first).toward(middle_of(
 // `origin` is in pixels, and `scale` is the pixels to a square.
 pub data Camera { origin: Point, scale: F64 }
 
-pub fn Camera.new(ground: Ground, width: F64, height: F64) -> Camera {
+// `size` is the canvas's, in pixels.
+pub fn Camera.new(ground: Ground, size: Point) -> Camera {
+  showing(ground, size, Point(0.0, 0.0), Point(0.0, 0.0))
+}
+
+pub fn Camera.with_ship(ground: Ground, size: Point, ship: Ship, spot: Point) -> Camera {
+  from = Point(spot.x - ship_margin, spot.y - ship_margin)
+  to = Point(spot.x + F64(ship.width) + ship_margin, spot.y + F64(ship.height) + ship_margin)
+  showing(ground, size, from, to)
+}
+
+// Centers the lot, but slides and shrinks it as far as it must to show a box too.
+fn showing(ground: Ground, size: Point, from: Point, to: Point) -> Camera {
   (columns, rows) = (F64(ground.width), F64(ground.height))
-  scale = min(width / (columns + 2.0 * side_margin), height / (rows + top_margin + bottom_margin))
-  left = (width - columns * scale) / 2.0
-  top = (height - (rows + bottom_margin - top_margin) * scale) / 2.0
-  Camera { origin: Point(left, top), scale }
+  (left, right) = (min(from.x, -side_margin), max(to.x, columns + side_margin))
+  (top, bottom) = (min(from.y, -top_margin), max(to.y, rows + bottom_margin))
+  scale = min(size.x / (right - left), size.y / (bottom - top))
+  x = min((size.x - columns * scale) / 2.0, size.x - right * scale)
+  y = min((size.y - (rows + bottom_margin - top_margin) * scale) / 2.0, size.y - bottom * scale)
+  Camera { origin: Point(max(x, -left * scale), max(y, -top * scale)), scale }
 }
 
 pub fn Camera.to_pixels(self, point: Point) -> Point {

@@ -14,13 +14,16 @@ pub data Jolt { direction: Direction, stuck: List<Int>, age: F64 = 0.0 }
 pub data Motion {
   cars: List<Point>,
   ship: Point,
+  // The camera follows this, which is where the ship would be if it didn't have to fly in.
+  focus: Point,
   age: F64 = 0.0,
   since_landing: F64 = 0.0,
   jolt: Jolt? = none,
 }
 
 pub fn Motion.new(game: Game) -> Motion {
-  Motion { cars: game.now.lot.cars.map(middle_of_car), ship: Point(-9.0, -5.0) }
+  cars = game.now.lot.cars.map(middle_of_car)
+  Motion { cars, ship: Point(-9.0, -5.0), focus: corner_of(game.now.spot) }
 }
 
 pub fn Motion.follow(edit self, game: Game, seconds: F64) {
@@ -28,7 +31,9 @@ pub fn Motion.follow(edit self, game: Game, seconds: F64) {
   @since_landing = if game.has_landed { @since_landing + seconds } else { 0.0 }
   if edit @jolt is some(jolt) { jolt.age += seconds }
   ship_speed = if @age < 1.0 { 5.0 } else { 22.0 }
-  @ship = @ship.toward(corner_of(game.now.spot), 1.0 - (-ship_speed * seconds).exp())
+  share = 1.0 - (-ship_speed * seconds).exp()
+  @ship = @ship.toward(corner_of(game.now.spot), share)
+  @focus = @focus.toward(corner_of(game.now.spot), share)
   for i, car in game.now.lot.cars {
     @cars[i] = @cars[i].toward(middle_of_car(car), 1.0 - (-12.0 * seconds).exp())
   }

@@ -15,9 +15,8 @@ test "every lot's cars, lampposts and gate are drawn where the rules have them" 
   ground = level.puzzle.lot.ground
   tab = open_game()
   choose(tab, level.title)
-  fly_away(tab)
-  fit_window(tab, ground.width, ground.height)
-  expect_drawn(tab, level.puzzle.lot)
+  shift = fly_away(tab, level.puzzle.ship, ground.width, ground.height)
+  expect_drawn(tab, level.puzzle.lot, shift)
 }
 
 // The beam tints a square's very corners, where no car or halo reaches, more than the outline's
