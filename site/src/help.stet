@@ -11,7 +11,8 @@ pub view Help(on.close) {
     </header>
     <p>
       <strong>"Hover. "</strong>
-      "Drag the ship anywhere, even out over the fence. The lit squares are its hull. Flying is free."
+      "Drag the ship anywhere, even out over the fence. The lit squares are its hull, and a car "
+      "that it has caught has a yellow ring. Flying is free."
     </p>
     <p>
       <strong>"Tug. "</strong>

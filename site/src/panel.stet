@@ -26,7 +26,7 @@ pub view Briefing() {
     </blockquote>
     <ol class="primer">
       <li><strong>"Drag"</strong>" the ship, or use the arrow keys."</li>
-      <li><strong>"Tug"</strong>" with its four arrows, or W A S D."</li>
+      <li><strong>"Tug"</strong>" with the four arrows, or W A S D."</li>
       <li><strong>"Land"</strong>" without boxing anyone in."</li>
     </ol>
   </section>

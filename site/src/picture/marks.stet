@@ -7,18 +7,19 @@ import ./pen { Pen, box, disc, label, placed, stroke }
 
 const alarm = "#ff3355"
 
+// The dark rim sets a halo off from the beam and the dough.
 pub fn draw_halo(pen: Pen, car: Car, at: Point, rgb: Str) {
-  (width, height) = (F64(car.width()) - 0.12, F64(car.height()) - 0.12)
-  box(
-    pen,
-    "rgb({rgb} / 0.55)",
-    at.x - width / 2.0,
-    at.y - height / 2.0,
-    width,
-    height,
-    radius: 0.28,
-  )
+  draw_mat(pen, "#14152a", car, at, 0.01)
+  draw_mat(pen, "rgb({rgb})", car, at, 0.04)
 }
+
+fn draw_mat(pen: Pen, color: Str, car: Car, at: Point, inset: F64) {
+  (width, height) = (F64(car.width()) - 2.0 * inset, F64(car.height()) - 2.0 * inset)
+  box(pen, color, at.x - width / 2.0, at.y - height / 2.0, width, height, radius: 0.32 - inset)
+}
+
+// A lamppost is too slight to be seen against the beam or the dough, so it stands on this.
+pub fn draw_island(pen: Pen, at: Point) { disc(pen, "#14152a", at.x, at.y, 0.44) }
 
 // These are the squares that would still lead to the exit after a landing.
 pub fn draw_open_road(pen: Pen, squares: [Square]) {

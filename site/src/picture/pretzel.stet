@@ -47,7 +47,7 @@ fn trace_edge(pen: Pen, square: Square, side: Direction) {
 
 // `plumpness` goes from 0, when the dough is pulled thin, to 1.
 pub fn draw_ship(pen: Pen, ship: Ship, plumpness: F64, time: F64) {
-  curve = smoothed(bulged(ship.rope().map(middle_of)))
+  curve = curve_of(ship)
   thickness = 0.26 + 0.32 * plumpness
   pen.line_cap = :round
   pen.line_join = :round
@@ -61,6 +61,14 @@ pub fn draw_ship(pen: Pen, ship: Ship, plumpness: F64, time: F64) {
   cockpit = curve[curve.size * 11 / 20]
   placed(pen, cockpit.x, cockpit.y, () => draw_cockpit(pen, 0.56 + 0.44 * plumpness, time))
 }
+
+// A faint trace of the dough, to carry it over whatever has been painted on top of it.
+pub fn draw_ghost(pen: Pen, ship: Ship) {
+  trace_curve(pen, curve_of(ship))
+  stroke(pen, "rgb(219 141 56 / 0.25)", 0.2)
+}
+
+fn curve_of(ship: Ship) -> List<Point> { smoothed(bulged(ship.rope().map(middle_of))) }
 
 // Smoothing cuts corners, so this first pushes each one outward, and the rope's two ends as well.
 fn bulged(stops: [Point]) -> List<Point> {
@@ -117,7 +125,7 @@ fn draw_salt(pen: Pen, curve: [Point], thickness: F64, time: F64) {
 
 fn draw_cockpit(pen: Pen, size: F64, time: F64) {
   pen.scale(size, size)
-  glow(pen, "130 240 255", 0.5, 0.0, 0.0, 0.7)
+  glow(pen, "130 240 255", 0.15, 0.0, 0.0, 0.7)
   disc(pen, "#d5dcf5", 0.0, 0.0, 0.44)
   disc(pen, "#1d4a68", 0.0, 0.0, 0.38)
   placed(pen, 0.0, 0.07, () => draw_alien(pen, time))

@@ -11,14 +11,15 @@ pub fn expect_drawn(tab: BrowserTab, lot: Lot, shift: (F64, F64) = (0.0, 0.0)) {
   ground = lot.ground
   squares = ground.squares()
   expect read_cars(tab, squares, shift) == lot.cars.sorted_by(car => (car.first.y, car.first.x))
-  expect squares.filter(at => has_lamppost(tab, F64(at.x) + shift.0, F64(at.y) + shift.1)) == ground.lampposts
+  expect squares.filter(at => has_lamppost(tab, F64(at.x) + shift.0, F64(at.y) + shift.1))
+    == ground.lampposts
   for x in 0..ground.width {
     expect has_gate(tab, x, ground.height, shift) == (x == ground.exit.x)
   }
 }
 
 // A lamp is all but white, and has the dark cap of its post just above it.
-fn has_lamppost(tab: BrowserTab, x: F64, y: F64) -> Bool {
+pub fn has_lamppost(tab: BrowserTab, x: F64, y: F64) -> Bool {
   lamp = color(tab, x + 0.5, y + 0.28)
   lamp.r > 250 and lamp.g > 240 and color(tab, x + 0.5, y + 0.15).r < 60
 }

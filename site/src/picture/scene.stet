@@ -14,10 +14,16 @@ import ./scenery
 
 const blue = "110 215 255"
 const green = "109 255 176"
+const yellow = "255 236 61"
 const red = "255 51 85"
 
 // What the rules say about a position. It's worked out when that changes, and not for each frame.
-pub type Survey { verdict: Verdict, caught: List<Int>, open_road: List<Square> }
+pub type Survey {
+  verdict: Verdict,
+  caught: List<Int>,
+  lit_lampposts: List<Square>,
+  open_road: List<Square>,
+}
 
 pub fn Survey.new(game: Game) -> Survey {
   verdict = game.verdict()
@@ -26,7 +32,9 @@ pub fn Survey.new(game: Game) -> Survey {
     open_road = landing.roads_around(game.now.lot, game.hull()).connected()
   }
 
-  Survey { verdict, caught: game.caught(), open_road }
+  hull = game.hull()
+  lit_lampposts = game.now.lot.ground.lampposts.filter(post => hull.has(post))
+  Survey { verdict, caught: game.caught(), lit_lampposts, open_road }
 }
 
 // `aim` is the tug that the player is pointing at.
@@ -37,14 +45,26 @@ pub fn draw(pen: Pen, game: Game, survey: Survey, motion: Motion, aim: Direction
   scenery.draw_surroundings(pen, ground)
   placed(pen, 0.5, 0.5, () => marks.draw_open_road(pen, survey.open_road))
   scenery.draw_gate(pen, ground, 0.0)
-  placed(pen, x, y, () => pretzel.draw_beam(pen, game.ship, beam, 0.26 + 0.4 * motion.flash()))
+  placed(pen, x, y, () => pretzel.draw_beam(pen, game.ship, beam, 0.5 + 0.3 * motion.flash()))
+
+  // The dough is painted before what stands under it, so that it hides none of that.
+  (sway, plumpness) = (motion.sway(), motion.plumpness())
+  placed(
+    pen,
+    x + sway.x,
+    y + sway.y,
+    () => pretzel.draw_ship(pen, game.ship, plumpness, motion.age),
+  )
+  for post in survey.lit_lampposts { marks.draw_island(pen, middle_of(post)) }
   draw_cars(pen, game, survey, motion)
   scenery.draw_lampposts(pen, ground)
-  placed(pen, x, y, () => {
-    pretzel.draw_outline(pen, game.ship, beam)
-    sway = motion.sway()
-    pen.translate(sway.x, sway.y)
-    pretzel.draw_ship(pen, game.ship, motion.plumpness(), motion.age)
+  placed(pen, x, y, () => pretzel.draw_outline(pen, game.ship, beam))
+  placed(pen, x + sway.x, y + sway.y, () => {
+    pretzel.draw_ghost(pen, game.ship)
+
+    // It's solid as it flies in, and fades as it pulls itself thin.
+    pen.global_alpha = plumpness
+    if plumpness > 0.0 { pretzel.draw_ship(pen, game.ship, plumpness, motion.age) }
   })
 
   if aim is some(direction) { draw_forecast(pen, game, survey, motion, direction) }
@@ -54,7 +74,7 @@ pub fn draw(pen: Pen, game: Game, survey: Survey, motion: Motion, aim: Direction
 fn draw_cars(pen: Pen, game: Game, survey: Survey, motion: Motion) {
   for i, car in game.now.lot.cars {
     at = motion.car_at(i)
-    if survey.caught.has(i) { marks.draw_halo(pen, car, at, blue) }
+    if survey.caught.has(i) { marks.draw_halo(pen, car, at, yellow) }
     if survey.verdict is :boxes_in(trapped) and trapped.has(i) {
       marks.draw_halo(pen, car, at, red)
     }

@@ -127,8 +127,8 @@ pub fn draw_lampposts(pen: Pen, ground: Ground) {
       glow(pen, "255 220 140", 0.2, 0.0, 0.0, 1.4)
       box(pen, "#73779a", -0.3, -0.02, 0.6, 0.4, radius: 0.2)
       box(pen, "#2b5c49", -0.24, 0.03, 0.48, 0.29, radius: 0.15)
-      box(pen, "#14152a", -0.08, 0.12, 0.16, 0.1, radius: 0.03)
-      box(pen, "#14152a", -0.03, -0.2, 0.06, 0.36)
+      box(pen, "#d5dcf5", -0.1, 0.12, 0.2, 0.1, radius: 0.03)
+      box(pen, "#d5dcf5", -0.035, -0.2, 0.07, 0.36)
       glow(pen, "255 230 160", 0.8, 0.0, -0.24, 0.36)
       disc(pen, "#fffbe6", 0.0, -0.24, 0.115)
       box(pen, "#14152a", -0.11, -0.38, 0.22, 0.06, radius: 0.03)
