@@ -36,9 +36,12 @@ test "each lot keeps its own game, with its undos" {
   expect heading(tab) == "Lot 13 of 15" and score(tab) == "3 of 4"
   expect marked_lots(tab) == ["2 Elbow Room 1 tug in", "13 Valet Service 3 tugs in"]
   choose(tab, "Elbow Room")
+
+  // The ship comes back over the fence, where it draws the view aside.
+  play(tab, "right")
   wait(2s)
   expect drawn_cars(tab) == "....... #....#. #....#. ....... #.....#" and score(tab) == "1 of 2"
-  play(tab, "z")
+  play(tab, "z right")
   wait(1s)
   expect drawn_cars(tab) == "....... .#...#. .#...#. ....... #.....#" and score(tab) == "0 of 2"
   expect marked_lots(tab) == ["13 Valet Service 3 tugs in"]
