@@ -98,7 +98,7 @@ view DailySpecial(on.open) {
 // A kept game can only be checked against its lot. Until that's baked, this takes the game's word.
 view DailyMark(date: Date) {
   live title = daily.title_for(date)
-  var baked: Level? = if session.level.title == @title { session.level } else { none }
+  var baked: Level? = if session.level.id == @title { session.level } else { none }
   var tugs_in = count_tugs()
   live other_tabs = storage.watch(saves.prefix, on.outside_change: @tugs_in = count_tugs())
 

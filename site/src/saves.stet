@@ -1,4 +1,4 @@
-// The unfinished games that the browser keeps. Each has a key of its own, from its lot's title, so
+// The unfinished games that the browser keeps. Each has a key of its own, from its lot's id, so
 // neither a damaged game nor a tab on another lot can cost any other game, or a score.
 import json
 import time { Date }
@@ -14,34 +14,34 @@ data Refused { kept: Kept, over: Text? }
 
 var refused = Map<Text, Refused>()
 
-fn stored(title: Str) -> Text? { Storage.get(:local, "{prefix}{title}") }
+fn stored(id: Str) -> Text? { Storage.get(:local, "{prefix}{id}") }
 
-fn store(title: Str, text: Str?) -> Bool { Storage.set(:local, "{prefix}{title}", text) }
+fn store(id: Str, text: Str?) -> Bool { Storage.set(:local, "{prefix}{id}", text) }
 
 // Keeps a lot's game if it's unfinished, and otherwise drops the one that was kept.
-pub fn update(title: Str, game: Game) {
-  _ = @refused.swap_remove(title)
+pub fn update(id: Str, game: Game) {
+  _ = @refused.swap_remove(id)
   match Kept.of(game) {
-    none => _ = store(title, none)
-    some(kept) => if not store(title, json.encode(kept)) {
-      @refused[title] = Refused { kept, over: stored(title) }
+    none => _ = store(id, none)
+    some(kept) => if not store(id, json.encode(kept)) {
+      @refused[id] = Refused { kept, over: stored(id) }
     }
   }
 }
 
-fn find(title: Str) -> Kept? {
-  text = stored(title)
-  if @refused.get(title) is some(latest) and latest.over == text { return latest.kept }
+fn find(id: Str) -> Kept? {
+  text = stored(id)
+  if @refused.get(id) is some(latest) and latest.over == text { return latest.kept }
   json.try_decode<Kept>(try text)
 }
 
 // The tugs in a lot's kept game, or 0 if it has none. This doesn't check that the game fits.
-pub fn tugs_kept(title: Str) -> Int { find(title)?.moves.size else 0 }
+pub fn tugs_kept(id: Str) -> Int { find(id)?.moves.size else 0 }
 
 // A game that can't be read, or no longer fits its lot, is dropped.
 pub fn resume(level: Level) -> Game? {
-  game = find(level.title)?.resume(level.puzzle)
-  if game is none { _ = store(level.title, none) }
+  game = find(level.id)?.resume(level.puzzle)
+  if game is none { _ = store(level.id, none) }
   game
 }
 
@@ -50,13 +50,13 @@ pub fn resume(level: Level) -> Game? {
 task drop_past_specials {
   today = time.date(Clock.now())
   for key in Storage.keys(:local) {
-    title = key.strip_prefix(prefix) else continue
-    date = Date.parse(title) else continue
-    if today.day_number() - date.day_number() >= 2 { _ = store(title, none) }
+    id = key.strip_prefix(prefix) else continue
+    date = Date.parse(id) else continue
+    if today.day_number() - date.day_number() >= 2 { _ = store(id, none) }
   }
 }
 
-// The title of the lot that was last chosen or played, in any tab.
+// The id of the lot that was last chosen or played, in any tab.
 pub fn last_open() -> Text? { Storage.get(:local, "last_open") }
 
-pub fn set_last_open(title: Str) { _ = Storage.set(:local, "last_open", title) }
+pub fn set_last_open(id: Str) { _ = Storage.set(:local, "last_open", id) }

@@ -45,7 +45,7 @@ pub live status = @remark else wording.describe(@verdict, @caught.size)
 
 fn opening_place() -> Int {
   last_open = saves.last_open()
-  if levels.find_where(known => known.title == last_open) is some(place)
+  if levels.find_where(known => known.id == last_open) is some(place)
       and saves.resume(levels[place]) is not none {
     return place
   }
@@ -57,7 +57,7 @@ pub fn local_today() -> Date {
   locale.local_date(Clock.now()) else panic("the clock is outside the calendar")
 }
 
-fn was_left_on(title: Str) -> Bool { saves.last_open() == title and saves.tugs_kept(title) > 0 }
+fn was_left_on(id: Str) -> Bool { saves.last_open() == id and saves.tugs_kept(id) > 0 }
 
 task reopen_daily {
   run while @is_reopening
@@ -79,7 +79,7 @@ pub fn open_lot(place: Int) { open_level(levels[place], place) }
 // has none does it take up a game that another tab has kept.
 pub fn open_level(chosen: Level, place: Int? = none) {
   @is_reopening = false
-  saves.set_last_open(chosen.title)
+  saves.set_last_open(chosen.id)
   kept = saves.resume(chosen)
   if chosen == @level and not @game.has_landed and (@game.is_unfinished() or kept is none) {
     return
@@ -102,8 +102,8 @@ pub fn tugs_into(chosen: Level) -> Int {
 // This is only for a change that begins, alters or ends an unfinished game. Saving at any other
 // time could wipe what another tab has kept.
 fn save() {
-  saves.update(@level.title, @game)
-  saves.set_last_open(@level.title)
+  saves.update(@level.id, @game)
+  saves.set_last_open(@level.id)
 }
 
 pub fn animate(seconds: F64) {
@@ -149,7 +149,7 @@ pub fn land() {
   if @game.land() {
     // Dropping the game first makes room for the score, if storage is nearly full.
     save()
-    progress.record(@level.title, @game.now.tugs)
+    progress.record(@level.id, @game.now.tugs)
     sounds.play(:fanfare)
   } else {
     @remark = "Can't land. {wording.describe(@verdict, @caught.size)}"

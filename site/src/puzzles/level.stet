@@ -5,14 +5,15 @@ import ../rules/ship { Ship }
 import ./generator { Puzzle }
 import ./solver { Move, Solution }
 
-// `message` is what the ship's captain says about it.
-pub data Level { title: Text, message: Text, puzzle: Puzzle }
+// Its best score and its game are stored under `id`, which is the title of a lot that comes with the
+// game. `message` is what the ship's captain says about it.
+pub data Level { id: Text, title: Text, message: Text, puzzle: Puzzle }
 
 // `steps` is a solution, such as "1 0 up, 2 0 land", where each step begins with the ship's spot.
 pub fn Level.new(title: Str, message: Str, ship: Ship, rows: Str, steps: Str) -> Level {
   lot = plan.parse(rows) else panic("a level's plan is malformed")
   solution = parse_solution(steps) else panic("a level's solution is malformed")
-  Level { title, message, puzzle: Puzzle { ship, lot, solution } }
+  Level { id: title, title, message, puzzle: Puzzle { ship, lot, solution } }
 }
 
 fn parse_solution(steps: Str) -> Solution? {
