@@ -1,12 +1,8 @@
 import random
 import ../puzzles/campaign { levels }
 import ../rules/car { Length }
-import ../rules/samples { lot_of, rows_of, squares_of }
-
-fn layout_of(rows: Str) -> Layout {
-  lot = lot_of(rows)
-  Layout(:nibbler, lot.ground, lot.cars)
-}
+import ../rules/samples { rows_of, squares_of }
+import ./sample_layouts { layout_of }
 
 fn across(x: Int, y: Int, length: Length) -> Edit {
   :add_car(Car { first: Square(x, y), length, is_vertical: false })

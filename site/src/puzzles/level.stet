@@ -16,7 +16,7 @@ pub fn Level.new(title: Str, message: Str, ship: Ship, rows: Str, steps: Str) ->
   Level { id: title, title, message, puzzle: Puzzle { ship, lot, solution } }
 }
 
-fn parse_solution(steps: Str) -> Solution? {
+pub fn parse_solution(steps: Str) -> Solution? {
   var moves = List<Move>()
   for step in steps.split(',') {
     [x, y, word] = step.trim().split(' ').list() else return none
