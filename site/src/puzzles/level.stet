@@ -28,6 +28,11 @@ pub fn parse_solution(steps: Str) -> Solution? {
   none
 }
 
+pub fn write_solution(solution: Solution) -> Text {
+  tugs = solution.moves.map(move => "{move.spot.x} {move.spot.y} {move.direction.name}, ")
+  "{tugs.join("")}{solution.landing_spot.x} {solution.landing_spot.y} land"
+}
+
 // Par is the shortest solution that we know of, so it may be possible to beat it.
 pub fn Level.par(self) -> Int { @puzzle.solution.moves.size }
 

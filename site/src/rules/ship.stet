@@ -7,6 +7,7 @@
 //     .###.      ##.#.#     #.#.#.#
 //                #####.     .#...##
 //                           #.####.
+import json { Json }
 import ./grid { Square }
 import ./lot { Ground }
 
@@ -15,6 +16,8 @@ pub table Ship | title: Str     | width: Int | height: Int {
   lopside      | "Lopside"      | 6          | 4
   mother_dough | "Mother Dough" | 7          | 5
 }
+
+pub Ship is Json
 
 // A rope is written from end to end, with each square as its column and then its row.
 const nibbler_rope = read_rope("12 21 30 40 41 32 22 12 01 10 21 32")
