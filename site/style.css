@@ -19,6 +19,12 @@ body { margin: 0; background: var(--night) }
 button { background: var(--raised); border: 1px solid var(--line); touch-action: manipulation }
 button:hover:enabled { filter: brightness(1.2) }
 
+/* A player's name for a lot may have no spaces to break at. */
+bdi { overflow-wrap: anywhere }
+
+/* Toasts lie over the mall, and not over the controls. */
+.toasts { --toasts-inset: 0.5rem 0.5rem auto auto }
+
 main {
   display: grid;
   grid-template: "header stage" auto "briefing stage" 1fr "helm stage" auto / 21rem minmax(0, 1fr);
@@ -144,7 +150,12 @@ dialog h3 svg { fill: var(--gold) }
 .lot strong { color: var(--beam); font-size: 1.2rem }
 .lot > span { font-size: 0.8rem }
 .lot .stars { margin-top: auto; font-size: 1rem }
-.lot.current { border-color: var(--beam) }
+.my-lots { display: grid; gap: 0.5rem; margin: 0; padding: 0 }
+.my-lots li { display: flex; flex-wrap: wrap; justify-content: end; gap: 0.3rem; margin: 0 }
+.my-lots button { height: auto; min-height: 2.6rem }
+.mine { flex: 1 1 16rem; white-space: normal }
+.mine bdi { margin-right: auto; text-align: left }
+:is(.lot, .mine).current { border-color: var(--beam) }
 .tugs-in { color: var(--go); font-size: 0.8rem; font-weight: 700; white-space: nowrap }
 .daily {
   width: 100%;
@@ -192,6 +203,7 @@ dialog h3 svg { fill: var(--gold) }
 
 @media (max-aspect-ratio: 1) {
   main { grid-template: "header" auto "briefing" auto "stage" minmax(20rem, 1fr) "helm" auto / 100% }
+  .toasts { --toasts-inset: 6.5rem 0.5rem auto auto }
   .tugs { inset-inline: 0.9rem; align-items: end; gap: 0.5rem }
   .tug { flex: 1; border-radius: var(--radius); box-shadow: none }
 }

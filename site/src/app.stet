@@ -1,8 +1,10 @@
 // Parking for a Starship: a puzzle about clearing a pretzel-shaped space in a mall's parking lot.
 import icons { Icon }
+import widgets/toasts
 import ./background
 import ./help { Help }
 import ./keyboard
+import ./links
 import ./panel { Briefing, Helm }
 import ./picker { Picker }
 import ./session
@@ -44,5 +46,6 @@ view Page() {
     }
     if @is_picking { <Picker on.close={@is_picking = false}/> }
     if @is_reading_help { <Help on.close={@is_reading_help = false}/> }
+    <toasts.ToastList/>
   </main>
 }

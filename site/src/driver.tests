@@ -1,13 +1,14 @@
 // Helpers for the page tests, which find squares on the canvas and read their colors.
 import test_tabs { BrowserTab, TestColor, css, open_blank_tab, wait }
+import ./building/written { Written }
 import ./rules/ship { Ship }
 
-pub fn open_game(time_zone: Str = "UTC") -> BrowserTab {
-  tab = open_blank_tab()
+pub fn open_game(time_zone: Str = "UTC", at: Str = "/", browser: Str = "tab") -> BrowserTab {
+  tab = open_blank_tab(browser)
   tab.set_time_zone(time_zone)
   tab.resize(1000, 712)
   tab.set_frame_rate(10)
-  tab.visit("/")
+  tab.visit(at)
   wait(2s)
   tab
 }
@@ -84,6 +85,8 @@ pub fn status(tab: BrowserTab) -> Text { tab.texts(css(".helm [role=status]")).j
 // Which lot is open, as in "Lot 2 of 15".
 pub fn heading(tab: BrowserTab) -> Text { tab.texts(css(".briefing hgroup p")).join("") }
 
+pub fn title(tab: BrowserTab) -> Text { tab.texts(css(".briefing h2")).join("") }
+
 // The tugs so far and the par, as in "2 of 3".
 pub fn score(tab: BrowserTab) -> Text { tab.texts(css(".briefing dd")).join(" of ") }
 
@@ -116,6 +119,17 @@ pub fn marked_lots(tab: BrowserTab) -> List<Text> {
   tab.click("Close")
   marked
 }
+
+// Looks in Lots for My lots, as in "Tiny 1 tug in 0 of 3 stars".
+pub fn listed_lots(tab: BrowserTab) -> List<Text> {
+  tab.click("Lots")
+  count = tab.count(css(".mine"))
+  names = List.filled_by(count, i => tab.name_of(css("li:nth-child({i + 1}) > .mine")))
+  tab.press("escape")
+  names
+}
+
+pub fn link_to(lot: Written) -> Text { "/#{lot.fragment()}" }
 
 // Presses keys that are separated by spaces, and waits for each hint.
 pub fn play(tab: BrowserTab, keys: Str) {

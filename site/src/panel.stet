@@ -10,11 +10,13 @@ pub view Briefing() {
       <p>
         if session.number is some(place) {
           "Lot {place + 1} of {levels.size}"
+        } else if session.is_homemade {
+          "My lots"
         } else {
           "Daily Special"
         }
       </p>
-      <h2>{session.level.title}</h2>
+      <h2><bdi>{session.level.title}</bdi></h2>
     </hgroup>
     <dl>
       <div><dt>"Tugs"</dt><dd>{session.game.now.tugs}</dd></div>

@@ -12,6 +12,7 @@ import ./puzzles/level { Level }
 import ./rules/ship { Ship }
 import ./saves
 import ./session { local_today }
+import ./shelf { Shelf }
 import ./wording
 
 pub view Picker(on.close) {
@@ -51,6 +52,7 @@ pub view Picker(on.close) {
         }
       </div>
     }
+    <Shelf on.open={on.close()}/>
   </dialog.Dialog>
 }
 
@@ -118,7 +120,7 @@ view DailyMark(date: Date) {
 }
 
 // Marks a lot that has an unfinished game.
-view TugsIn(count: Int) {
+pub view TugsIn(count: Int) {
   if count > 0 {
     <small class="tugs-in">"{count.with_noun("tug", "tugs")} in"</small>
   }

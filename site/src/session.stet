@@ -1,7 +1,11 @@
 // The lot that's being played, and what the player can do to it.
 import locale
 import time { Date }
+import widgets/toasts
 import ./background
+import ./building/homemade { Homemade }
+import ./building/layout { id_prefix }
+import ./my_lots
 import ./picture/motion { Jolt, Motion }
 import ./progress
 import ./puzzles/campaign { levels }
@@ -15,9 +19,9 @@ import ./saves
 import ./sounds
 import ./wording
 
-pub var level: Level = levels[opening_place()]
+pub var level: Level = opening_level()
 
-// The lot's place in the campaign, from 0. It's none for the Daily Special.
+// The lot's place in the campaign, from 0. It's none for the Daily Special and My lots.
 pub var number: Int? = levels.find(@level)
 pub var game = saves.resume(@level) else new_game(@level)
 pub var animation = Motion(@game)
@@ -39,18 +43,20 @@ pub live next_number = if @number is some(place) and place + 1 < levels.size {
   none
 }
 
+pub live is_homemade = @level.id.starts_with(id_prefix)
 pub live verdict = @game.verdict()
 pub live caught = @game.caught()
 pub live status = @remark else wording.describe(@verdict, @caught.size)
 
-fn opening_place() -> Int {
-  last_open = saves.last_open()
-  if levels.find_where(known => known.id == last_open) is some(place)
-      and saves.resume(levels[place]) is not none {
-    return place
-  }
+fn opening_level() -> Level {
+  if last_open_level() is some(last) and saves.resume(last) is not none { return last }
+  levels[progress.first_without_landing()]
+}
 
-  progress.first_without_landing()
+fn last_open_level() -> Level? {
+  id = try saves.last_open()
+  if levels.first_where(known => known.id == id) is some(known) { return known }
+  my_lots.find(id)?.lot.level()
 }
 
 pub fn local_today() -> Date {
@@ -91,6 +97,12 @@ pub fn open_level(chosen: Level, place: Int? = none) {
   @last_hint = none
   @game = kept else new_game(chosen)
   @animation = Motion(@game)
+}
+
+pub fn add_and_open(lot: Homemade) {
+  entry = my_lots.add(lot)
+  open_level(entry.lot.level())
+  if not entry.is_stored { toasts.show(wording.lot_not_stored, kind: :warning, duration: 15s) }
 }
 
 // The count that choosing a lot would bring back.

@@ -2,6 +2,7 @@
 import ./rules/landing { Verdict }
 
 pub const daily_not_loaded = "Today's lot couldn't be loaded. Try again when you're online."
+pub const lot_not_stored = "This browser won't save that lot. You can play and share it for this visit."
 
 pub fn describe(verdict: Verdict, caught: Int) -> Text {
   in_beam = if caught == 0 { "" } else { "{count_cars(caught)} under the hull. " }

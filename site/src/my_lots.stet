@@ -1,0 +1,60 @@
+// The lots that the player has built or been sent. Each is stored under its own id, so neither a
+// damaged lot nor another tab can cost any other.
+import json { Json }
+import ./building/homemade { Homemade }
+import ./building/layout { id_prefix }
+import ./building/written { Written }
+
+// A newer lot has a higher rank, whatever the clock has done.
+data Stored { rank: Int, lot: Written }
+Stored is Json { is_saved = true }
+
+// Those that the browser refused to store, by id. They last for this visit.
+var refused = Map<Text, Stored>()
+
+fn stored(id: Str) -> Stored? { json.try_decode<Stored>(try Storage.get(:local, id)) }
+
+fn ids() -> Set<Text> {
+  Set.of(Storage.keys(:local).filter(key => key.starts_with(id_prefix)) + @refused.keys())
+}
+
+pub data Entry { rank: Int, lot: Homemade, is_stored: Bool }
+
+pub fn find(id: Str) -> Entry? {
+  if stored(id) is some(found) and found.lot.homemade() is some(lot) and lot.layout.id() == id {
+    return Entry { rank: found.rank, lot, is_stored: true }
+  }
+
+  held = try @refused.get(id)
+  Entry { rank: held.rank, lot: try held.lot.homemade(), is_stored: false }
+}
+
+pub fn newest_first() -> List<Entry> {
+  var entries = List<Entry>()
+  for id in ids() { entries.push(find(id) else continue) }
+  entries.sorted_by(entry => entry.rank).reversed()
+}
+
+// If the lot is there already, that one is kept, and returned.
+pub fn add(lot: Homemade) -> Entry {
+  id = lot.layout.id()
+  var entry = find(id) else Entry { rank: next_rank(), lot, is_stored: false }
+  if entry.is_stored { return entry }
+
+  record = Stored { rank: entry.rank, lot: Written.of(entry.lot) }
+  entry.is_stored = Storage.set(:local, id, json.encode(record))
+  if entry.is_stored { _ = @refused.swap_remove(id) } else { @refused[id] = record }
+  entry
+}
+
+fn next_rank() -> Int {
+  var next = 0
+  for id in ids() {
+    rank = (stored(id)?.rank else @refused.get(id)?.rank) else continue
+
+    // Only a damaged lot has a rank with none above it.
+    next = max(next, rank.checked_add(1) else continue)
+  }
+
+  next
+}

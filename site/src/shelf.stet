@@ -1,0 +1,48 @@
+// The part of Lots that lists My lots.
+import storage
+import ./building/layout { id_prefix }
+import ./my_lots { Entry }
+import ./panel { Stars }
+import ./picker { TugsIn }
+import ./progress
+import ./puzzles/level { Level }
+import ./saves
+import ./session
+
+data Row { entry: Entry, level: Level, tugs_in: Int }
+
+fn read_rows() -> List<Row> {
+  my_lots.newest_first().map(entry => {
+    level = entry.lot.level()
+    Row { entry, tugs_in: session.tugs_into(level), level }
+  })
+}
+
+pub view Shelf(on.open) {
+  var rows = read_rows()
+  live other_lots = storage.watch(id_prefix, on.outside_change: @rows = read_rows())
+  live other_games = storage.watch(saves.prefix, on.outside_change: @rows = read_rows())
+
+  <h3>"My lots"</h3>
+  if @rows.is_empty() { <p class="muted">"Lots that you build or are sent will be here."</p> }
+  <ul class="my-lots">
+    for row in @rows key row.level.id {
+      <li>
+        <button
+          class="mine"
+          class.current={session.level.id == row.level.id}
+          autofocus={session.level.id == row.level.id}
+          on.click={
+            session.open_level(row.level)
+            on.open()
+          }
+        >
+          <bdi>{row.level.title}</bdi>
+          if not row.entry.is_stored { <small class="warning">"This visit only"</small> }
+          <TugsIn count={row.tugs_in}/>
+          <Stars count={progress.best.stars(row.level)}/>
+        </button>
+      </li>
+    }
+  </ul>
+}
