@@ -153,6 +153,7 @@ dialog h3 svg { fill: var(--gold) }
 .my-lots { display: grid; gap: 0.5rem; margin: 0; padding: 0 }
 .my-lots li { display: flex; flex-wrap: wrap; justify-content: end; gap: 0.3rem; margin: 0 }
 .my-lots button { height: auto; min-height: 2.6rem }
+.my-lots label { flex-basis: 100% }
 .mine { flex: 1 1 16rem; white-space: normal }
 .mine bdi { margin-right: auto; text-align: left }
 :is(.lot, .mine).current { border-color: var(--beam) }

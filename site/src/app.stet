@@ -12,6 +12,7 @@ import ./sounds
 import ./stage { Stage }
 
 with background.WorkerScript = background.LeftToBrowser {}
+with links.CopyPermit = links.LeftToBrowser {}
 with sounds.Speaker = sounds.WebAudio {}
 
 var is_picking = false

@@ -131,6 +131,14 @@ pub fn listed_lots(tab: BrowserTab) -> List<Text> {
 
 pub fn link_to(lot: Written) -> Text { "/#{lot.fragment()}" }
 
+// Gives the address in the link of the only one of My lots.
+pub fn copy_link(tab: BrowserTab) -> Text {
+  for label in ["Lots", "Copy link"] { tab.click(label) }
+  tab.press("escape")
+  link = tab.copied() else panic("nothing was copied")
+  "/#{link.cut_text("/#").1 else ""}"
+}
+
 // Presses keys that are separated by spaces, and waits for each hint.
 pub fn play(tab: BrowserTab, keys: Str) {
   for key in keys.split(' ') {

@@ -1,8 +1,29 @@
-// Opens the lot that a link holds.
+// Makes the link to a lot, and opens the lot that a link holds.
+import browser
 import router
 import widgets/toasts
-import ./building/written
+import ./building/homemade { Homemade }
+import ./building/written { Written }
 import ./session
+
+pub fn address_of(lot: Homemade) -> Text {
+  "{window.origin}{window.location.pathname}#{Written.of(lot).fragment()}"
+}
+
+// A page test's clipboard never refuses, so a test refuses through this port.
+pub port CopyPermit {
+  may_copy() -> Bool
+}
+
+pub data LeftToBrowser {}
+
+pub LeftToBrowser is CopyPermit {
+  fn may_copy(self) -> Bool { true }
+}
+
+pub fn to_clipboard(link: Str) -> Bool {
+  if CopyPermit.may_copy() { await Clipboard.write(link) } else { false }
+}
 
 // A link that's pasted into an open tab changes only the fragment, and doesn't load the page again.
 task receive {

@@ -1,6 +1,10 @@
 // The part of Lots that lists My lots.
+import browser
+import icons { Icon }
 import storage
+import widgets/toasts
 import ./building/layout { id_prefix }
+import ./links
 import ./my_lots { Entry }
 import ./panel { Stars }
 import ./picker { TugsIn }
@@ -24,25 +28,46 @@ pub view Shelf(on.open) {
   live other_games = storage.watch(saves.prefix, on.outside_change: @rows = read_rows())
 
   <h3>"My lots"</h3>
-  if @rows.is_empty() { <p class="muted">"Lots that you build or are sent will be here."</p> }
+  if @rows.is_empty() {
+    <p class="muted">"Lots that you build or are sent will be here."</p>
+  }
   <ul class="my-lots">
-    for row in @rows key row.level.id {
-      <li>
-        <button
-          class="mine"
-          class.current={session.level.id == row.level.id}
-          autofocus={session.level.id == row.level.id}
-          on.click={
-            session.open_level(row.level)
-            on.open()
-          }
-        >
-          <bdi>{row.level.title}</bdi>
-          if not row.entry.is_stored { <small class="warning">"This visit only"</small> }
-          <TugsIn count={row.tugs_in}/>
-          <Stars count={progress.best.stars(row.level)}/>
-        </button>
-      </li>
-    }
+    for row in @rows key row.level.id { <MyLot row={row} on.open={on.open()}/> }
   </ul>
+}
+
+view MyLot(row: Row, on.open) {
+  var uncopied: Text? = none
+
+  action copy_link() {
+    skip if running
+
+    link = links.address_of(row.entry.lot)
+    @uncopied = if await links.to_clipboard(link) { none } else { link }
+    if @uncopied is none { toasts.show("Link copied.", kind: :success) }
+  }
+
+  <li>
+    <button
+      class="mine"
+      class.current={session.level.id == row.level.id}
+      autofocus={session.level.id == row.level.id}
+      on.click={
+        session.open_level(row.level)
+        on.open()
+      }
+    >
+      <bdi>{row.level.title}</bdi>
+      if not row.entry.is_stored { <small class="warning">"This visit only"</small> }
+      <TugsIn count={row.tugs_in}/>
+      <Stars count={progress.best.stars(row.level)}/>
+    </button>
+    <button on.click={copy_link()}><Icon name={icons.link}/>"Copy link"</button>
+    if @uncopied is some(link) {
+      <label>
+        "This browser wouldn't copy it, so here's the link."
+        <input readonly autofocus value={link} on.mount={element.select()}/>
+      </label>
+    }
+  </li>
 }
