@@ -1,10 +1,12 @@
 // Parking for a Starship: a puzzle about clearing a pretzel-shaped space in a mall's parking lot.
 import icons { Icon }
+import widgets/dialog
 import widgets/toasts
 import ./background
 import ./help { Help }
 import ./keyboard
 import ./links
+import ./my_lots
 import ./panel { Briefing, Helm }
 import ./picker { Picker }
 import ./session
@@ -14,6 +16,9 @@ import ./stage { Stage }
 with background.WorkerScript = background.LeftToBrowser {}
 with links.CopyPermit = links.LeftToBrowser {}
 with sounds.Speaker = sounds.WebAudio {}
+
+// No lot is deleted unless the player has said yes.
+claim before my_lots.remove(_) { dialog.confirm returned true }
 
 var is_picking = false
 var is_reading_help = false
@@ -47,6 +52,7 @@ view Page() {
     }
     if @is_picking { <Picker on.close={@is_picking = false}/> }
     if @is_reading_help { <Help on.close={@is_reading_help = false}/> }
+    <dialog.ConfirmDialog/>
     <toasts.ToastList/>
   </main>
 }

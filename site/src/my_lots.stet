@@ -47,6 +47,14 @@ pub fn add(lot: Homemade) -> Entry {
   entry
 }
 
+pub fn remove(id: Str) {
+  _ = @refused.swap_remove(id)
+  _ = Storage.set(:local, id, none)
+}
+
+// This is quicker than `find`, and doesn't check the lot.
+pub fn has(id: Str) -> Bool { @refused.has(id) or Storage.get(:local, id) is not none }
+
 fn next_rank() -> Int {
   var next = 0
   for id in ids() {

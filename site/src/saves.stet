@@ -20,13 +20,14 @@ fn store(id: Str, text: Str?) -> Bool { Storage.set(:local, "{prefix}{id}", text
 
 // Keeps a lot's game if it's unfinished, and otherwise drops the one that was kept.
 pub fn update(id: Str, game: Game) {
+  kept = Kept.of(game) else return drop_game(id)
   _ = @refused.swap_remove(id)
-  match Kept.of(game) {
-    none => _ = store(id, none)
-    some(kept) => if not store(id, json.encode(kept)) {
-      @refused[id] = Refused { kept, over: stored(id) }
-    }
-  }
+  if not store(id, json.encode(kept)) { @refused[id] = Refused { kept, over: stored(id) } }
+}
+
+pub fn drop_game(id: Str) {
+  _ = @refused.swap_remove(id)
+  _ = store(id, none)
 }
 
 fn find(id: Str) -> Kept? {

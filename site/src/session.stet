@@ -105,6 +105,14 @@ pub fn add_and_open(lot: Homemade) {
   if not entry.is_stored { toasts.show(wording.lot_not_stored, kind: :warning, duration: 15s) }
 }
 
+// Its best score stays, for the day that it's added again.
+pub fn delete(lot: Homemade) {
+  id = lot.layout.id()
+  my_lots.remove(id)
+  saves.drop_game(id)
+  if @level.id == id { open_lot(progress.first_without_landing()) }
+}
+
 // The count that choosing a lot would bring back.
 pub fn tugs_into(chosen: Level) -> Int {
   if chosen == @level and @game.is_unfinished() { return @game.now.tugs }
@@ -114,6 +122,8 @@ pub fn tugs_into(chosen: Level) -> Int {
 // This is only for a change that begins, alters or ends an unfinished game. Saving at any other
 // time could wipe what another tab has kept.
 fn save() {
+  // Another tab may have deleted the lot, and its game mustn't come back.
+  if @is_homemade and not my_lots.has(@level.id) { return }
   saves.update(@level.id, @game)
   saves.set_last_open(@level.id)
 }

@@ -2,7 +2,9 @@
 import browser
 import icons { Icon }
 import storage
+import widgets/dialog
 import widgets/toasts
+import ./building/homemade { Homemade }
 import ./building/layout { id_prefix }
 import ./links
 import ./my_lots { Entry }
@@ -27,16 +29,33 @@ pub view Shelf(on.open) {
   live other_lots = storage.watch(id_prefix, on.outside_change: @rows = read_rows())
   live other_games = storage.watch(saves.prefix, on.outside_change: @rows = read_rows())
 
+  action ask_to_delete(lot: Homemade) {
+    skip if running
+
+    detail = "Its unfinished game goes too. Your best comes back if you add it again."
+    if await dialog.confirm(
+      "Delete “{lot.name}”?",
+      detail,
+      accept: "Delete",
+      is_destructive: true,
+    ) {
+      session.delete(lot)
+      @rows = read_rows()
+    }
+  }
+
   <h3>"My lots"</h3>
   if @rows.is_empty() {
     <p class="muted">"Lots that you build or are sent will be here."</p>
   }
-  <ul class="my-lots">
-    for row in @rows key row.level.id { <MyLot row={row} on.open={on.open()}/> }
+  <ul class="my-lots" tabindex="-1">
+    for row in @rows key row.level.id {
+      <MyLot row={row} on.open={on.open()} on.delete={ask_to_delete(row.entry.lot)}/>
+    }
   </ul>
 }
 
-view MyLot(row: Row, on.open) {
+view MyLot(row: Row, on.open, on.delete) {
   var uncopied: Text? = none
 
   action copy_link() {
@@ -63,6 +82,7 @@ view MyLot(row: Row, on.open) {
       <Stars count={progress.best.stars(row.level)}/>
     </button>
     <button on.click={copy_link()}><Icon name={icons.link}/>"Copy link"</button>
+    <button on.click={on.delete()}><Icon name={icons.trash_2}/>"Delete"</button>
     if @uncopied is some(link) {
       <label>
         "This browser wouldn't copy it, so here's the link."

@@ -1,6 +1,6 @@
-import test_tabs { css }
+import test_tabs { BrowserTab, css, wait }
 import ./building/sample_layouts { written_lot }
-import ./driver { copy_link, link_to, open_game }
+import ./driver { choose, copy_link, heading, link_to, listed_lots, open_game, play, score, title }
 
 with test_tabs
 
@@ -19,4 +19,54 @@ test "if copying is refused, the link is shown" with links.CopyPermit = links.Le
   for label in ["Lots", "Copy link"] { tab.click(label) }
   expect tab.value(css(".my-lots input")).ends_with(link_to(written_lot()))
   expect tab.is_focused(css(".my-lots input")) and not tab.is_visible("Link copied.")
+}
+
+fn delete_the_lot(tab: BrowserTab, answer: Str = "Delete") {
+  for label in ["Lots", "Delete"] { tab.click(label) }
+  wait(600ms)
+  tab.click(css(".confirm button", text: answer))
+  tab.click("Close")
+}
+
+test "deleting a lot leaves other games alone, and its best comes back with it" {
+  set_time_limit(120s)
+  link = link_to(written_lot(name: "Zoë & 駐車 #1?"))
+  tab = open_game()
+  choose(tab, "Elbow Room")
+  play(tab, "left left a")
+  tab.visit(link)
+  expect title(tab) == "Zoë & 駐車 #1?"
+  play(tab, "w l")
+  choose(tab, "Elbow Room")
+  expect score(tab) == "1 of 2"
+  delete_the_lot(tab)
+  tab.reload()
+  expect heading(tab) == "Lot 2 of 15" and score(tab) == "1 of 2" and listed_lots(tab).is_empty()
+  tab.visit(link)
+  expect listed_lots(tab) == ["Zoë & 駐車 #1? 3 of 3 stars"]
+}
+
+test "deleting the open lot asks first, drops its game, and opens the first unlanded lot" {
+  set_time_limit(120s)
+  tab = open_game()
+  play(tab, "w l")
+  tab.set_storage_full(each(false, true))
+  tab.visit(link_to(written_lot()))
+  play(tab, "a")
+  delete_the_lot(tab, answer: "Cancel")
+  expect title(tab) == "Tiny" and score(tab) == "1 of 1"
+  delete_the_lot(tab)
+  expect heading(tab) == "Lot 2 of 15" and listed_lots(tab).is_empty()
+  tab.visit(link_to(written_lot()))
+  expect score(tab) == "0 of 1"
+}
+
+test "a tab plays on if another deletes its lot, but keeps no game" {
+  set_time_limit(120s)
+  (playing, deleting) = (open_game(at: link_to(written_lot())), open_game())
+  play(playing, "a")
+  delete_the_lot(deleting)
+  play(playing, "left w")
+  expect title(playing) == "Tiny" and score(playing) == "2 of 1"
+  expect playing.stored_keys(:local) == ["last_open"]
 }
