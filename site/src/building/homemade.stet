@@ -48,7 +48,7 @@ fn has_room(layout: Layout) -> Bool {
 }
 
 // Gives none unless the ship can fly to each spot, each tug counts, and it then lands.
-fn fly(layout: Layout, solution: Solution) -> Game? {
+pub fn fly(layout: Layout, solution: Solution) -> Game? {
   var game = Game(layout.ship, layout.lot)
   for move in solution.moves {
     game.hover(move.spot)
