@@ -137,6 +137,40 @@ h1 small { display: block; color: white; font-size: 0.45em; font-weight: 700; le
 .result .stars { font-size: 2.6rem; animation: pop 0.5s cubic-bezier(0.3, 1.8, 0.6, 1) }
 @keyframes pop { from { scale: 0 } }
 
+/* The workshop */
+
+.settings {
+  grid-area: briefing;
+  display: grid;
+  grid-template-columns: repeat(6, minmax(0, 1fr));
+  align-content: start;
+  gap: 0.75rem 0.5rem;
+  padding: 1.5rem 1.25rem 0;
+}
+.settings h2 { grid-column: 1 / -1; margin: 0; font-size: 1.3rem; font-weight: 800 }
+.settings label { grid-column: span 2; gap: 0.15rem; color: var(--dim); font-size: 0.75rem }
+.settings label.half { grid-column: span 3 }
+.settings :is(input, select) { width: 100%; min-width: 0; color: white; font-size: 0.85rem }
+.settings label span { position: relative }
+.settings label svg { position: absolute; right: 0.25rem; bottom: 0; fill: var(--gold) }
+.palette { grid-column: 1 / -1; display: grid; grid-template-columns: repeat(4, 1fr); gap: 0.3rem }
+.palette button { flex-direction: column; gap: 0.2rem; height: 3.4rem; padding: 0; font-size: 0.75rem }
+.palette [aria-pressed=true] { border-color: var(--beam); background: var(--beam); color: var(--night) }
+.palette span { display: flex }
+.palette svg { width: 20px; height: 20px; color: inherit }
+.palette .turned { rotate: 90deg }
+.bench .tools button { flex: auto }
+
+.board { grid-area: stage; position: relative; overflow: clip; user-select: none }
+.board canvas { position: absolute; width: 100%; height: 100% }
+.squares { position: absolute; display: flex; flex-direction: column }
+.squares > div { display: flex; flex: 1 }
+.squares button { all: unset; flex: 1; border-radius: 15%; cursor: pointer }
+@media (hover: hover) {
+  .squares button:hover { background: rgb(110 215 255 / 0.2) }
+}
+.squares button:focus-visible { outline: 3px solid var(--beam) }
+
 /* The dialogs */
 
 dialog { width: min(46rem, 100vw - 1.5rem); max-width: none; background: var(--night) }
@@ -166,6 +200,7 @@ dialog h3 svg { fill: var(--gold) }
   font-size: 1rem;
   white-space: normal;
 }
+.build { width: 100%; min-height: 3rem; margin-top: 0.5rem; border-color: var(--beam); font-size: 1rem }
 #daily-mark { display: contents }
 .daily-best { margin: 0.4rem 0 0; color: var(--gold); text-align: center }
 .help p { margin-block: 0.7rem; font-size: 0.95rem }
@@ -191,6 +226,12 @@ dialog h3 svg { fill: var(--gold) }
   .helm .result { gap: 0 }
   .result .stars { font-size: 1.3rem }
   .land { height: 2.8rem }
+  .settings { gap: 0.3rem; padding: 0.6rem 0.9rem 0.4rem }
+  .settings h2 { display: none }
+  .settings :is(input, select) { font-size: 1rem }
+  .settings label svg { max-height: 20px }
+  .palette button { flex-direction: row; height: 2.3rem }
+  .palette svg { width: 14px; height: 14px }
 }
 
 /* A phone on its side has no height to spare, so the arrows stand beside the lot. */
@@ -198,6 +239,7 @@ dialog h3 svg { fill: var(--gold) }
 @media (aspect-ratio > 1) and (max-height: 37rem) {
   .stage canvas { width: calc(100% - 3.5rem); height: 100% }
   .tugs { inset: 0 0 0 auto; flex-direction: column; width: 3.5rem; height: auto }
+  .board { position: sticky; top: 0; height: 100dvh }
 }
 
 /* On a tall screen the parts are stacked, and the arrows fill their row. */

@@ -12,6 +12,7 @@ import ./picker { Picker }
 import ./session
 import ./sounds
 import ./stage { Stage }
+import ./workshop { Workshop }
 
 with background.WorkerScript = background.LeftToBrowser {}
 with links.CopyPermit = links.LeftToBrowser {}
@@ -45,6 +46,8 @@ view Page() {
     </header>
     if session.is_reopening {
       <p class="baking" role="status">"Baking today's lot…"</p>
+    } else if session.is_building {
+      <Workshop/>
     } else {
       <Briefing/>
       <Stage/>

@@ -23,6 +23,7 @@ pub const commands: List<Command<Order>> = [
 var listener = shortcuts.Listener()
 
 pub fn press(event: KeyEvent) {
+  if session.is_building { return }
   order = @listener.press(event, commands) else return
   if session.is_reopening { return }
   if session.game.has_landed and order is not :restart { return }

@@ -30,6 +30,16 @@ pub view Picker(on.close) {
       <button on.click={on.close()}>"Close"</button>
     </header>
     <DailySpecial on.open={on.close()}/>
+    <button
+      class="build"
+      disabled={session.is_reopening}
+      on.click={
+        session.enter_workshop()
+        on.close()
+      }
+    >
+      <Icon name={icons.hammer}/>"Build a lot"
+    </button>
     for kind in Ship.all {
       <h3><Silhouette kind={kind}/>{kind.title}</h3>
       <div class="lots">
@@ -126,7 +136,7 @@ pub view TugsIn(count: Int) {
   }
 }
 
-view Silhouette(kind: Ship) {
+pub view Silhouette(kind: Ship) {
   <svg viewBox="0 0 {kind.width} {kind.height}" width={kind.width * 6} aria-hidden="true">
     for i, square in kind.rope() key i {
       <rect x={square.x} y={square.y} width="1" height="1" rx="0.25"/>

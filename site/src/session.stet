@@ -30,6 +30,9 @@ pub var animation = Motion(@game)
 // game is shown or played meanwhile.
 pub var is_reopening = was_left_on(daily.title_for(local_today()))
 
+// The open lot stays open, and its game waits, while the workshop is shown.
+pub var is_building = false
+
 // A reply to the player's last action, which stands in for the usual status until their next.
 var remark: Text? = none
 
@@ -85,6 +88,7 @@ pub fn open_lot(place: Int) { open_level(levels[place], place) }
 // has none does it take up a game that another tab has kept.
 pub fn open_level(chosen: Level, place: Int? = none) {
   @is_reopening = false
+  leave_workshop()
   saves.set_last_open(chosen.id)
   kept = saves.resume(chosen)
   if chosen == @level and not @game.has_landed and (@game.is_unfinished() or kept is none) {
@@ -98,6 +102,13 @@ pub fn open_level(chosen: Level, place: Int? = none) {
   @game = kept else new_game(chosen)
   @animation = Motion(@game)
 }
+
+pub fn enter_workshop() {
+  drop_advice()
+  @is_building = true
+}
+
+pub fn leave_workshop() { @is_building = false }
 
 pub fn add_and_open(lot: Homemade) {
   entry = my_lots.add(lot)

@@ -115,7 +115,8 @@ fn animate(canvas: HTMLCanvasElement) {
     now = await Window.next_frame()
     session.animate((now - last_frame) / 1000.0)
     last_frame = now
-    fit(canvas, pen)
+    @size = size_of(canvas)
+    fit(canvas, pen, @view_of_lot)
     if @trips is some(trips) {
       finale.draw(pen, session.game, trips, session.animation)
     } else {
@@ -124,15 +125,19 @@ fn animate(canvas: HTMLCanvasElement) {
   }
 }
 
+pub fn size_of(canvas: HTMLCanvasElement) -> Point {
+  Point(F64(max(canvas.client_width, 1)), F64(max(canvas.client_height, 1)))
+}
+
 // Gives the canvas a pixel for each of the screen's, and makes the pen measure in squares.
-fn fit(canvas: HTMLCanvasElement, pen: Pen) {
-  @size = Point(F64(max(canvas.client_width, 1)), F64(max(canvas.client_height, 1)))
+pub fn fit(canvas: HTMLCanvasElement, pen: Pen, camera: Camera) {
+  shown = size_of(canvas)
   ratio = window.device_pixel_ratio
-  width = rounded(@size.x * ratio)
-  height = rounded(@size.y * ratio)
+  width = rounded(shown.x * ratio)
+  height = rounded(shown.y * ratio)
   if canvas.width != width { canvas.width = width }
   if canvas.height != height { canvas.height = height }
 
-  Camera { origin, scale } = @view_of_lot
+  Camera { origin, scale } = camera
   pen.set_transform(scale * ratio, 0, 0, scale * ratio, origin.x * ratio, origin.y * ratio)
 }

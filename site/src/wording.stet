@@ -1,5 +1,7 @@
 // What the page says about a position.
+import ./rules/grid { Square }
 import ./rules/landing { Verdict }
+import ./rules/lot { Lot }
 
 pub const daily_not_loaded = "Today's lot couldn't be loaded. Try again when you're online."
 pub const lot_not_stored = "This browser won't save that lot. You can play and share it for this visit."
@@ -42,4 +44,12 @@ pub fn praise(tugs: Int, par: Int) -> Text {
   landed = "Landed in {tugs.with_noun("tug", "tugs")}"
   if tugs < par { return "{landed}. That beats our own navigator!" }
   if tugs == par { "{landed}, right on par." } else { "{landed}. It can be done in {par}." }
+}
+
+pub fn describe_square(lot: Lot, square: Square) -> Text {
+  place = "Column {square.x + 1}, row {square.y + 1}"
+  if lot.ground.lampposts.has(square) { return "{place}: lamppost" }
+  car = lot.cars.first_where(parked => parked.covers(square)) else return "{place}: empty"
+  if car.length == 1 { return "{place}: car, 1 square" }
+  "{place}: car, {car.length} {if car.is_vertical { "down" } else { "across" }}"
 }

@@ -3,12 +3,13 @@ import browser
 import ../rules/game { Game }
 import ../rules/grid { Direction, Square }
 import ../rules/landing { Verdict }
+import ../rules/lot { Lot }
 import ../rules/tug
-import ./camera { Point, middle_of }
+import ./camera { Point, middle_of, middle_of_car }
 import ./cars
 import ./marks
 import ./motion { Motion }
-import ./pen { Pen, placed }
+import ./pen { Pen, disc, placed }
 import ./pretzel
 import ./scenery
 
@@ -110,4 +111,26 @@ fn draw_problems(pen: Pen, verdict: Verdict, motion: Motion) {
   if verdict is :boxes_in(trapped) {
     for i in trapped { marks.draw_warning(pen, motion.cars[i], motion.age) }
   }
+}
+
+// Draws a lot in the workshop. `held` is a square of the thing that's being moved.
+pub fn draw_draft(pen: Pen, lot: Lot, held: Square?) {
+  scenery.draw_surroundings(pen, lot.ground)
+  scenery.draw_gate(pen, lot.ground, 0.0)
+  for car in lot.cars {
+    at = middle_of_car(car)
+    if held is some(square) and car.covers(square) { marks.draw_halo(pen, car, at, yellow) }
+
+    // An edit renumbers the cars, so here their paint goes by their shape.
+    shape = car.length + if car.is_vertical { 3 } else { 0 }
+    cars.draw_car(pen, car, shape, at, cars.parked_angle(car, shape))
+  }
+
+  if held is some(square) and lot.ground.lampposts.has(square) {
+    at = middle_of(square)
+    disc(pen, "rgb({yellow})", at.x, at.y, 0.52)
+    marks.draw_island(pen, at)
+  }
+
+  scenery.draw_lampposts(pen, lot.ground)
 }

@@ -1,0 +1,42 @@
+// Helpers for the page tests, which work the workshop. Squares count from 1, as the page's do.
+import test_tabs { BrowserTab, css, wait }
+
+pub fn open_workshop(tab: BrowserTab) {
+  for label in ["Lots", "Build a lot"] { tab.click(label) }
+  wait(600ms)
+}
+
+pub fn square(column: Int, row: Int) -> Text { css("[aria-label^='Column {column}, row {row}:']") }
+
+pub fn put(tab: BrowserTab, tool: Str, squares: [(Int, Int)]) {
+  tab.click(tool)
+  for (column, row) in squares { tab.click(square(column, row)) }
+}
+
+pub fn build_tiny(tab: BrowserTab) {
+  open_workshop(tab)
+  put(tab, "Lamppost", [(3, 3), (5, 3)])
+  put(tab, "Car, 1 square", [(3, 2)])
+}
+
+// As in "My lot, nibbler, 7, 5, 4".
+pub fn settings(tab: BrowserTab) -> Text {
+  ["Name", "Ship", "Width", "Height", "Gate column"].map(label => tab.value(label)).join(", ")
+}
+
+// Reads the draft's rows from its squares' names, with a `#` for a car and a `*` for a lamppost.
+pub fn drafted(tab: BrowserTab) -> Text {
+  rows = tab.count(css(".squares > div"))
+  columns = tab.count(css(".squares button")) / rows
+  var plan = ""
+  for row in 1..=rows {
+    for column in 1..=columns {
+      name = tab.name_of(square(column, row))
+      plan.add(if name.contains("car") { "#" } else if name.contains("lamppost") { "*" } else { "." })
+    }
+
+    plan.add(" ")
+  }
+
+  plan.trim()
+}

@@ -1,0 +1,115 @@
+// The draft, and what the builder can do to it.
+import extra/undo as steps
+import storage
+import ./building/draft { Draft }
+import ./building/layout { Edit, Layout }
+import ./rules/car { Car }
+import ./rules/grid { Square }
+import ./rules/landing
+import ./session
+
+pub table Tool | label: Str | caption: Str | length: Int | is_vertical: Bool {
+  lamppost | "Lamppost" | "Lamppost" | 0 | false
+  small_car | "Car, 1 square" | "1 square" | 1 | false
+  two_across | "Car, 2 across" | "2 across" | 2 | false
+  two_down | "Car, 2 down" | "2 down" | 2 | true
+  three_across | "Car, 3 across" | "3 across" | 3 | false
+  three_down | "Car, 3 down" | "3 down" | 3 | true
+  move | "Move" | "Move" | 0 | false
+  remove | "Remove" | "Remove" | 0 | false
+}
+
+live stored = storage.slot("draft", Draft().written(), on.outside_change: forget_edits())
+
+pub live current = Draft.read(@stored.value) else Draft()
+
+var history = steps.History<Draft>.new()
+pub live can_undo = @history.can_undo()
+
+// Whether the latest edit was to the name. A run of those is undone as one.
+var is_renaming = false
+
+pub var tool = Tool.lamppost
+
+// The square of the thing that Move has picked up.
+pub var held: Square? = none
+
+// Why the last thing that the builder tried was refused.
+pub var refusal: Text? = none
+
+fn settle() {
+  @held = none
+  @refusal = none
+  @is_renaming = false
+}
+
+// Undo mustn't wipe out what another tab has done.
+fn forget_edits() {
+  settle()
+  @history.clear()
+}
+
+fn store(name: Str, layout: Layout) {
+  var changed = copy @current
+  changed.change(name, layout)
+  @stored.set(changed.written())
+}
+
+fn make_step(name: Str, layout: Layout) {
+  settle()
+  if name == @current.name and layout == @current.layout { return }
+  @history.record(@current)
+  store(name, layout)
+}
+
+pub fn apply(change: Edit) {
+  edited = @current.layout.edited(change) catch misfit {
+    @refusal = misfit.reason
+    return
+  }
+
+  make_step(copy @current.name, edited)
+}
+
+pub fn rename(name: Str) {
+  if not @is_renaming { @history.record(@current) }
+  settle()
+  @is_renaming = true
+  store(name, copy @current.layout)
+}
+
+pub fn reset() { make_step(Draft().name, Draft().layout) }
+
+pub fn copy_open_lot() {
+  puzzle = session.level.puzzle
+  copied = Layout(puzzle.ship, puzzle.lot.ground, puzzle.lot.cars) catch _ {
+    panic("every lot fits the workshop")
+  }
+
+  make_step(session.level.title, copied)
+}
+
+pub fn undo() {
+  settle()
+  var earlier = copy @current
+  if @history.undo(edit earlier) { store(earlier.name, earlier.layout) }
+}
+
+pub fn choose(chosen: Tool) {
+  settle()
+  @tool = chosen
+}
+
+pub fn use_tool(square: Square) {
+  match @tool {
+    :lamppost => apply(:add_lamppost(square))
+    :remove => apply(:remove(square))
+    :move => if @held is some(from) { apply(:move(from, square)) } else { pick_up(square) }
+    else => apply(:add_car(Car { first: square, length: @tool.length, is_vertical: @tool.is_vertical }))
+  }
+}
+
+fn pick_up(square: Square) {
+  settle()
+  if not landing.is_empty(@current.layout.lot, square) { @held = square }
+}

@@ -1,0 +1,112 @@
+import test_tabs { css, wait }
+import ./builder { build_tiny, drafted, open_workshop, put, settings, square }
+import ./driver { choose, open_game, play, score, status }
+import ./picture/reader { expect_drawn }
+import ./puzzles/campaign { levels }
+
+with test_tabs
+
+const empty = "....... ....... ....... ....... ......."
+const tiny = "....... ..#.... ..*.*.. ....... ......."
+
+test "edits that don't fit are refused, a reset can be undone, and the draft survives a reload" {
+  set_time_limit(120s)
+  tab = open_game()
+  build_tiny(tab)
+  put(tab, "Car, 2 across", [(2, 3)])
+  expect status(tab) == "A car and a lamppost would overlap."
+  put(tab, "Car, 3 down", [(1, 4)])
+  expect status(tab) == "That would leave a car outside the fence."
+  tab.type("Width", "8")
+  put(tab, "Car, 1 square", [(8, 1)])
+  expect status(tab) == "Choose the square where the car starts."
+  tab.type("Width", "7")
+  expect status(tab) == "That would leave a car outside the fence." and tab.value("Width") == "8"
+  tab.click("Reset")
+  expect settings(tab) == "My lot, nibbler, 7, 5, 4" and drafted(tab) == empty
+  tab.click("Undo")
+  tab.reload()
+  open_workshop(tab)
+  expect drafted(tab) == ".......# ..#..... ..*.*... ........ ........"
+}
+
+test "things are placed, moved and removed, and each edit is one undo" {
+  set_time_limit(120s)
+  tab = open_game()
+  build_tiny(tab)
+  put(tab, "Car, 3 across", [(1, 5)])
+  put(tab, "Car, 2 down", [(7, 1)])
+  put(tab, "Move", [(1, 1), (2, 5), (6, 4), (3, 3), (3, 2)])
+  expect status(tab) == "A car and a lamppost would overlap."
+  tab.click(square(1, 1))
+  put(tab, "Remove", [(3, 2), (2, 2), (5, 3)])
+  for (label, text) in [
+    ("Name", "Bigger"), ("Ship", "Lopside"), ("Height", "6"), ("Gate column", "7"),
+  ] {
+    tab.type(label, text)
+  }
+
+  expect drafted(tab) == "*.....# ......# ....... ....### ....... ......."
+  expect settings(tab) == "Bigger, lopside, 7, 6, 7"
+  for _ in 0..10 { tab.click("Undo") }
+  expect settings(tab) == "My lot, nibbler, 7, 5, 4" and drafted(tab) == tiny
+}
+
+test "a copy is of the open lot's start, is drawn in full, and leaves its game alone" {
+  set_time_limit(120s)
+  tab = open_game()
+  choose(tab, "A Bigger Bite")
+  play(tab, "w")
+  open_workshop(tab)
+  play(tab, "a r")
+  tab.click("Copy open lot")
+  tab.resize(1080, 736)
+  wait(300ms)
+  expect_drawn(tab, levels[5].puzzle.lot)
+  expect settings(tab) == "A Bigger Bite, lopside, 8, 6, 7"
+  tab.click("Undo")
+  expect drafted(tab) == empty and tab.is_disabled("Undo")
+  tab.click("Leave")
+  expect score(tab) == "1 of 2"
+}
+
+test "the largest draft takes 26 cars, and fits a phone" {
+  set_time_limit(120s)
+  tab = open_game()
+  open_workshop(tab)
+  tab.type("Width", "12")
+  tab.type("Height", "9")
+  put(tab, "Car, 1 square", List.filled_by(27, i => (1 + i % 12, 1 + i / 12)))
+  expect status(tab) == "A lot holds at most 26 cars."
+  tab.resize(390, 800)
+  wait(300ms)
+  box = tab.bounding_box(css(".squares"))
+  expect 0.0 < box.x < 390.0 - box.width and 0.0 < box.y < 800.0 - box.height
+  expect tab.bounding_box(css("main")).height <= 800.0
+    and not tab.overflows_horizontally(css("html"))
+  for target in ["Lamppost", square(12, 9)] { tab.tap(target) }
+  expect drafted(tab)
+    == "############ ############ ##.......... {"............ ".repeat(5)}...........*"
+}
+
+test "two tabs share the draft, and neither can undo the other's work" {
+  set_time_limit(120s)
+  (first, second) = (open_game(), open_game())
+  build_tiny(first)
+  open_workshop(second)
+  put(second, "Lamppost", [(1, 1)])
+  expect drafted(first) == "*{tiny[1..]}" and first.is_disabled("Undo")
+}
+
+test "building goes on if the stored draft is damaged, or the browser refuses to save" {
+  set_time_limit(120s)
+  tab = open_game()
+  tab.store(
+    :local,
+    "draft",
+    each("nonsense", `{"name":"x","ship":"nibbler","rows":"?","steps":""}`),
+  )
+  tab.set_storage_full(true)
+  build_tiny(tab)
+  expect drafted(tab) == tiny
+}
