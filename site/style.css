@@ -163,7 +163,7 @@ h1 small { display: block; color: white; font-size: 0.45em; font-weight: 700; le
 
 .board { grid-area: stage; position: relative; overflow: clip; user-select: none }
 .board canvas { position: absolute; width: 100%; height: 100% }
-.squares { position: absolute; display: flex; flex-direction: column }
+.squares { position: absolute; display: flex; flex-direction: column; touch-action: pinch-zoom }
 .squares > div { display: flex; flex: 1 }
 .squares button { all: unset; flex: 1; border-radius: 15%; cursor: pointer }
 @media (hover: hover) {

@@ -3,7 +3,8 @@ import browser
 import ./drafting
 import ./picture/camera { Camera, Point }
 import ./picture/scene
-import ./rules/grid { Square }
+import ./rules/grid { Direction, Square }
+import ./rules/landing
 import ./stage
 import ./wording
 
@@ -12,8 +13,61 @@ var size = Point(300.0, 300.0)
 live lot = drafting.current.layout.lot
 live view_of_lot = Camera(@lot.ground, @size)
 
+// The square that last had the focus. The cursor is as near to it as the draft's size allows.
+var visited = Square(0, 0)
+live cursor = inside(@visited)
+
+fn inside(square: Square) -> Square {
+  Square(square.x.clamp(0, @lot.ground.width - 1), square.y.clamp(0, @lot.ground.height - 1))
+}
+
+fn id_of(square: Square) -> HtmlName { "square-{square.x}-{square.y}" }
+
+pub fn focus() { Window.focus(id_of(@cursor)) }
+
+pub fn step(direction: Direction) {
+  @visited = inside(@cursor.step(direction))
+  focus()
+}
+
+// The pointer that's down and the square that it pressed, and whether it was let go on another.
+var press: (Int, Square)? = none
+var was_dragged = false
+
+fn square_under(event: PointerEvent) -> Square? {
+  at = @view_of_lot.from_pixels(event.x, event.y)
+  Square(try at.x.floor().to_int(), try at.y.floor().to_int())
+}
+
+fn grab(event: PointerEvent) {
+  @was_dragged = false
+  @press = if event.button == 0 {
+    square_under(event).map(square => (event.id, square))
+  } else {
+    none
+  }
+}
+
+fn let_go(event: PointerEvent) {
+  (pointer, from) = @press.take() else return
+  to = square_under(event) else return
+  if pointer != event.id or to == from or landing.is_empty(@lot, from) { return }
+  @was_dragged = true
+  drafting.apply(:move(from, to))
+}
+
 pub view Board() {
-  <div class="board">
+  task begin_on_the_draft {
+    await next_draw()
+    focus()
+  }
+
+  <div
+    class="board"
+    on.pointerdown={grab(event)}
+    on.pointerup={let_go(event)}
+    on.pointerleave={@press = none}
+  >
     <canvas aria-hidden="true" on.mount={await paint(element)}></canvas>
     <div
       class="squares"
@@ -36,7 +90,11 @@ pub view Board() {
 view SquareButton(square: Square) {
   <button
     aria-label={wording.describe_square(@lot, square)}
-    on.click={drafting.use_tool(square)}
+    id={id_of(square)}
+    tabindex={if square == @cursor { 0 } else { -1 }}
+    on.focus={@visited = square}
+    // A browser takes a very short drag for a tap as well.
+    on.click={if event.click_count == 0 or not @was_dragged { drafting.use_tool(square) }}
   ></button>
 }
 

@@ -30,5 +30,11 @@ pub view Help(on.close) {
       "Par or better earns three stars, up to three more tugs earns two, and any landing earns one."
     </p>
     <shortcuts.Sheet commands={keyboard.commands}/>
+    <p>
+      <strong>"Build. "</strong>
+      "In Lots, choose Build a lot. Pick a tool and then a square, or drag a thing to move it. Land a "
+      "test flight and save the lot, and Lots has a link to it that you can send."
+    </p>
+    <shortcuts.Sheet commands={keyboard.workshop_commands}/>
   </dialog.Dialog>
 }

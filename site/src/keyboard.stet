@@ -1,5 +1,7 @@
-// The keys. One list drives both the game and the help, so they can't disagree.
+// The keys. The same lists drive both the page and the help, so they can't disagree.
 import widgets/shortcuts { Command }
+import ./board
+import ./drafting { Tool }
 import ./rules/grid { Direction }
 import ./session
 
@@ -20,10 +22,42 @@ pub const commands: List<Command<Order>> = [
   Command { id: :hint, label: "Hint", keys: "h" },
 ]
 
+pub type Chore = step(Direction) | choose(Tool) | undo
+
+pub const workshop_commands: List<Command<Chore>> = list_chores()
+
+fn list_chores() -> List<Command<Chore>> {
+  var chores: List<Command<Chore>> = [Command { id: :undo, label: "Undo an edit", keys: "z" }]
+  for way in Direction.all {
+    chores.push(Command { id: :step(way), label: "Square {way.name}", keys: way.name })
+  }
+
+  for i, tool in Tool.all {
+    chores.push(Command { id: :choose(tool), label: tool.label, keys: "{i + 1}" })
+  }
+
+  chores
+}
+
 var listener = shortcuts.Listener()
 
 pub fn press(event: KeyEvent) {
-  if session.is_building { return }
+  if session.is_building { build(event) } else { steer(event) }
+}
+
+fn build(event: KeyEvent) {
+  chore = @listener.press(event, workshop_commands) else return
+  match chore {
+    :step(direction) => board.step(direction)
+    :choose(tool) => {
+      drafting.choose(tool)
+      board.focus()
+    }
+    :undo => drafting.undo()
+  }
+}
+
+fn steer(event: KeyEvent) {
   order = @listener.press(event, commands) else return
   if session.is_reopening { return }
   if session.game.has_landed and order is not :restart { return }

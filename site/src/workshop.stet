@@ -15,6 +15,10 @@ pub view Workshop() {
     <div class="palette" role="group" aria-label="Tool">
       for choice in Tool.all { <ToolButton tool={choice}/> }
     </div>
+    <p class="primer">
+      <strong>"1 to 8"</strong>" choose a tool, the "<strong>"arrow keys"</strong>" a square, and "
+      <strong>"Enter"</strong>" uses the tool there."
+    </p>
   </section>
   <Board/>
   <section class="helm bench">
