@@ -1,5 +1,6 @@
 // Helpers for the page tests, which work the workshop. Squares count from 1, as the page's do.
 import test_tabs { BrowserTab, css, wait }
+import ./driver { play }
 
 pub fn open_workshop(tab: BrowserTab) {
   for label in ["Lots", "Build a lot"] { tab.click(label) }
@@ -39,4 +40,10 @@ pub fn drafted(tab: BrowserTab) -> Text {
   }
 
   plan.trim()
+}
+
+pub fn test_fly(tab: BrowserTab, keys: Str) {
+  tab.click("Test flight")
+  play(tab, keys)
+  wait(600ms)
 }

@@ -1,22 +1,23 @@
 // The draft, and what the builder can do to it.
-import extra/undo as steps
 import storage
+import extra/undo as steps
 import ./building/draft { Draft }
 import ./building/layout { Edit, Layout }
 import ./rules/car { Car }
+import ./rules/game { Game }
 import ./rules/grid { Square }
 import ./rules/landing
 import ./session
 
-pub table Tool | label: Str | caption: Str | length: Int | is_vertical: Bool {
-  lamppost | "Lamppost" | "Lamppost" | 0 | false
-  small_car | "Car, 1 square" | "1 square" | 1 | false
-  two_across | "Car, 2 across" | "2 across" | 2 | false
-  two_down | "Car, 2 down" | "2 down" | 2 | true
-  three_across | "Car, 3 across" | "3 across" | 3 | false
-  three_down | "Car, 3 down" | "3 down" | 3 | true
-  move | "Move" | "Move" | 0 | false
-  remove | "Remove" | "Remove" | 0 | false
+pub table Tool | label: Str      | caption: Str | length: Int | is_vertical: Bool {
+  lamppost     | "Lamppost"      | "Lamppost"   | 0           | false
+  small_car    | "Car, 1 square" | "1 square"   | 1           | false
+  two_across   | "Car, 2 across" | "2 across"   | 2           | false
+  two_down     | "Car, 2 down"   | "2 down"     | 2           | true
+  three_across | "Car, 3 across" | "3 across"   | 3           | false
+  three_down   | "Car, 3 down"   | "3 down"     | 3           | true
+  move         | "Move"          | "Move"       | 0           | false
+  remove       | "Remove"        | "Remove"     | 0           | false
 }
 
 live stored = storage.slot("draft", Draft().written(), on.outside_change: forget_edits())
@@ -95,6 +96,17 @@ pub fn undo() {
   if @history.undo(edit earlier) { store(earlier.name, earlier.layout) }
 }
 
+pub fn open() {
+  settle()
+  session.enter_workshop()
+}
+
+pub fn record(flight: Game) {
+  var flown = copy @current
+  flown.record(flight)
+  @stored.set(flown.written())
+}
+
 pub fn choose(chosen: Tool) {
   settle()
   @tool = chosen
@@ -105,7 +117,8 @@ pub fn use_tool(square: Square) {
     :lamppost => apply(:add_lamppost(square))
     :remove => apply(:remove(square))
     :move => if @held is some(from) { apply(:move(from, square)) } else { pick_up(square) }
-    else => apply(:add_car(Car { first: square, length: @tool.length, is_vertical: @tool.is_vertical }))
+    else =>
+      apply(:add_car(Car { first: square, length: @tool.length, is_vertical: @tool.is_vertical }))
   }
 }
 

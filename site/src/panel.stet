@@ -1,5 +1,6 @@
 // The panel beside the lot, with the score, the status and the buttons.
 import icons { Icon }
+import ./drafting
 import ./puzzles/campaign { levels }
 import ./session
 import ./wording
@@ -8,7 +9,9 @@ pub view Briefing() {
   <section class="briefing">
     <hgroup>
       <p>
-        if session.number is some(place) {
+        if session.is_testing {
+          "Test flight"
+        } else if session.number is some(place) {
           "Lot {place + 1} of {levels.size}"
         } else if session.is_homemade {
           "My lots"
@@ -16,15 +19,15 @@ pub view Briefing() {
           "Daily Special"
         }
       </p>
-      <h2><bdi>{session.level.title}</bdi></h2>
+      <h2><bdi>{if session.is_testing { drafting.current.name } else { session.level.title }}</bdi></h2>
     </hgroup>
     <dl>
       <div><dt>"Tugs"</dt><dd>{session.game.now.tugs}</dd></div>
-      <div><dt>"Par"</dt><dd>{session.level.par()}</dd></div>
+      if not session.is_testing { <div><dt>"Par"</dt><dd>{session.level.par()}</dd></div> }
     </dl>
     <blockquote>
       <small>"Captain of the {session.game.ship.title}"</small>
-      {session.level.message}
+      {if session.is_testing { wording.test_flight_message } else { session.level.message }}
     </blockquote>
     <ol class="primer">
       <li><strong>"Drag"</strong>" the ship, or use the arrow keys."</li>
@@ -36,7 +39,13 @@ pub view Briefing() {
 
 pub view Helm(on.next) {
   <section class="helm">
-    if session.game.has_landed { <Result on.next={on.next()}/> } else { <Controls/> }
+    if not session.game.has_landed {
+      <Controls/>
+    } else if session.is_testing {
+      <TestResult/>
+    } else {
+      <Result on.next={on.next()}/>
+    }
   </section>
 }
 
@@ -56,7 +65,11 @@ view Controls() {
     <button disabled={session.game.now.tugs == 0} on.click={session.restart()}>
       <Icon name={icons.rotate_ccw}/>"Restart"
     </button>
-    <button on.click={session.give_hint()}><Icon name={icons.lightbulb}/>"Hint"</button>
+    if session.is_testing {
+      <EditButton/>
+    } else {
+      <button on.click={session.give_hint()}><Icon name={icons.lightbulb}/>"Hint"</button>
+    }
   </div>
 }
 
@@ -75,6 +88,18 @@ view Result(on.next) {
   <div class="tools">
     <button on.click={session.restart()}><Icon name={icons.rotate_ccw}/>"Play again"</button>
   </div>
+}
+
+view TestResult() {
+  <p role="status" class="clear result">"Landed in {session.game.now.tugs.with_noun("tug", "tugs")}."</p>
+  <div class="tools">
+    <button on.click={session.restart()}><Icon name={icons.rotate_ccw}/>"Fly again"</button>
+    <EditButton/>
+  </div>
+}
+
+view EditButton() {
+  <button on.click={drafting.open()}><Icon name={icons.hammer}/>"Edit"</button>
 }
 
 pub view Stars(count: Int) {

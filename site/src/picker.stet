@@ -4,6 +4,7 @@ import storage
 import time { Date }
 import widgets/dialog
 import ./background
+import ./drafting
 import ./panel { Stars }
 import ./progress
 import ./puzzles/campaign { levels }
@@ -34,7 +35,7 @@ pub view Picker(on.close) {
       class="build"
       disabled={session.is_reopening}
       on.click={
-        session.enter_workshop()
+        drafting.open()
         on.close()
       }
     >

@@ -4,7 +4,8 @@ import time { Date }
 import widgets/toasts
 import ./background
 import ./building/homemade { Homemade }
-import ./building/layout { id_prefix }
+import ./building/layout { Layout, id_prefix }
+import ./drafting
 import ./my_lots
 import ./picture/motion { Jolt, Motion }
 import ./progress
@@ -30,8 +31,12 @@ pub var animation = Motion(@game)
 // game is shown or played meanwhile.
 pub var is_reopening = was_left_on(daily.title_for(local_today()))
 
-// The open lot stays open, and its game waits, while the workshop is shown.
-pub var is_building = false
+// The lot stays open meanwhile. A test flight takes its game's place, so `testing` holds that game.
+type Activity = playing | building | testing(Game)
+
+var activity = Activity.playing
+pub live is_building = @activity is :building
+pub live is_testing = @activity is :testing(_)
 
 // A reply to the player's last action, which stands in for the usual status until their next.
 var remark: Text? = none
@@ -95,20 +100,33 @@ pub fn open_level(chosen: Level, place: Int? = none) {
     return
   }
 
-  drop_advice()
   @number = place
   @level = chosen
   @last_hint = none
-  @game = kept else new_game(chosen)
-  @animation = Motion(@game)
+  show(kept else new_game(chosen))
 }
 
 pub fn enter_workshop() {
   drop_advice()
-  @is_building = true
+  turn_to(:building)
 }
 
-pub fn leave_workshop() { @is_building = false }
+pub fn leave_workshop() { turn_to(:playing) }
+
+fn turn_to(take next: Activity) {
+  if replace(edit @activity, next) is :testing(waiting) { show(waiting) }
+}
+
+pub fn begin_test_flight(draft: Layout) {
+  if not @is_testing { @activity = :testing(@game) }
+  show(Game(draft.ship, draft.lot))
+}
+
+fn show(take shown: Game) {
+  drop_advice()
+  @game = shown
+  @animation = Motion(@game)
+}
 
 pub fn add_and_open(lot: Homemade) {
   entry = my_lots.add(lot)
@@ -126,13 +144,16 @@ pub fn delete(lot: Homemade) {
 
 // The count that choosing a lot would bring back.
 pub fn tugs_into(chosen: Level) -> Int {
-  if chosen == @level and @game.is_unfinished() { return @game.now.tugs }
+  own = if @activity is :testing(waiting) { waiting } else { @game }
+  if chosen == @level and own.is_unfinished() { return own.now.tugs }
   saves.resume(chosen)?.now.tugs else 0
 }
 
 // This is only for a change that begins, alters or ends an unfinished game. Saving at any other
 // time could wipe what another tab has kept.
 fn save() {
+  if @is_testing { return }
+
   // Another tab may have deleted the lot, and its game mustn't come back.
   if @is_homemade and not my_lots.has(@level.id) { return }
   saves.update(@level.id, @game)
@@ -182,7 +203,7 @@ pub fn land() {
   if @game.land() {
     // Dropping the game first makes room for the score, if storage is nearly full.
     save()
-    progress.record(@level.id, @game.now.tugs)
+    if @is_testing { drafting.record(@game) } else { progress.record(@level.id, @game.now.tugs) }
     sounds.play(:fanfare)
   } else {
     @remark = "Can't land. {wording.describe(@verdict, @caught.size)}"
@@ -200,7 +221,7 @@ pub fn undo() {
 pub fn restart() {
   drop_advice()
   was_unfinished = @game.is_unfinished()
-  @game = new_game(@level)
+  @game = Game(@game.ship, @game.lot_after(0))
   if was_unfinished { save() }
 }
 
@@ -208,6 +229,7 @@ pub fn restart() {
 pub action give_hint() {
   skip if running
 
+  if @is_testing { return }
   @remark = "Our navigator is thinking…"
   (lot, puzzle, last) = (copy @game.now.lot, copy @level.puzzle, @last_hint else @level.puzzle)
   found = await background.run(() => navigator.plan_from(lot, puzzle, last))

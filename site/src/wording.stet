@@ -6,6 +6,8 @@ import ./rules/lot { Lot }
 pub const daily_not_loaded = "Today's lot couldn't be loaded. Try again when you're online."
 pub const lot_not_stored = "This browser won't save that lot. You can play and share it for this visit."
 
+pub const test_flight_message = "Show us how to land here, and you can save this lot."
+
 pub fn describe(verdict: Verdict, caught: Int) -> Text {
   in_beam = if caught == 0 { "" } else { "{count_cars(caught)} under the hull. " }
   match verdict {

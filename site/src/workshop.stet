@@ -26,6 +26,9 @@ pub view Workshop() {
       {drafting.refusal else advice(drafting.tool, drafting.held is not none)}
     </p>
     <div class="tools">
+      <button class="land" on.click={session.begin_test_flight(drafting.current.layout)}>"Test flight"</button>
+    </div>
+    <div class="tools">
       <button disabled={not drafting.can_undo} on.click={drafting.undo()}>"Undo"</button>
       <button on.click={drafting.reset()}>"Reset"</button>
       <button on.click={drafting.copy_open_lot()}>"Copy open lot"</button>
