@@ -160,7 +160,7 @@ h1 small { display: block; color: white; font-size: 0.45em; font-weight: 700; le
 .palette svg { width: 20px; height: 20px; color: inherit }
 .palette .turned { rotate: 90deg }
 .bench .tools button { flex: auto }
-.bench .land { border-color: var(--beam); color: white }
+.bench .land:not(.ready) { border-color: var(--beam); color: white }
 
 .board { grid-area: stage; position: relative; overflow: clip; user-select: none }
 .board canvas { position: absolute; width: 100%; height: 100% }

@@ -2,6 +2,7 @@
 import storage
 import extra/undo as steps
 import ./building/draft { Draft }
+import ./building/homemade { Homemade }
 import ./building/layout { Edit, Layout }
 import ./rules/car { Car }
 import ./rules/game { Game }
@@ -105,6 +106,17 @@ pub fn record(flight: Game) {
   var flown = copy @current
   flown.record(flight)
   @stored.set(flown.written())
+}
+
+// A refusal is shown in the workshop, where it can be put right.
+pub fn save() {
+  open()
+  lot = Homemade(@current.name, @current.layout, @current.landing) catch flaw {
+    @refusal = flaw.reason
+    return
+  }
+
+  session.add_and_open(lot)
 }
 
 pub fn choose(chosen: Tool) {

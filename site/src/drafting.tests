@@ -1,6 +1,10 @@
-import test_tabs { css, wait }
-import ./builder { build_tiny, test_fly }
-import ./driver { heading, marked_lots, open_game, play, score, status }
+import test_tabs { BrowserTab, css, wait }
+import ./builder { build_tiny, drafted, open_workshop, put, test_fly }
+import ./driver {
+  copy_link, fly_away, heading, listed_lots, marked_lots, open_game, play, score, status, title,
+}
+import ./picture/reader { expect_drawn }
+import ./rules/samples { lot_of }
 
 with test_tabs
 
@@ -28,4 +32,124 @@ test "a test flight has no par, hint, score or kept game, and the open lot's gam
   }
 
   expect score(tab) == "2 of 1" and tab.is_visible("Hint")
+}
+
+const needs_a_landing = "Land a test flight first, in at most 50 tugs. Each edit needs a new one."
+
+test "a lot is built, saved, and played from its link in another browser" {
+  set_time_limit(120s)
+  name = "Zoë & 駐車 #1?"
+  tab = open_game()
+  build_tiny(tab)
+  tab.type("Name", name)
+  tab.click("Save")
+  expect status(tab) == needs_a_landing
+  test_fly(tab, "w l")
+  tab.press("enter")
+  expect title(tab) == name and score(tab) == "0 of 1"
+  expect listed_lots(tab) == ["{name} 0 of 3 stars"]
+
+  friend = open_game(at: copy_link(tab), browser: "friend")
+  open_workshop(tab)
+  expect tab.value("Name") == name and drafted(tab) == "....... ..#.... ..*.*.. ....... ......."
+  tab.close()
+  expect title(friend) == name and score(friend) == "0 of 1"
+  shift = fly_away(friend, :nibbler, 7, 5)
+  expect_drawn(friend, lot_of("....... ..a.... ..*.*.. ....... ....... ---^---"), shift)
+  play(friend, "h")
+  expect status(friend) == "Hint: tug up from here."
+  play(friend, "w l")
+  expect status(friend) == "Landed in 1 tug, right on par."
+  expect listed_lots(friend) == ["{name} 3 of 3 stars"]
+  friend.click("Lots")
+  expect friend.is_visible("0 of 45 stars")
+}
+
+test "Save refuses a lot with room, and needs a landing since the last edit but a renaming" {
+  set_time_limit(120s)
+  tab = open_game()
+  open_workshop(tab)
+  put(tab, "Car, 1 square", [(3, 2)])
+  test_fly(tab, "w l")
+  expect status(tab) == "Landed in 1 tug."
+  tab.click("Save")
+  expect status(tab) == "There's already room to land."
+  put(tab, "Lamppost", [(3, 3), (5, 3)])
+  tab.click("Save")
+  expect status(tab) == needs_a_landing
+  test_fly(tab, "w l")
+  tab.click("Edit")
+  tab.type("Name", " ")
+  tab.click("Save")
+  expect status(tab) == "A name needs 1 to 30 characters."
+  tab.type("Name", "Tiny")
+  tab.click("Save")
+  expect (heading(tab), title(tab), score(tab)) == ("My lots", "Tiny", "0 of 1")
+}
+
+test "the shortest landing sets par, and outlasts a refused edit and a reload, but not an undo" {
+  set_time_limit(120s)
+  tab = open_game()
+  build_tiny(tab)
+  test_fly(tab, "w l")
+  tab.click("Edit")
+  put(tab, "Lamppost", [(1, 1)])
+  for label in ["Undo", "Save"] { tab.click(label) }
+  expect status(tab) == needs_a_landing
+  test_fly(tab, "w up s down w l r w up a down l r w up s down w l")
+  tab.click("Edit")
+  put(tab, "Lamppost", [(3, 3)])
+  tab.reload()
+  open_workshop(tab)
+  tab.click("Save")
+  expect heading(tab) == "My lots" and score(tab) == "0 of 2"
+}
+
+fn save_a_copy_of_lot_1(tab: BrowserTab) {
+  open_workshop(tab)
+  tab.click("Copy open lot")
+  tab.type("Name", "First Contact")
+  test_fly(tab, "a w l")
+  tab.click("Save")
+}
+
+test "a copy of lot 1 with the same name has its own par, game and stars" {
+  set_time_limit(120s)
+  tab = open_game()
+  save_a_copy_of_lot_1(tab)
+  expect score(tab) == "0 of 2"
+  play(tab, "a")
+  tab.reload()
+  expect heading(tab) == "My lots" and score(tab) == "1 of 2"
+  expect marked_lots(tab) == ["First Contact 1 tug in"]
+  play(tab, "r h")
+  expect status(tab) == "Hint: tug left from here."
+  play(tab, "w l")
+  expect status(tab) == "Landed in 1 tug. That beats our own navigator!" and score(tab) == "1 of 2"
+  tab.click("Lots")
+  expect tab.name_of(css(".lot", showing: "First Contact")) == "1 First Contact 0 of 3 stars"
+}
+
+test "the same lot, built in another order, opens the one that's there" {
+  set_time_limit(120s)
+  other = open_game(browser: "other")
+  open_workshop(other)
+  put(other, "Car, 1 square", [(1, 5)])
+  put(other, "Lamppost", [(5, 3), (3, 3)])
+  put(other, "Car, 2 across", [(5, 2)])
+  put(other, "Car, 1 square", [(3, 2), (1, 1)])
+  other.type("Gate column", "7")
+  other.type("Name", "Quick")
+  test_fly(other, "w l")
+  other.click("Save")
+  expect title(other) == "Quick" and score(other) == "0 of 1"
+  link = copy_link(other)
+  other.close()
+
+  tab = open_game()
+  save_a_copy_of_lot_1(tab)
+  driver.choose(tab, "Elbow Room")
+  tab.visit(link)
+  expect (heading(tab), title(tab), score(tab)) == ("My lots", "First Contact", "0 of 2")
+  expect listed_lots(tab) == ["First Contact 0 of 3 stars"]
 }

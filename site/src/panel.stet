@@ -92,6 +92,7 @@ view Result(on.next) {
 
 view TestResult() {
   <p role="status" class="clear result">"Landed in {session.game.now.tugs.with_noun("tug", "tugs")}."</p>
+  <button class="land ready" autofocus on.click={drafting.save()}>"Save"</button>
   <div class="tools">
     <button on.click={session.restart()}><Icon name={icons.rotate_ccw}/>"Fly again"</button>
     <EditButton/>
