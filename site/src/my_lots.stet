@@ -18,20 +18,28 @@ fn ids() -> Set<Text> {
   Set.of(Storage.keys(:local).filter(key => key.starts_with(id_prefix)) + @refused.keys())
 }
 
+// The lots that were last listed. They needn't be checked again, which takes up to 10 ms each.
+var checked = Map<Written, Homemade>()
+
+fn check(lot: Written) -> Homemade? {
+  if @checked.get(lot) is some(known) { known } else { lot.homemade() }
+}
+
 pub data Entry { rank: Int, lot: Homemade, is_stored: Bool }
 
 pub fn find(id: Str) -> Entry? {
-  if stored(id) is some(found) and found.lot.homemade() is some(lot) and lot.layout.id() == id {
+  if stored(id) is some(found) and check(found.lot) is some(lot) and lot.layout.id() == id {
     return Entry { rank: found.rank, lot, is_stored: true }
   }
 
   held = try @refused.get(id)
-  Entry { rank: held.rank, lot: try held.lot.homemade(), is_stored: false }
+  Entry { rank: held.rank, lot: try check(held.lot), is_stored: false }
 }
 
 pub fn newest_first() -> List<Entry> {
   var entries = List<Entry>()
   for id in ids() { entries.push(find(id) else continue) }
+  @checked = Map.of(entries, entry => (Written.of(entry.lot), entry.lot))
   entries.sorted_by(entry => entry.rank).reversed()
 }
 

@@ -1,5 +1,5 @@
 import test_tabs { BrowserTab, css }
-import ./building/sample_layouts { layout_of, tiny_rows, written_lot }
+import ./building/sample_layouts { largest_lot, layout_of, tiny_rows, written_lot }
 import ./driver {
   heading, link_to, listed_lots, marked_lots, open_game, play, score, status, title,
 }
@@ -78,4 +78,20 @@ test "a lot that the browser refuses lasts for the visit, and is stored if it's 
   receive(tab, "Another name", 0)
   tab.reload()
   expect listed_lots(tab) == ["Guest 0 of 3 stars"]
+}
+
+test "the largest lot opens from its link, among many like it" {
+  set_time_limit(120s)
+  tab = open_game()
+  for rank in 1..=30 {
+    lot = largest_lot(rank)
+    tab.store(:local, lot.layout()?.id() else panic("it fits"), json.encode(Stored { rank, lot }))
+  }
+
+  tab.visit(link_to(largest_lot()))
+  play(tab, "h")
+  expect score(tab) == "0 of 50" and status(tab) == "Hint: tug down from here."
+  tab.click("Lots")
+  expect tab.count(css(".mine")) == 31 and link_to(largest_lot()).size < 1200
+  expect tab.is_focused(css("li:first-child > .mine"))
 }

@@ -25,9 +25,11 @@ fn read_rows() -> List<Row> {
 }
 
 pub view Shelf(on.open) {
-  var rows = read_rows()
+  var rows = List<Row>()
   live other_lots = storage.watch(id_prefix, on.outside_change: @rows = read_rows())
   live other_games = storage.watch(saves.prefix, on.outside_change: @rows = read_rows())
+
+  task list_lots { @rows = read_rows() }
 
   action ask_to_delete(lot: Homemade) {
     skip if running

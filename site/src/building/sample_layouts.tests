@@ -14,3 +14,15 @@ pub fn layout_of(rows: Str) -> Layout {
 pub fn written_lot(name: Str = "Tiny", rows: Str = tiny_rows, steps: Str = "1 1 up, 1 1 land") -> Written {
   Written { name, ship: :nibbler, rows: rows.replace(" ", "\n"), steps }
 }
+
+// The most that a lot can hold, and the slowest to check, since a boxed-in car spoils each of many
+// clear spots. Each `variant` up to 2,047 has other lampposts along the bottom.
+pub fn largest_lot(variant: Int = 0) -> Written {
+  bottom = List.filled_by(11, bit => if (variant >> bit) % 2 == 1 { "*" } else { "." }).join("")
+  top = "abcdefghijkl m........... ..nopqrstuv. ......wxyz.."
+  written_lot(
+    name: "駐".repeat(30),
+    rows: "{top} {"............ ".repeat(4)}.{bottom} ^-----------",
+    steps: "-4 1 down, {"-4 2 down, -4 3 up, ".repeat(24)}-4 2 down, 3 5 land",
+  )
+}
