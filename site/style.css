@@ -19,11 +19,11 @@ body { margin: 0; background: var(--night) }
 button { background: var(--raised); border: 1px solid var(--line); touch-action: manipulation }
 button:hover:enabled { filter: brightness(1.2) }
 
-/* A player's name for a lot may have no spaces to break at. */
-bdi { overflow-wrap: anywhere }
+/* A player's name for a lot may have no spaces to break at, or a tower of accents. */
+.briefing h2, .confirm h2, .mine { overflow: clip; overflow-wrap: anywhere }
 
-/* Toasts lie over the mall, and not over the controls. */
-.toasts { --toasts-inset: 0.5rem 0.5rem auto auto }
+/* Toasts lie over the title or the captain's words, and not over the controls. */
+.toasts { --toasts-inset: 0.5rem auto auto 0.5rem }
 
 main {
   display: grid;
@@ -185,7 +185,7 @@ dialog h3 svg { fill: var(--gold) }
 .lot strong { color: var(--beam); font-size: 1.2rem }
 .lot > span { font-size: 0.8rem }
 .lot .stars { margin-top: auto; font-size: 1rem }
-.my-lots { display: grid; gap: 0.5rem; margin: 0; padding: 0 }
+.my-lots { display: grid; gap: 1rem; margin: 0; padding: 0 }
 .my-lots li { display: flex; flex-wrap: wrap; justify-content: end; gap: 0.3rem; margin: 0 }
 .my-lots button { height: auto; min-height: 2.6rem }
 .my-lots label { flex-basis: 100% }
@@ -227,6 +227,7 @@ dialog h3 svg { fill: var(--gold) }
   .helm .result { gap: 0 }
   .result .stars { font-size: 1.3rem }
   .land { height: 2.8rem }
+  .toasts { --toasts-inset: 6.5rem auto auto 0.5rem }
   .settings { gap: 0.3rem; padding: 0.6rem 0.9rem 0.4rem }
   .settings h2 { display: none }
   .settings :is(input, select) { font-size: 1rem }
@@ -247,7 +248,6 @@ dialog h3 svg { fill: var(--gold) }
 
 @media (max-aspect-ratio: 1) {
   main { grid-template: "header" auto "briefing" auto "stage" minmax(20rem, 1fr) "helm" auto / 100% }
-  .toasts { --toasts-inset: 6.5rem 0.5rem auto auto }
   .tugs { inset-inline: 0.9rem; align-items: end; gap: 0.5rem }
   .tug { flex: 1; border-radius: var(--radius); box-shadow: none }
 }
