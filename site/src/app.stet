@@ -9,6 +9,7 @@ import ./links
 import ./my_lots
 import ./panel { Briefing, Helm }
 import ./picker { Picker }
+import ./progress
 import ./session
 import ./sounds
 import ./stage { Stage }
@@ -20,6 +21,9 @@ with sounds.Speaker = sounds.WebAudio {}
 
 // No lot is deleted unless the player has said yes.
 claim before my_lots.remove(_) { dialog.confirm returned true }
+
+// Only a landing records a score, so building, receiving and deleting a lot can't.
+claim never uses progress.record except [session.land]
 
 var is_picking = false
 var is_reading_help = false

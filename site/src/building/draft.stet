@@ -16,6 +16,9 @@ pub type Draft {
 pub fn Draft.new() -> Draft { Draft { name: "My lot", layout: Layout.empty() } }
 
 pub fn Draft.change(edit self, name: Str, layout: Layout) {
+  claim @name == name and @layout == layout
+  claim if layout == old @layout { @landing == old @landing } else { @landing is none }
+
   if layout != @layout { @landing = none }
   @name = name
   @layout = layout
@@ -23,6 +26,22 @@ pub fn Draft.change(edit self, name: Str, layout: Layout) {
 
 // A flight counts only if it began on this layout, which another tab may have changed meanwhile.
 pub fn Draft.record(edit self, flight: Game) {
+  spec counts = flight.has_landed
+    and flight.ship == (old @layout).ship
+    and flight.lot_after(0) == (old @layout).lot
+  spec is_shortest = if old @landing is some(best) {
+    flight.now.tugs < best.moves.size
+  } else {
+    true
+  }
+
+  claim @name == old @name and @layout == old @layout
+  claim if counts and is_shortest {
+    @landing is some(kept) and kept.moves.size == flight.now.tugs
+  } else {
+    @landing == old @landing
+  }
+
   if not flight.has_landed or flight.ship != @layout.ship or flight.lot_after(0) != @layout.lot {
     return
   }

@@ -3,10 +3,12 @@
 import unicode
 import ../puzzles/generator { Puzzle }
 import ../puzzles/level { Level }
-import ../puzzles/solver { Solution }
+import ../puzzles/solver { Solution, leads_to }
 import ../rules/game { Game }
 import ../rules/grid { Square }
 import ../rules/landing
+import ../rules/lot { Lot }
+import ../rules/ship { Ship }
 import ./layout { Layout }
 
 const max_name_length = 30
@@ -22,13 +24,37 @@ pub type Homemade {
   pub readonly name: Text,
   pub readonly layout: Layout,
   pub readonly solution: Solution,
+  // Game's own claims say that the rules lead from its start to its landing, in the tugs it counts.
+  flown: Frozen<Game>,
+}
+  claim 1 <= @solution.moves.size <= 50
+  claim @flown.ship == @layout.ship and @flown.lot_after(0) == @layout.lot
+  claim @flown.has_landed and @flown.now.tugs == @solution.moves.size
+  claim not can_land_at_once(@layout.ship, @layout.lot)
+  // This is what the claims about hints ask of a lot.
+  claim @solution.ends_in_landing(@layout.ship, @layout.lot)
+
+spec fn can_land_at_once(ship: Ship, lot: Lot) -> Bool {
+  any spot: Square { can_land_at(ship, lot, spot) }
+}
+
+spec fn can_land_at(ship: Ship, lot: Lot, spot: Square) -> Bool {
+  ship.hull_at(spot) returns _ and landing.may_land(lot, ship.hull_at(spot))
 }
 
 pub fn Homemade.new(typed_name: Str, layout: Layout, flight: Solution?) -> Homemade fails Flaw {
+  claim if succeeds { result.layout == layout and flight == result.solution }
+
   if has_room(layout) { fail Flaw.room_to_land }
   solution = flight else fail Flaw.no_landing
-  if solution.moves.size > max_par or fly(layout, solution) is none { fail Flaw.no_landing }
-  Homemade { name: name_from(typed_name) else fail Flaw.bad_name, layout, solution }
+  if solution.moves.size > max_par { fail Flaw.no_landing }
+  flown = fly(layout, solution) else fail Flaw.no_landing
+  Homemade {
+    name: name_from(typed_name) else fail Flaw.bad_name,
+    layout,
+    solution,
+    flown: Frozen.of(flown),
+  }
 }
 
 // The workshop's field can't hold a line break, so a link's name mustn't either.
@@ -40,19 +66,46 @@ pub fn name_from(typed: Str) -> Text? {
 
 // A ship that lands has the end of its rope on some square of the lot, so this tries each.
 fn has_room(layout: Layout) -> Bool {
+  claim result == can_land_at_once(layout.ship, layout.lot)
+
   end = layout.ship.rope()[0]
-  layout.lot.ground.squares().any(square => {
-    hull = layout.ship.hull_at(Square(square.x - end.x, square.y - end.y))
-    landing.judge(layout.lot, hull) is :clear
-  })
+  squares = layout.lot.ground.squares()
+  for tried, square in squares {
+    invariant every spot: Square {
+      if can_land_at(layout.ship, layout.lot, spot) {
+        not squares[..tried].has(layout.ship.hull_at(spot)[0])
+      }
+    }
+
+    under = Square(square.x - end.x, square.y - end.y)
+    if landing.judge(layout.lot, layout.ship.hull_at(under)) is :clear {
+      prove can_land_at(layout.ship, layout.lot, under)
+      return true
+    }
+  }
+
+  false
 }
 
 // Gives none unless the ship can fly to each spot, each tug counts, and it then lands.
 pub fn fly(layout: Layout, solution: Solution) -> Game? {
+  claim if result is some(game) {
+    game.ship == layout.ship
+      and game.lot_after(0) == layout.lot
+      and game.has_landed
+      and game.now.tugs == solution.moves.size
+      and can_land_at(layout.ship, game.now.lot, solution.landing_spot)
+      and solution.ends_in_landing(layout.ship, layout.lot)
+  }
+
   var game = Game(layout.ship, layout.lot)
-  for move in solution.moves {
+  for done, move in solution.moves {
+    invariant leads_to(layout.ship, layout.lot, solution.moves[..done], game.now.lot)
+
+    spec before = game.now.lot
     game.hover(move.spot)
     if game.now.spot != move.spot or not game.tug(move.direction) { return none }
+    prove move.turns(layout.ship, before, game.now.lot)
   }
 
   game.hover(solution.landing_spot)
@@ -61,6 +114,11 @@ pub fn fly(layout: Layout, solution: Solution) -> Game? {
 }
 
 pub fn Homemade.level(self) -> Level {
+  claim result.puzzle.ship == @flown.ship and result.puzzle.lot == @flown.lot_after(0)
+  claim result.par() == @flown.now.tugs
+  claim not can_land_at_once(result.puzzle.ship, result.puzzle.lot)
+  claim result.puzzle.solution.ends_in_landing(result.puzzle.ship, result.puzzle.lot)
+
   Level {
     id: @layout.id(),
     title: @name,

@@ -24,6 +24,17 @@ pub table Misfit   | reason: Str {
 
 // Its cars and lampposts are in reading order, so layouts that look the same are equal.
 pub type Layout { pub readonly ship: Ship, pub readonly lot: Lot }
+  claim is_allowed(@lot.ground) and @lot.cars.size <= 26
+
+spec fn is_allowed(ground: Ground) -> Bool {
+  7 <= ground.width <= 12
+    and 5 <= ground.height <= 9
+    and 0 <= ground.exit.x < ground.width
+    and ground.exit.y == ground.height - 1
+    and every post in ground.lampposts {
+      0 <= post.x < ground.width and 0 <= post.y < ground.height
+    }
+}
 
 pub fn Layout.new(ship: Ship, ground: Ground, cars: [Car]) -> Layout fails Misfit {
   if not (min_width <= ground.width <= max_width and min_height <= ground.height <= max_height) {
