@@ -33,7 +33,9 @@ pub fn drafted(tab: BrowserTab) -> Text {
   for row in 1..=rows {
     for column in 1..=columns {
       name = tab.name_of(square(column, row))
-      plan.add(if name.contains("car") { "#" } else if name.contains("lamppost") { "*" } else { "." })
+      plan.add(
+        if name.contains("car") { "#" } else if name.contains("lamppost") { "*" } else { "." }
+      )
     }
 
     plan.add(" ")

@@ -19,7 +19,11 @@ pub view Briefing() {
           "Daily Special"
         }
       </p>
-      <h2><bdi>{if session.is_testing { drafting.current.name } else { session.level.title }}</bdi></h2>
+      <h2>
+        <bdi>
+          {if session.is_testing { drafting.current.name } else { session.level.title }}
+        </bdi>
+      </h2>
     </hgroup>
     <dl>
       <div><dt>"Tugs"</dt><dd>{session.game.now.tugs}</dd></div>
@@ -91,7 +95,9 @@ view Result(on.next) {
 }
 
 view TestResult() {
-  <p role="status" class="clear result">"Landed in {session.game.now.tugs.with_noun("tug", "tugs")}."</p>
+  <p role="status" class="clear result">
+    "Landed in {session.game.now.tugs.with_noun("tug", "tugs")}."
+  </p>
   <button class="land ready" autofocus on.click={drafting.save()}>"Save"</button>
   <div class="tools">
     <button on.click={session.restart()}><Icon name={icons.rotate_ccw}/>"Fly again"</button>

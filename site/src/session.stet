@@ -131,7 +131,9 @@ fn show(take shown: Game) {
 pub fn add_and_open(lot: Homemade) {
   entry = my_lots.add(lot)
   open_level(entry.lot.level())
-  if not entry.is_stored { toasts.show(wording.lot_not_stored, kind: :warning, duration: 15s) }
+  if not entry.is_stored {
+    toasts.show(wording.lot_not_stored, kind: :warning, duration: 15s)
+  }
 }
 
 // Its best score stays, for the day that it's added again.

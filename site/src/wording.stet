@@ -4,7 +4,9 @@ import ./rules/landing { Verdict }
 import ./rules/lot { Lot }
 
 pub const daily_not_loaded = "Today's lot couldn't be loaded. Try again when you're online."
-pub const lot_not_stored = "This browser won't save that lot. You can play and share it for this visit."
+
+pub const lot_not_stored =
+  "This browser won't save that lot. You can play and share it for this visit."
 
 pub const test_flight_message = "Show us how to land here, and you can save this lot."
 

@@ -26,8 +26,16 @@ pub view Workshop() {
       {drafting.refusal else advice(drafting.tool, drafting.held is not none)}
     </p>
     <div class="tools">
-      <button class="land" on.click={session.begin_test_flight(drafting.current.layout)}>"Test flight"</button>
-      <button class="land" class.ready={drafting.current.landing is not none} on.click={drafting.save()}>"Save"</button>
+      <button class="land" on.click={session.begin_test_flight(drafting.current.layout)}>
+        "Test flight"
+      </button>
+      <button
+        class="land"
+        class.ready={drafting.current.landing is not none}
+        on.click={drafting.save()}
+      >
+        "Save"
+      </button>
     </div>
     <div class="tools">
       <button disabled={not drafting.can_undo} on.click={drafting.undo()}>"Undo"</button>

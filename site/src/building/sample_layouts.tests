@@ -11,7 +11,11 @@ pub fn layout_of(rows: Str) -> Layout {
   Layout(:nibbler, lot.ground, lot.cars)
 }
 
-pub fn written_lot(name: Str = "Tiny", rows: Str = tiny_rows, steps: Str = "1 1 up, 1 1 land") -> Written {
+pub fn written_lot(
+  name: Str = "Tiny",
+  rows: Str = tiny_rows,
+  steps: Str = "1 1 up, 1 1 land",
+) -> Written {
   Written { name, ship: :nibbler, rows: rows.replace(" ", "\n"), steps }
 }
 

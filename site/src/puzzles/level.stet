@@ -5,8 +5,8 @@ import ../rules/ship { Ship }
 import ./generator { Puzzle }
 import ./solver { Move, Solution }
 
-// Its best score and its game are stored under `id`, which is the title of a lot that comes with the
-// game. `message` is what the ship's captain says about it.
+// Its best score and its game are stored under `id`, which is the title of a lot that comes with
+// the game. `message` is what the ship's captain says about it.
 pub data Level { id: Text, title: Text, message: Text, puzzle: Puzzle }
 
 // `steps` is a solution, such as "1 0 up, 2 0 land", where each step begins with the ship's spot.

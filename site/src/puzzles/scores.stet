@@ -15,16 +15,13 @@ pub fn Scores.record(edit self, id: Str, tugs: Int) {
   }
 
   // No other lot's score is improved or made up.
-  claim every other, best in @fewest_tugs {
-    other == id or (old @fewest_tugs).get(other) == best
-  }
+  claim every other, best in @fewest_tugs { other == id or (old @fewest_tugs).get(other) == best }
 
   @fewest_tugs[id] = min(tugs, @fewest_tugs.get(id) else tugs)
 }
 
 pub fn Scores.stars(self, level: Level) -> Int {
-  claim result
-    == if @fewest_tugs.get(level.id) is some(best) { level.stars_for(best) } else { 0 }
+  claim result == if @fewest_tugs.get(level.id) is some(best) { level.stars_for(best) } else { 0 }
 
   tugs = @fewest_tugs.get(level.id) else return 0
   level.stars_for(tugs)
