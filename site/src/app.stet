@@ -1,5 +1,6 @@
 // Parking for a Starship: a puzzle about clearing a pretzel-shaped space in a mall's parking lot.
 import icons { Icon }
+import router
 import widgets/dialog
 import widgets/toasts
 import ./background
@@ -27,6 +28,16 @@ claim never uses progress.record except [session.land]
 
 var is_picking = false
 var is_reading_help = false
+
+// A link that's pasted into an open tab changes only the fragment, and doesn't load the page again.
+task follow_links {
+  restart on router.fragment()
+
+  if router.fragment().is_empty() { return }
+  @is_picking = false
+  @is_reading_help = false
+  links.receive(router.fragment())
+}
 
 fn move_on() {
   if session.next_number is some(next) { session.open_lot(next) } else { @is_picking = true }

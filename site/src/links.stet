@@ -25,13 +25,7 @@ pub fn to_clipboard(link: Str) -> Bool {
   if CopyPermit.may_copy() { await Clipboard.write(link) } else { false }
 }
 
-// A link that's pasted into an open tab changes only the fragment, and doesn't load the page again.
-task receive {
-  restart on router.fragment()
-
-  fragment = router.fragment()
-  if fragment.is_empty() { return }
-
+pub fn receive(fragment: Str) {
   // A reload mustn't open it again.
   router.replace(Href.on_this_site(router.url.cut('#').0) else "/")
   match written.from_fragment(fragment) {

@@ -1,8 +1,8 @@
-import test_tabs { css, wait }
+import test_tabs { css }
+import ./builder { build_tiny, test_fly }
 import ./building/sample_layouts { tiny_rows, written_lot }
 import ./driver {
-  choose, choose_daily, heading, link_to, listed_lots, marked_lots, open_game, play, score, status,
-  title,
+  choose, choose_daily, heading, link_to, listed_lots, marked_lots, open_game, play, score, title,
 }
 
 with test_tabs
@@ -49,4 +49,16 @@ test "a bad link still lets the page open on the Daily Special" {
   expect heading(again) == "Daily Special"
     and score(again) == "1 of 6"
     and again.is_visible(refusal)
+}
+
+test "a link that's pasted over a dialog or a test flight shows its lot" {
+  set_time_limit(120s)
+  tab = open_game()
+  play(tab, "a")
+  build_tiny(tab)
+  test_fly(tab, "w")
+  tab.click(each("Lots", "Help"))
+  tab.visit(link_to(written_lot()))
+  expect (title(tab), score(tab), tab.count(css("dialog"))) == ("Tiny", "0 of 1", 0)
+  expect marked_lots(tab) == ["1 First Contact 1 tug in"]
 }
