@@ -5,6 +5,7 @@ import ./driver {
 }
 import ./picture/reader { expect_drawn }
 import ./rules/samples { lot_of }
+import ./wording
 
 with test_tabs
 
@@ -152,4 +153,23 @@ test "the same lot, built in another order, opens the one that's there" {
   tab.visit(link)
   expect (heading(tab), title(tab), score(tab)) == ("My lots", "First Contact", "0 of 2")
   expect listed_lots(tab) == ["First Contact 0 of 3 stars"]
+}
+
+test "a lot can be built, played and shared in a browser that saves nothing" {
+  set_time_limit(120s)
+  tab = open_game()
+  tab.set_storage_full(true)
+  build_tiny(tab)
+  test_fly(tab, "w l")
+  tab.click("Save")
+  expect tab.is_visible(wording.lot_not_stored) and score(tab) == "0 of 1"
+  expect title(open_game(at: copy_link(tab), browser: "friend")) == "My lot"
+}
+
+test "random clicks in the workshop never break the page" {
+  set_time_limit(120s)
+  tab = open_game()
+  tab.set_frame_rate(1)
+  build_tiny(tab)
+  tab.run_random_steps(60)
 }

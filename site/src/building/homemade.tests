@@ -1,6 +1,12 @@
+import random
 import ../puzzles/campaign { levels }
 import ../puzzles/level { parse_solution }
+import ../puzzles/navigator { plan_from }
+import ../rules/car { Car }
+import ../rules/samples { tug_at_random }
+import ./draft { Draft }
 import ./sample_layouts { layout_of, tiny_rows }
+import ./written { Written, from_fragment }
 
 fn tiny(name: Str = "Tiny", steps: Str = "1 1 up, 1 1 land") -> Homemade {
   Homemade(name, layout_of(tiny_rows), parse_solution(steps))
@@ -52,4 +58,52 @@ test "a name has 1 to 30 characters, as a reader counts them" {
   expect tiny(name: letter.repeat(30)).name == letter.repeat(30)
   expect tiny(name: letter.repeat(31)) fails Flaw.bad_name
   for name in ["", " \u{3000}", "two\nlines"] { expect tiny(name: name) fails Flaw.bad_name }
+}
+
+// Parks cars at random on one of the Nibbler's five grounds, and tugs at random until there's room.
+fn blunder_upon_a_lot(edit rng: random.Rng) -> Homemade? {
+  Puzzle { ship, lot, solution } = levels[rng.below(5)].puzzle
+  var layout = Layout(ship, lot.ground, [])
+  for _ in 0..rng.between(1, 7) {
+    first = Square(rng.below(7), rng.below(5))
+    car = Car { first, length: 1 + rng.below(3), is_vertical: rng.chance(0.5) }
+    layout = layout.edited(:add_car(car)) catch _ { continue }
+  }
+
+  var game = Game(ship, layout.lot), draft = Draft()
+  for _ in 0..100 {
+    tug_at_random(edit game, edit rng)
+    game.hover(solution.landing_spot)
+    if game.land() { break }
+  }
+
+  draft.change("Blunder", layout)
+  draft.record(game)
+  Homemade(draft.name, layout, draft.landing) catch flaw {
+    expect flaw == :room_to_land or not game.has_landed or game.now.tugs > 50
+    return none
+  }
+}
+
+test "however wastefully a lot was landed, its link works, and hints land it within par" (
+  seed: u32,
+) {
+  set_time_limit(300s)
+  var rng = random.new(seed)
+  var found: Homemade? = none
+  while found is none { found = blunder_upon_a_lot(edit rng) }
+  lot = found else panic("one was found")
+  expect from_fragment(Written.of(lot).fragment()) == lot
+
+  puzzle = lot.level().puzzle
+  var game = Game(puzzle.ship, puzzle.lot), hint = copy puzzle
+  for _ in 0..=lot.level().par() {
+    hint = plan_from(game.now.lot, puzzle, hint) else panic("the hints keep to the solution")
+    move = hint.solution.moves.first() else break
+    game.hover(move.spot)
+    expect game.tug(move.direction)
+  }
+
+  game.hover(hint.solution.landing_spot)
+  expect game.land() and game.now.tugs <= lot.level().par()
 }
