@@ -242,6 +242,9 @@ dialog h3 svg { fill: var(--gold) }
   .stage canvas { width: calc(100% - 3.5rem); height: 100% }
   .tugs { inset: 0 0 0 auto; flex-direction: column; width: 3.5rem; height: auto }
   .board { position: sticky; top: 0; height: 100dvh }
+  .palette button { height: 2rem }
+  .palette :is(span, svg) { display: none }
+  .bench .tools button { height: 2.2rem; min-height: 0; font-size: 0.8rem }
 }
 
 /* On a tall screen the parts are stacked, and the arrows fill their row. */

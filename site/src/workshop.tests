@@ -89,6 +89,15 @@ test "the largest draft takes 26 cars, and fits a phone" {
     == "############ ############ ##.......... {"............ ".repeat(5)}...........*"
 }
 
+test "the workshop fits a phone on its side" {
+  tab = open_game()
+  open_workshop(tab)
+  tab.resize(800, 390)
+  wait(300ms)
+  last = tab.bounding_box("Leave")
+  expect last.x + last.width < tab.bounding_box(css(".board")).x and last.y + last.height < 390.0
+}
+
 test "two tabs share the draft, and neither can undo the other's work" {
   set_time_limit(120s)
   (first, second) = (open_game(), open_game())
