@@ -46,6 +46,7 @@ A game is unfinished if it has a counted tug and no landing.
 
 ### The workshop
 
+- Build a lot, in Lots, opens it, except while the page is still baking the Daily Special that it opens on. A reload leaves it.
 - There's one draft, which all tabs share. It survives reloads and Save, and so does its test landing. It begins as "My lot": the Nibbler, 7 by 5, empty, with the gate in column 4. It can be reset to that, or replaced by the open lot's start and name.
 - A lot is 7 to 12 wide and 5 to 9 high, with up to 26 cars. An edit that would overlap two things, or leave a car, a lamppost or the gate outside the fence, is refused with its reason.
 - Choose a tool (keys 1 to 8), and then a square, by a click, a tap, or the arrow keys and Enter. A car starts on that square. To move a thing, drag it, or choose Move, the thing and its new square.
@@ -93,10 +94,13 @@ These hold for any lot, for calls that return. It isn't proved that the code nev
 - **Hints.** Whoever makes a hint's tug gets another hint with fewer tugs to go, apart from at most one switch onto the lot's own solution. So hints can't go round in circles. Every hint's plan ends with room to land, provided that the lot's own solution does. That the ship can fly to each spot in a plan is only tested.
 - **Going back.** The undos that a hint asks for are the fewest that reach the lot's solution or the latest hint's plan, and Undo can make them all. It asks for a restart only if there's no such number. After either, asking again finds a way.
 - **Scores.** Recording a score keeps the better of the new and the old for that lot, and changes no other lot's. Par or better earns three stars, up to three more tugs two, and any other landing one.
+- **My lots.** Any lot that passes the check for Save, a link or storage has a par of 1 to 50, and the rules land it in just that many tugs. There's no spot where its ship could land without a tug. Its size, gate and number of cars are within the workshop's limits, and its lampposts are inside the fence. That a good lot does pass is only tested.
+- **The draft.** Changing its layout drops its test landing, and changing only its name doesn't. A flight becomes that landing just when it began on the same layout, landed, and took fewer tugs than any that's kept. Storing the draft and reading it back is only tested.
+- **The page.** It removes one of My lots only after a yes to its question. Only its code for Land records a score, so building, receiving or deleting a lot doesn't. That a test flight's landing records none is only tested.
 
 The words that these rules share with the code, such as a car's squares, "caught", "empty", "beside" and "blocked", are each proved to match a separate definition in plain coordinates.
 
-The proofs stop at the page. None says that it passes the rules the right lot, score or earlier hint, or draws and says what they answer. They also take each ship's shape as given, and the reading of a lot from its text plan.
+Otherwise the proofs stop at the page. None says that it passes the rules the right lot, score or earlier hint, or draws and says what they answer. They also take each ship's shape as given, and the reading of a lot from its text plan.
 
 ## What's checked as it runs
 
@@ -112,15 +116,19 @@ Each Daily Special's solution is replayed by the rules before the lot is given o
 - Whatever character is typed anywhere in a sample plan, it's refused or shows in the lot.
 - Saving scores, including two tabs that play at once, and that each lot shows its own best. A browser that's killed may still lose its last minute of scores and tugs.
 - Keeping games: random ones come back as they were left, and so do ones of over 1,000 tugs. The page is tried with reloads, several tabs, midnight, damaged games and full storage, and its marks are read back.
-- That sounds are played unless they're muted, and what's said when a hint or a Daily Special can't be loaded. These tests stand in for the speaker and for the failed download.
+- Random edits agree with a separate model, in what they do and when they're refused. A lot is the same in whatever order it's built. The workshop is tried by mouse, touch and keys, in two tabs, and on a phone.
+- Links give back the same lot, name and par, for random lots and names, and one that's cut short anywhere is refused. One link is pinned, so that those already sent go on working. Hints land random lots whose solutions waste tugs.
+- That each of My lots has its own best and game, and that adding or deleting one leaves the rest alone. They're tried with two tabs, damaged lots and full storage.
+- That sounds are played unless they're muted, and what's said when a hint or a Daily Special can't be loaded, or a link can't be copied. These tests stand in for the speaker, the failed download and the refusal.
 - The page: dragging, touch, keys, small screens and what it says.
 - The picture, from the canvas's pixels: the cars, lampposts and gate of all fifteen lots, and each ship's dough, beam and outline. Forecasts, halos, warnings and the landing are each read on a lot or two.
+- That the view holds the whole lot and ship, for random sizes and spots, and that the tug buttons stay off the canvas.
 - After each lot's landing, every car's way home keeps off the ship, the lampposts and the parked cars.
 
 No test hears the tones themselves. The rest of the artwork was checked by eye.
 
 ## The code
 
-It's all in site/src. rules/ has the rules and their claims. puzzles/ has the lots, the solver, the generator, the scores and the form in which a game is kept, and picture/ draws. None of those has vars or views. session.stet has the state of play, saves.stet stores unfinished games, and the other files beside them are the page.
+It's all in site/src. rules/ has the rules and their claims. puzzles/ has the lots, the solver, the generator, the scores and the form in which a game is kept, building/ has layouts, the draft, the check of a player's lot and its link, and picture/ draws. None of those has vars or views. session.stet has the state of play and drafting.stet the workshop's, saves.stet stores unfinished games and my_lots.stet the player's lots, and the other files beside them are the page.
 
-The page uses Stet's look, icons, dialog and shortcuts. It leaves out toasts, since every message belongs to the current position and stays in one status line, and tooltips, since they would cover the forecast that an arrow shows. It also leaves out extra/undo, since a kept game needs every tug from the start, and a History neither shows its steps nor holds them all.
+The page uses Stet's look, icons, dialog, shortcuts, toasts and extra/undo. Toasts are only for links and storage, since any other message belongs to the position or the draft, and stays in one status line. It leaves out tooltips, since they would cover the forecast that an arrow shows. extra/undo serves the workshop but not the game, since a kept game needs every tug from the start, and a History neither shows its steps nor holds them all.
