@@ -52,9 +52,17 @@ A game is unfinished if it has a counted tug and no landing.
 - Choose a tool (keys 1 to 8), and then a square, by a click, a tap, or the arrow keys and Enter. A car starts on that square. To move a thing, drag it, or choose Move, the thing and its new square.
 - Undo (Z) takes back up to 1,000 edits, resets, copies and renamings, until the page is reloaded or another tab changes the draft.
 - A test flight goes by the usual rules, with no par, Hint, score or kept game. The open lot's game waits meanwhile.
-- Save refuses if the ship could land anywhere without a tug. Otherwise it needs a test landing of at most 50 tugs since the last edit. An undo counts as an edit, but nothing does that changes only the name, or changes nothing.
-- The shortest such landing sets par, even if it wastes tugs, and the first wins a tie. Hints follow it, but skip any tugs that only bring the cars back to where they were.
-- Save also needs a name of 1 to 30 characters, as a reader counts them, so an accented letter or an emoji is one. Spaces at its ends are dropped.
+- Save refuses if the ship could land anywhere without a tug. Otherwise it needs a test landing of at most 50 tugs.
+- The shortest landing is kept and sets par, even if it wastes tugs, and the first wins a tie. Hints follow it, but skip any tugs that only bring the cars back to where they were.
+- The workshop shows that landing's count, even one over 50, or "No test landing yet".
+- Save also needs a name of 1 to 30 characters, as a reader counts them, so an accented letter or an emoji is one. Spaces at its ends are dropped, and the rest may take up to 2,000 bytes of UTF-8.
+
+### Edits and the test landing
+
+- An edit that's out of the ship's way keeps the landing, with its count. That's a change of the gate's column, or of a car or lamppost that has no square, before or after, that was under the hull at one of that flight's tugs or at its landing. Holes aren't hull. Squares that were only flown over don't count, and nor does a tug that moved nothing or was undone.
+- **Even such an edit costs the landing if the same flight would no longer land in the same count.** A new lamppost may block a tugged car, say, or a moved gate box one in. Otherwise Save could make a lot that can't be landed in its par.
+- Any other edit costs it, including a change of ship, width or height, and a reset or a copy, however little that changes. Nothing costs it that changes only the name, or changes nothing.
+- Undoing an edit goes by the same rules as making it. A landing that's lost doesn't come back.
 
 ### My lots
 
@@ -77,6 +85,8 @@ A game is unfinished if it has a counted tug and no landing.
 - Whoever does as Hint says, from any position, ends by landing.
 - No best score is lost or made worse.
 - Every one of My lots, wherever it came from, can be landed in just its par, and not without a tug.
+- The count that the workshop shows is the par that Save gives a new lot.
+- No edit changes a lot that's already saved.
 - A copied link gives a fresh browser the same lot, name and par.
 - Building, receiving or deleting a lot never changes a best score, or another lot's game.
 
