@@ -1,5 +1,6 @@
 import test_tabs { BrowserTab, css, wait }
 import ./builder { build_tiny, drafted, open_workshop, put, test_fly }
+import ./building/sample_layouts { longest_name, overlong_name }
 import ./driver {
   copy_link, fly_away, heading, listed_lots, marked_lots, open_game, play, score, status, title,
 }
@@ -86,6 +87,29 @@ test "Save refuses a lot with room, and needs a landing since the last edit but 
   tab.type("Name", "Tiny")
   tab.click("Save")
   expect (heading(tab), title(tab), score(tab)) == ("My lots", "Tiny", "0 of 1")
+}
+
+// Typing so long a name a key at a time would be slow.
+fn paste_name(tab: BrowserTab, name: Str) {
+  tab.type("Name", "")
+  tab.paste("Name", name)
+  expect tab.value("Name") == name
+}
+
+test "Save refuses a name of 2,001 bytes, and one of 2,000 can be shared" {
+  set_time_limit(120s)
+  tab = open_game()
+  build_tiny(tab)
+  test_fly(tab, "w l")
+  tab.click("Edit")
+  paste_name(tab, overlong_name)
+  tab.click("Save")
+  expect status(tab) == "That name is too long." and tab.attribute("Name", "aria-invalid") == "true"
+  expect listed_lots(tab).is_empty()
+  paste_name(tab, longest_name)
+  tab.click("Save")
+  expect (heading(tab), title(tab)) == ("My lots", longest_name)
+  expect title(open_game(at: copy_link(tab), browser: "friend")) == longest_name
 }
 
 test "the shortest landing sets par, and outlasts a refused edit and a reload, but not an undo" {

@@ -1,6 +1,6 @@
 import test_tabs { css }
 import ./builder { build_tiny, test_fly }
-import ./building/sample_layouts { tiny_rows, written_lot }
+import ./building/sample_layouts { overlong_name, tiny_rows, written_lot }
 import ./driver {
   choose, choose_daily, heading, link_to, listed_lots, marked_lots, open_game, play, score, title,
 }
@@ -22,7 +22,7 @@ test "a link opens ahead of the last lot, but only once" {
   expect heading(again) == "Lot 1 of 15" and listed_lots(again) == ["Tiny 0 of 3 stars"]
 }
 
-test "a link that's cut short, can't be landed or is too wide changes nothing" {
+test "a link that's cut short, can't be landed, or has too wide a lot or too long a name changes nothing" {
   set_time_limit(120s)
   whole = written_lot(name: "Zoë & 駐車 #1?").fragment()
   address: Text = each(
@@ -30,6 +30,7 @@ test "a link that's cut short, can't be landed or is too wide changes nothing" {
     link_to(written_lot(steps: "1 1 down, 1 1 land")),
     link_to(written_lot(rows: tiny_rows.replace(" ", "...... ") + "------")),
     link_to(written_lot(steps: "9223372036854775807 1 up, 1 1 land")),
+    link_to(written_lot(name: overlong_name)),
     "/#lot=%E9%",
   )
   tab = open_game(at: address)

@@ -1,5 +1,5 @@
 import test_tabs { BrowserTab, css }
-import ./building/sample_layouts { largest_lot, layout_of, tiny_rows, written_lot }
+import ./building/sample_layouts { largest_lot, layout_of, overlong_name, tiny_rows, written_lot }
 import ./driver {
   heading, link_to, listed_lots, marked_lots, open_game, play, score, status, title,
 }
@@ -47,7 +47,13 @@ test "a damaged lot costs no other, and is mended by adding it again" {
   play(tab, "a")
   id = layout_of(tiny_rows).id()
   text = tab.stored(:local, id) else panic("the lot wasn't stored")
-  tab.store(:local, id, each("nonsense", text.replace("up", "down"), text.replace("-^", "^-")))
+  damaged: Text = each(
+    "nonsense",
+    text.replace("up", "down"),
+    text.replace("-^", "^-"),
+    text.replace("Tiny", overlong_name),
+  )
+  tab.store(:local, id, damaged)
   tab.reload()
   expect heading(tab) == "Lot 1 of 15" and listed_lots(tab) == ["Sound 0 of 3 stars"]
   tab.visit(link_to(written_lot()))

@@ -63,7 +63,7 @@ view Settings() {
     <input
       dir="auto"
       autocomplete="off"
-      aria-invalid={homemade.name_from(drafting.current.name) is none}
+      aria-invalid={not homemade.is_name(drafting.current.name)}
       value={drafting.current.name}
       on.input={drafting.rename(value)}
     />

@@ -12,12 +12,14 @@ import ../rules/ship { Ship }
 import ./layout { Layout }
 
 const max_name_length = 30
+const max_name_bytes = 2000
 const max_par = 50
 
 pub table Flaw | reason: Str {
   room_to_land | "There's already room to land."
   no_landing   | "Land a test flight first, in at most 50 tugs. Each edit needs a new one."
   bad_name     | "A name needs 1 to 30 characters."
+  long_name    | "That name is too long."
 }
 
 pub type Homemade {
@@ -49,19 +51,23 @@ pub fn Homemade.new(typed_name: Str, layout: Layout, flight: Solution?) -> Homem
   solution = flight else fail Flaw.no_landing
   if solution.moves.size > max_par { fail Flaw.no_landing }
   flown = fly(layout, solution) else fail Flaw.no_landing
-  Homemade {
-    name: name_from(typed_name) else fail Flaw.bad_name,
-    layout,
-    solution,
-    flown: Frozen.of(flown),
-  }
+  Homemade { name: name_from(typed_name), layout, solution, flown: Frozen.of(flown) }
 }
 
 // The workshop's field can't hold a line break, so a link's name mustn't either.
-pub fn name_from(typed: Str) -> Text? {
+fn name_from(typed: Str) -> Text fails Flaw {
   name = unicode.trim(typed)
-  if name.has('\n') or name.has('\r') { return none }
-  if 1 <= unicode.grapheme_count(name) <= max_name_length { name } else { none }
+  if name.has('\n') or name.has('\r') { fail Flaw.bad_name }
+  if not (1 <= unicode.grapheme_count(name) <= max_name_length) { fail Flaw.bad_name }
+
+  // One character can carry any number of accents.
+  if name.size > max_name_bytes { fail Flaw.long_name }
+  name
+}
+
+pub fn is_name(typed: Str) -> Bool {
+  _ = name_from(typed) catch _ { return false }
+  true
 }
 
 // A ship that lands has the end of its rope on some square of the lot, so this tries each.

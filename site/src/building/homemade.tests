@@ -5,7 +5,7 @@ import ../puzzles/navigator { plan_from }
 import ../rules/car { Car }
 import ../rules/samples { tug_at_random }
 import ./draft { Draft }
-import ./sample_layouts { layout_of, tiny_rows }
+import ./sample_layouts { layout_of, longest_name, overlong_name, tiny_rows }
 import ./written { Written, from_fragment }
 
 fn tiny(name: Str = "Tiny", steps: Str = "1 1 up, 1 1 land") -> Homemade {
@@ -58,6 +58,14 @@ test "a name has 1 to 30 characters, as a reader counts them" {
   expect tiny(name: letter.repeat(30)).name == letter.repeat(30)
   expect tiny(name: letter.repeat(31)) fails Flaw.bad_name
   for name in ["", " \u{3000}", "two\nlines"] { expect tiny(name: name) fails Flaw.bad_name }
+}
+
+test "a name has at most 2,000 bytes, apart from the spaces at its ends" {
+  expect (longest_name.size, overlong_name.size) == (2000, 2001)
+  expect tiny(name: " {longest_name}\u{3000}").name == longest_name
+  expect tiny(name: overlong_name) fails Flaw.long_name
+  expect tiny(name: "{longest_name}{"x".repeat(29)}") fails Flaw.long_name
+  expect tiny(name: "{longest_name}{"x".repeat(30)}") fails Flaw.bad_name
 }
 
 // Parks cars at random on one of the Nibbler's five grounds, and tugs at random until there's room.

@@ -6,6 +6,10 @@ import ./written { Written }
 // The Nibbler lands here after one tug up.
 pub const tiny_rows = "....... ..a.... ..*.*.. ....... ....... ---^---"
 
+// Each is one character, of 2,000 bytes and of 2,001.
+pub const longest_name = "\u{e9}" + "\u{301}".repeat(999)
+pub const overlong_name = "a" + "\u{301}".repeat(1000)
+
 pub fn layout_of(rows: Str) -> Layout {
   lot = lot_of(rows)
   Layout(:nibbler, lot.ground, lot.cars)

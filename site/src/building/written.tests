@@ -1,7 +1,7 @@
 import random
 import ../puzzles/campaign { levels }
 import ./layout { Edit }
-import ./sample_layouts { layout_of, tiny_rows, written_lot }
+import ./sample_layouts { layout_of, overlong_name, tiny_rows, written_lot }
 import ../rules/grid { Square }
 import ../rules/car { Car }
 
@@ -18,7 +18,7 @@ test "a link gives back the same lot, name and solution" (typed: Text, seed: Int
   set_time_limit(120s)
   var rng = random.new(seed)
   puzzle = levels[rng.below(15)].puzzle
-  name = homemade.name_from(typed) else "Zoë & 駐車 #1?"
+  name = if homemade.is_name(typed) { typed } else { "Zoë & 駐車 #1?" }
   var lot = Homemade(name, Layout(puzzle.ship, puzzle.lot.ground, puzzle.lot.cars), puzzle.solution)
   for _ in 0..4 {
     at = Square(rng.below(12), rng.below(9))
@@ -43,6 +43,7 @@ test "a well-formed link is refused if the workshop couldn't save its lot" {
     written_lot(steps: "1 1 down, 1 1 land"),
     written_lot(steps: ""),
     written_lot(name: ""),
+    written_lot(name: overlong_name),
     written_lot(rows: tiny_rows.replace("*", ".")),
     written_lot(rows: tiny_rows.replace(" ", "...... ") + "------"),
     written_lot(rows: tiny_rows.replace("a...", "aaaa")),
