@@ -162,7 +162,7 @@ h1 small { display: block; color: white; font-size: 0.45em; font-weight: 700; le
 .bench .tools button { flex: auto }
 .bench .land:not(.ready) { border-color: var(--beam); color: white }
 
-.board { grid-area: stage; position: relative; overflow: clip; user-select: none }
+.board { grid-area: stage; position: relative; display: flex; overflow: clip; user-select: none }
 .board canvas { position: absolute; width: 100%; height: 100% }
 .squares { position: absolute; display: flex; flex-direction: column; touch-action: pinch-zoom }
 .squares > div { display: flex; flex: 1 }
@@ -171,6 +171,21 @@ h1 small { display: block; color: white; font-size: 0.45em; font-weight: 700; le
   .squares button:hover { background: rgb(110 215 255 / 0.2) }
 }
 .squares button:focus-visible { outline: 3px solid var(--beam) }
+
+/* This lies on the road, since a short window has no room for it beside the buttons. */
+.test-landing {
+  position: sticky;
+  bottom: 0;
+  align-self: end;
+  margin: 0;
+  padding: 0.15em 0.9em;
+  border-top-right-radius: var(--radius);
+  background: var(--raised);
+  font-size: clamp(0.8rem, 2.2dvh, 1rem);
+  font-weight: 700;
+  pointer-events: none;
+}
+.test-landing.kept { color: var(--go) }
 
 /* The dialogs */
 

@@ -1,4 +1,4 @@
-// The workshop's canvas, with a button over each square of the draft.
+// The workshop's canvas, with a button over each square of the draft, and its test landing's count.
 import browser
 import ./drafting
 import ./picture/camera { Camera, Point }
@@ -84,6 +84,9 @@ pub view Board() {
         </div>
       }
     </div>
+    <p class="test-landing" class.kept={drafting.current.landing is not none} aria-live="polite">
+      {wording.test_landing(drafting.current.tugs())}
+    </p>
   </div>
 }
 

@@ -49,3 +49,13 @@ pub fn test_fly(tab: BrowserTab, keys: Str) {
   play(tab, keys)
   wait(600ms)
 }
+
+// Lands a test flight, and goes back to the workshop.
+pub fn fly_and_edit(tab: BrowserTab, keys: Str) {
+  test_fly(tab, keys)
+  tab.click("Edit")
+  wait(600ms)
+}
+
+// As in "Test landing: 2 tugs".
+pub fn test_landing(tab: BrowserTab) -> Text { tab.texts(css(".test-landing")).join("") }

@@ -1,5 +1,5 @@
 import test_tabs { BrowserTab, css, wait }
-import ./builder { build_tiny, drafted, open_workshop, put, test_fly }
+import ./builder { build_tiny, drafted, fly_and_edit, open_workshop, put, test_fly, test_landing }
 import ./building/sample_layouts { longest_name, overlong_name }
 import ./driver {
   copy_link, fly_away, heading, listed_lots, marked_lots, open_game, play, score, status, title,
@@ -36,7 +36,7 @@ test "a test flight has no par, hint, score or kept game, and the open lot's gam
   expect score(tab) == "2 of 1" and tab.is_visible("Hint")
 }
 
-const needs_a_landing = "Land a test flight first, in at most 50 tugs. Each edit needs a new one."
+const needs_a_landing = "Land a test flight first, in at most 50 tugs."
 
 test "a lot is built, saved, and played from its link in another browser" {
   set_time_limit(120s)
@@ -89,6 +89,23 @@ test "Save refuses a lot with room, and needs a landing since the last edit but 
   expect (heading(tab), title(tab), score(tab)) == ("My lots", "Tiny", "0 of 1")
 }
 
+test "the workshop shows the shortest landing's count, which Save makes par if it's at most 50" {
+  set_time_limit(120s)
+  tab = open_game()
+  build_tiny(tab)
+  expect test_landing(tab) == "No test landing yet"
+  fly_and_edit(tab, "{"w up s down ".repeat(25)}w l")
+  tab.click("Save")
+  expect test_landing(tab) == "Test landing: 51 tugs" and status(tab) == needs_a_landing
+  for keys in ["w up a down l", "w up s down w l"] {
+    fly_and_edit(tab, keys)
+    expect test_landing(tab) == "Test landing: 2 tugs"
+  }
+
+  tab.click("Save")
+  expect heading(tab) == "My lots" and score(tab) == "0 of 2"
+}
+
 // Typing so long a name a key at a time would be slow.
 fn paste_name(tab: BrowserTab, name: Str) {
   tab.type("Name", "")
@@ -100,8 +117,7 @@ test "Save refuses a name of 2,001 bytes, and one of 2,000 can be shared" {
   set_time_limit(120s)
   tab = open_game()
   build_tiny(tab)
-  test_fly(tab, "w l")
-  tab.click("Edit")
+  fly_and_edit(tab, "w l")
   paste_name(tab, overlong_name)
   tab.click("Save")
   expect status(tab) == "That name is too long." and tab.attribute("Name", "aria-invalid") == "true"

@@ -50,6 +50,11 @@ pub fn praise(tugs: Int, par: Int) -> Text {
   if tugs == par { "{landed}, right on par." } else { "{landed}. It can be done in {par}." }
 }
 
+pub fn test_landing(tugs: Int?) -> Text {
+  count = tugs else return "No test landing yet"
+  "Test landing: {count.with_noun("tug", "tugs")}"
+}
+
 pub fn describe_square(lot: Lot, square: Square) -> Text {
   place = "Column {square.x + 1}, row {square.y + 1}"
   if lot.ground.lampposts.has(square) { return "{place}: lamppost" }

@@ -98,6 +98,20 @@ test "the workshop fits a phone on its side" {
   expect last.x + last.width < tab.bounding_box(css(".board")).x and last.y + last.height < 390.0
 }
 
+test "the test landing's count is on the screen, and covers no square" {
+  set_time_limit(120s)
+  tab = open_game()
+  open_workshop(tab)
+  tab.type("Height", "9")
+  for (width, height) in [(1000, 712), (1366, 650), (390, 800), (800, 390)] {
+    tab.resize(width, height)
+    wait(300ms)
+    (count, squares) = (tab.bounding_box(css(".test-landing")), tab.bounding_box(css(".squares")))
+    expect squares.y + squares.height <= count.y or count.x + count.width <= squares.x
+    expect 0.0 < count.y <= F64(height) - count.height
+  }
+}
+
 test "two tabs share the draft, and neither can undo the other's work" {
   set_time_limit(120s)
   (first, second) = (open_game(), open_game())

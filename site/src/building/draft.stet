@@ -51,6 +51,9 @@ pub fn Draft.record(edit self, flight: Game) {
   @landing = Solution { moves, landing_spot: flight.now.spot }
 }
 
+// The test landing's count, which the workshop shows.
+pub fn Draft.tugs(self) -> Int? { @landing?.moves.size }
+
 pub fn Draft.written(self) -> Written { Written(@name, @layout, @landing) }
 
 // A damaged landing is dropped, since it would keep out any true one that's longer.

@@ -17,7 +17,7 @@ const max_par = 50
 
 pub table Flaw | reason: Str {
   room_to_land | "There's already room to land."
-  no_landing   | "Land a test flight first, in at most 50 tugs. Each edit needs a new one."
+  no_landing   | "Land a test flight first, in at most 50 tugs."
   bad_name     | "A name needs 1 to 30 characters."
   long_name    | "That name is too long."
 }
