@@ -1,7 +1,7 @@
 // The draft, and what the builder can do to it.
 import storage
 import extra/undo as steps
-import ./building/draft { Draft }
+import ./building/draft { Draft, Scope }
 import ./building/homemade { Homemade }
 import ./building/layout { Edit, Layout }
 import ./rules/car { Car }
@@ -25,7 +25,10 @@ live stored = storage.slot("draft", Draft().written(), on.outside_change: forget
 
 pub live current = Draft.read(@stored.value) else Draft()
 
-var history = steps.History<Draft>.new()
+// What the draft is to become. Undoing a step has the same scope as making it.
+data Step { name: Text, layout: Layout, scope: Scope }
+
+var history = steps.History<Step>.new()
 pub live can_undo = @history.can_undo()
 
 // Whether the latest edit was to the name. A run of those is undone as one.
@@ -51,17 +54,21 @@ fn forget_edits() {
   @history.clear()
 }
 
-fn store(name: Str, layout: Layout) {
+fn step_back_to_now(scope: Scope) -> Step {
+  Step { name: @current.name, layout: @current.layout, scope }
+}
+
+fn store(name: Str, layout: Layout, scope: Scope) {
   var changed = copy @current
-  changed.change(name, layout)
+  changed.change(name, layout, scope)
   @stored.set(changed.written())
 }
 
-fn make_step(name: Str, layout: Layout) {
+fn make_step(name: Str, layout: Layout, scope: Scope) {
   settle()
   if name == @current.name and layout == @current.layout { return }
-  @history.record(@current)
-  store(name, layout)
+  @history.record(step_back_to_now(scope))
+  store(name, layout, scope)
 }
 
 pub fn apply(change: Edit) {
@@ -70,17 +77,17 @@ pub fn apply(change: Edit) {
     return
   }
 
-  make_step(copy @current.name, edited)
+  make_step(copy @current.name, edited, :one_edit)
 }
 
 pub fn rename(name: Str) {
-  if not @is_renaming { @history.record(@current) }
+  if not @is_renaming { @history.record(step_back_to_now(:one_edit)) }
   settle()
   @is_renaming = true
-  store(name, copy @current.layout)
+  store(name, copy @current.layout, :one_edit)
 }
 
-pub fn reset() { make_step(Draft().name, Draft().layout) }
+pub fn reset() { make_step(Draft().name, Draft().layout, :whole_lot) }
 
 pub fn copy_open_lot() {
   puzzle = session.level.puzzle
@@ -88,13 +95,13 @@ pub fn copy_open_lot() {
     panic("every lot fits the workshop")
   }
 
-  make_step(session.level.title, copied)
+  make_step(session.level.title, copied, :whole_lot)
 }
 
 pub fn undo() {
   settle()
-  var earlier = copy @current
-  if @history.undo(edit earlier) { store(earlier.name, earlier.layout) }
+  var earlier = step_back_to_now(:whole_lot)
+  if @history.undo(edit earlier) { store(earlier.name, earlier.layout, earlier.scope) }
 }
 
 pub fn open() {

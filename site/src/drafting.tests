@@ -67,7 +67,7 @@ test "a lot is built, saved, and played from its link in another browser" {
   expect friend.is_visible("0 of 45 stars")
 }
 
-test "Save refuses a lot with room, and needs a landing since the last edit but a renaming" {
+test "Save refuses a lot with room, and needs a landing since the last edit in the ship's way" {
   set_time_limit(120s)
   tab = open_game()
   open_workshop(tab)
@@ -77,6 +77,8 @@ test "Save refuses a lot with room, and needs a landing since the last edit but 
   tab.click("Save")
   expect status(tab) == "There's already room to land."
   put(tab, "Lamppost", [(3, 3), (5, 3)])
+  expect test_landing(tab) == "Test landing: 1 tug"
+  put(tab, "Car, 1 square", [(5, 2)])
   tab.click("Save")
   expect status(tab) == needs_a_landing
   test_fly(tab, "w l")
@@ -128,14 +130,15 @@ test "Save refuses a name of 2,001 bytes, and one of 2,000 can be shared" {
   expect title(open_game(at: copy_link(tab), browser: "friend")) == longest_name
 }
 
-test "the shortest landing sets par, and outlasts a refused edit and a reload, but not an undo" {
+test "the shortest landing sets par, and outlasts a refused edit and a reload, but not a costly undo" {
   set_time_limit(120s)
   tab = open_game()
   build_tiny(tab)
   test_fly(tab, "w l")
   tab.click("Edit")
-  put(tab, "Lamppost", [(1, 1)])
-  for label in ["Undo", "Save"] { tab.click(label) }
+  tab.click("Undo")
+  put(tab, "Car, 1 square", [(3, 2)])
+  tab.click("Save")
   expect status(tab) == needs_a_landing
   test_fly(tab, "w up s down w l r w up a down l r w up s down w l")
   tab.click("Edit")

@@ -33,7 +33,8 @@ pub view Help(on.close) {
     <p>
       <strong>"Build. "</strong>
       "In Lots, choose Build a lot. Pick a tool and then a square, or drag a thing to move it. Land a "
-      "test flight and save the lot, and Lots has a link to it that you can send."
+      "test flight and save the lot, and Lots has a link to it that you can send. An edit keeps "
+      "your test landing if it's out of the ship's way, and the same flight would still land."
     </p>
     <shortcuts.Sheet commands={keyboard.workshop_commands}/>
   </dialog.Dialog>
