@@ -1,5 +1,11 @@
+import random
+import ../puzzles/campaign { levels }
+import ../puzzles/generator { Puzzle }
 import ../rules/car { Car, Length }
 import ../rules/grid { Direction, Square }
+import ../rules/lot { Lot }
+import ../rules/samples { squares_of }
+import ./homemade { Homemade }
 import ./layout { Edit }
 import ./sample_layouts { layout_of, tiny_rows, written_lot }
 
@@ -78,20 +84,24 @@ test "an edit out of the ship's way keeps the landing, even in a hole or if it m
   expect tugs_after([change]) == 1
 }
 
-// The flight would still work after each of these.
-test "an edit under the hull, or to the ship or the size, costs the landing" {
+test "an edit under the hull or to the size costs the landing, though the flight still works" {
   rows = "....... ..a.b.. ..*.*.. ....... c...... ---^---"
   change = each(
-    across(5, 1, length: 2),
+    Edit.remove(Square(2, 1)),
     :remove(Square(4, 1)),
     :move(Square(4, 1), Square(6, 4)),
-    :move(Square(0, 4), Square(5, 1)),
     :width(8),
     :height(6),
   )
   expect tugs_after([change], rows: rows) is none
-  expect tugs_after([:ship(:lopside)], rows: rows) is none
+  flight = parse_solution("1 1 up, 1 1 land") else panic("the steps are malformed")
+  expect homemade.fly(layout_of(rows).edited(change), flight) is not none
 }
+
+expect tugs_after([:move(Square(2, 1), Square(4, 1))]) is none
+expect tugs_after([across(5, 1, length: 2)]) is none
+expect tugs_after([across(0, 4), :move(Square(0, 4), Square(4, 1))]) is none
+expect tugs_after([:ship(:lopside)]) is none
 
 test "the hull counts at each tug and at the landing, but not in between" {
   steps = "2 0 up, 1 1 land"
@@ -119,4 +129,73 @@ test "a landing is lost, and not made shorter, if one of its tugs would move not
   steps = "-3 4 left, 1 1 up, 1 1 land"
   expect tugs_after([:gate(4)], rows: rows, steps: steps) == 2
   expect tugs_after([:add_lamppost(Square(0, 4))], rows: rows, steps: steps) is none
+}
+
+// The model goes by the edit itself, where the code compares two layouts.
+fn squares_touched(lot: Lot, change: Edit) -> List<Square> {
+  match change {
+    :add_lamppost(at) => [at]
+    :add_car(car) => squares_of(car)
+    :remove(at) => thing_on(lot, at)
+    :move(from, to) =>
+      thing_on(lot, from).flat_map(s => [s, Square(s.x - from.x + to.x, s.y - from.y + to.y)])
+    else => []
+  }
+}
+
+fn thing_on(lot: Lot, at: Square) -> List<Square> {
+  lot.cars.map(squares_of).first_where(squares => squares.has(at)) else [at]
+}
+
+// Plays a flight as the builder would, and gives the count if it lands.
+fn tugs_to_land(layout: Layout, flight: Solution, edit under_hull: List<Square>) -> Int? {
+  var game = Game(layout.ship, layout.lot)
+  for move in flight.moves {
+    game.hover(move.spot)
+    under_hull.extend(game.hull())
+    _ = game.tug(move.direction)
+  }
+
+  game.hover(flight.landing_spot)
+  under_hull.extend(game.hull())
+  if game.land() { game.now.tugs } else { none }
+}
+
+test "random edits and undos keep the landing just when a model does, and Save gives its count" (
+  seed: Int,
+) {
+  set_time_limit(120s)
+  var rng = random.new(seed)
+  Puzzle { ship, lot, solution } = levels[rng.below(15)].puzzle
+  var draft = Draft.read(Written("Copy", Layout(ship, lot.ground, lot.cars), solution))
+    else panic("every lot fits the workshop")
+  for _ in 0..20 {
+    (width, height) = (lot.ground.width, lot.ground.height)
+    at = Square(rng.below(width), rng.below(height))
+    to = Square(rng.below(width), rng.below(height))
+    car = Car { first: at, length: 1 + rng.below(3), is_vertical: rng.chance(0.5) }
+    change =
+      [Edit.gate(at.x), :add_car(car), :add_lamppost(at), :remove(at), :move(at, to)][rng.below(5)]
+    layout = draft.layout.edited(change) catch _ { continue }
+    var under_hull = List<Square>()
+    lands = tugs_to_land(layout, solution, edit under_hull) == solution.moves.size
+    is_in_the_way = squares_touched(draft.layout.lot, change).any(square => under_hull.has(square))
+    is_kept = layout == draft.layout or (lands and not is_in_the_way)
+
+    var edited = copy draft
+    edited.change("Copy", layout, :one_edit)
+    expect edited.landing == if is_kept { some(solution) } else { none }
+    var undone = copy edited
+    undone.change("Copy", draft.layout, :one_edit)
+    expect undone.landing == edited.landing
+    if not is_kept { continue }
+
+    draft = edited
+    saved = Homemade(draft.name, draft.layout, draft.landing) catch flaw {
+      expect flaw == :room_to_land
+      continue
+    }
+
+    expect draft.tugs() == saved.level().par()
+  }
 }
