@@ -1,9 +1,11 @@
 // The lot that's being built.
 import ../puzzles/level { parse_solution }
 import ../puzzles/solver { Move, Solution }
+import ../rules/car { Car }
 import ../rules/game { Game }
+import ../rules/grid { Square }
 import ../rules/tug { is_caught }
-import ./homemade
+import ./homemade { Homemade }
 import ./layout { Layout }
 import ./written { Written }
 
@@ -22,7 +24,20 @@ pub type Scope = one_edit | whole_lot
 pub fn Draft.change(edit self, name: Str, layout: Layout, scope: Scope = :whole_lot) {
   claim @name == name and @layout == layout
   claim if layout == old @layout { @landing == old @landing }
-  claim if layout != old @layout and scope is :whole_lot { @landing is none }
+
+  // An edit can't alter a landing, or bring one back.
+  claim @landing is none or @landing == old @landing
+  claim if layout != old @layout and old @landing is some(flight) {
+    (@landing is not none)
+      == (scope is :one_edit
+        and differs_only_out_of_the_way(old @layout, layout, flight)
+        and homemade.fly(layout, flight) is not none)
+  }
+
+  // Whatever the edit, the builder is never left with a flight that it has spoiled.
+  claim if layout != old @layout and @landing is some(kept) {
+    kept.ends_in_landing(layout.ship, layout.lot)
+  }
 
   if layout != @layout and not (scope is :one_edit and @landing_outlasts(layout)) {
     @landing = none
@@ -32,6 +47,23 @@ pub fn Draft.change(edit self, name: Str, layout: Layout, scope: Scope = :whole_
   @layout = layout
 }
 
+spec fn differs_only_out_of_the_way(before: Layout, after: Layout, flight: Solution) -> Bool {
+  before.ship == after.ship
+    and before.lot.ground.width == after.lot.ground.width
+    and before.lot.ground.height == after.lot.ground.height
+    and every move in flight.moves { is_same_under(before, after, before.ship.hull_at(move.spot)) }
+    and is_same_under(before, after, before.ship.hull_at(flight.landing_spot))
+}
+
+spec fn is_same_under(before: Layout, after: Layout, hull: [Square]) -> Bool {
+  every car: Car {
+    if car.is_under(hull) { before.lot.cars.has(car) == after.lot.cars.has(car) }
+  }
+    and every square in hull {
+      before.lot.ground.lampposts.has(square) == after.lot.ground.lampposts.has(square)
+    }
+}
+
 // An edit that's out of the ship's way can still block a tugged car or box one in, and Save
 // mustn't be promised a par that can't be made. So the flight is flown again.
 fn Draft.landing_outlasts(self, edited: Layout) -> Bool {
@@ -39,20 +71,23 @@ fn Draft.landing_outlasts(self, edited: Layout) -> Bool {
   is_out_of_the_way(@layout, edited, flight) and homemade.fly(edited, flight) is not none
 }
 
-// A thing that has moved is one that's gone and one that's new, so both of its places count.
 fn is_out_of_the_way(before: Layout, after: Layout, flight: Solution) -> Bool {
+  claim result == differs_only_out_of_the_way(before, after, flight)
+
   (was, now) = (before.lot.ground, after.lot.ground)
-  if before.ship != after.ship or was.width != now.width or was.height != now.height {
-    return false
-  }
+  before.ship == after.ship
+    and (was.width, was.height) == (now.width, now.height)
+    and flight.moves.all(move => edit_misses(before, after, before.ship.hull_at(move.spot)))
+    and edit_misses(before, after, before.ship.hull_at(flight.landing_spot))
+}
+
+// A thing that has moved is one that's gone and one that's new, so both of its places count.
+fn edit_misses(before: Layout, after: Layout, hull: [Square]) -> Bool {
+  claim result == is_same_under(before, after, hull)
 
   cars = in_just_one(before.lot.cars, after.lot.cars)
-  posts = in_just_one(was.lampposts, now.lampposts)
-  spots = flight.moves.map(move => move.spot) + [flight.landing_spot]
-  spots.all(spot => {
-    hull = before.ship.hull_at(spot)
-    not cars.any(car => is_caught(car, hull)) and not posts.any(post => hull.has(post))
-  })
+  posts = in_just_one(before.lot.ground.lampposts, after.lot.ground.lampposts)
+  not cars.any(car => is_caught(car, hull)) and not posts.any(post => hull.has(post))
 }
 
 fn in_just_one<T: Equal + Copy>(these: [T], those: [T]) -> List<T> {
@@ -88,6 +123,12 @@ pub fn Draft.record(edit self, flight: Game) {
 
 // The test landing's count, which the workshop shows.
 pub fn Draft.tugs(self) -> Int? { @landing?.moves.size }
+
+pub proof fn the_count_that_is_shown_is_par(draft: Draft) {
+  claim if Homemade(draft.name, draft.layout, draft.landing) returns saved {
+    draft.tugs() == saved.level().par()
+  }
+}
 
 pub fn Draft.written(self) -> Written { Written(@name, @layout, @landing) }
 

@@ -29,6 +29,7 @@ pub type Homemade {
   // Game's own claims say that the rules lead from its start to its landing, in the tugs it counts.
   flown: Frozen<Game>,
 }
+  claim @name.size <= 2000
   claim 1 <= @solution.moves.size <= 50
   claim @flown.ship == @layout.ship and @flown.lot_after(0) == @layout.lot
   claim @flown.has_landed and @flown.now.tugs == @solution.moves.size
