@@ -1,8 +1,10 @@
+import json
 import test_tabs { BrowserTab, css, wait }
 import ./builder {
   build_tiny, drafted, fly_and_edit, open_workshop, put, square, test_fly, test_landing,
 }
-import ./building/sample_layouts { longest_name, overlong_name }
+import ./building/sample_layouts { largest_lot, longest_name, overlong_name }
+import ./building/written { Written }
 import ./driver {
   copy_link, fly_away, heading, listed_lots, marked_lots, open_game, play, score, status, title,
 }
@@ -357,4 +359,15 @@ test "a reset, a copy or its undo costs the landing, even if all it changes is o
   expect test_landing(tab) == landed
   tab.click("Undo")
   expect test_landing(tab) == no_landing and tab.name_of(square(6, 4)).ends_with("car, 1 square")
+}
+
+test "the largest draft keeps its 50 tugs through an edit, and is saved under the longest name" {
+  set_time_limit(120s)
+  tab = open_game()
+  tab.store(:local, "draft", json.encode(Written { ..largest_lot(), name: longest_name }))
+  open_workshop(tab)
+  put(tab, "Lamppost", [(12, 9)])
+  expect test_landing(tab) == "Test landing: 50 tugs"
+  tab.click("Save")
+  expect (title(tab), score(tab)) == (longest_name, "0 of 50")
 }
