@@ -104,8 +104,9 @@ These hold for any lot, for calls that return. It isn't proved that the code nev
 - **Hints.** Whoever makes a hint's tug gets another hint with fewer tugs to go, apart from at most one switch onto the lot's own solution. So hints can't go round in circles. Every hint's plan ends with room to land, provided that the lot's own solution does. That the ship can fly to each spot in a plan is only tested.
 - **Going back.** The undos that a hint asks for are the fewest that reach the lot's solution or the latest hint's plan, and Undo can make them all. It asks for a restart only if there's no such number. After either, asking again finds a way.
 - **Scores.** Recording a score keeps the better of the new and the old for that lot, and changes no other lot's. Par or better earns three stars, up to three more tugs two, and any other landing one.
-- **My lots.** Any lot that passes the check for Save, a link or storage has a par of 1 to 50, and the rules land it in just that many tugs. There's no spot where its ship could land without a tug. Its size, gate and number of cars are within the workshop's limits, and its lampposts are inside the fence. That a good lot does pass is only tested.
-- **The draft.** Changing its layout drops its test landing, and changing only its name doesn't. A flight becomes that landing just when it began on the same layout, landed, and took fewer tugs than any that's kept. Storing the draft and reading it back is only tested.
+- **My lots.** Any lot that passes the check for Save, a link or storage has a par of 1 to 50, and the rules land it in just that many tugs. There's no spot where its ship could land without a tug. Its size, gate and number of cars are within the workshop's limits, its lampposts are inside the fence, and its name is at most 2,000 bytes. That a good lot does pass is only tested.
+- **Edits.** An edit that changes the layout keeps the test landing just when it's out of the ship's way and the same flight, flown again, still lands in the same count. A reset or a copy that changes the layout never keeps it, and a new name always does. No edit alters a landing or brings one back. That the page tells an edit from a reset or a copy, and undoes each as what it was, is only tested.
+- **The draft.** If it passes Save's check, the lot's par is its test landing's count. That the workshop shows that count is only tested. A flight becomes that landing just when it began on the same layout, landed, and took fewer tugs than any that's kept. Storing the draft and reading it back is only tested.
 - **The page.** It removes one of My lots only after a yes to its question. Only its code for Land records a score, so building, receiving or deleting a lot doesn't. That a test flight's landing records none is only tested.
 
 The words that these rules share with the code, such as a car's squares, "caught", "empty", "beside" and "blocked", are each proved to match a separate definition in plain coordinates.
@@ -127,6 +128,7 @@ Each Daily Special's solution is replayed by the rules before the lot is given o
 - Saving scores, including two tabs that play at once, and that each lot shows its own best. A browser that's killed may still lose its last minute of scores and tugs.
 - Keeping games: random ones come back as they were left, and so do ones of over 1,000 tugs. The page is tried with reloads, several tabs, midnight, damaged games and full storage, and its marks are read back.
 - Random edits agree with a separate model, in what they do and when they're refused. A lot is the same in whatever order it's built. The workshop is tried by mouse, touch and keys, in two tabs, and on a phone.
+- Random edits and undos of the fifteen lots keep the test landing just when a separate model does. A kept landing is tried with reloads and two tabs, and then saved. That an edit leaves a saved lot alone is tried on one lot.
 - Links give back the same lot, name and par, for random lots and names, and one that's cut short anywhere is refused. One link is pinned, so that those already sent go on working. Hints land random lots whose solutions waste tugs.
 - That each of My lots has its own best and game, and that adding or deleting one leaves the rest alone. They're tried with two tabs, damaged lots and full storage.
 - That sounds are played unless they're muted, and what's said when a hint or a Daily Special can't be loaded, or a link can't be copied. These tests stand in for the speaker, the failed download and the refusal.
