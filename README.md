@@ -105,7 +105,7 @@ These hold for any lot, for calls that return. It isn't proved that the code nev
 - **Going back.** The undos that a hint asks for are the fewest that reach the lot's solution or the latest hint's plan, and Undo can make them all. It asks for a restart only if there's no such number. After either, asking again finds a way.
 - **Scores.** Recording a score keeps the better of the new and the old for that lot, and changes no other lot's. Par or better earns three stars, up to three more tugs two, and any other landing one.
 - **My lots.** Any lot that passes the check for Save, a link or storage has a par of 1 to 50, and the rules land it in just that many tugs. There's no spot where its ship could land without a tug. Its size, gate and number of cars are within the workshop's limits, its lampposts are inside the fence, and its name is at most 2,000 bytes. That a good lot does pass is only tested.
-- **Edits.** An edit that changes the layout keeps the test landing just when it's out of the ship's way and the same flight, flown again, still lands in the same count. A reset or a copy that changes the layout never keeps it, and a new name always does. No edit alters a landing or brings one back. That the page tells an edit from a reset or a copy, and undoes each as what it was, is only tested.
+- **Edits.** An edit that changes the layout keeps the test landing just when it's out of the ship's way and the flight passes a replay, and one that passes still lands in the same count. A reset or a copy that changes the layout never keeps it, and a new name alone always does. No edit alters a landing or brings one back. That every good flight passes the replay is only tested. So is that the page tells an edit from a reset or a copy, and undoes each as what it was.
 - **The draft.** If it passes Save's check, the lot's par is its test landing's count. That the workshop shows that count is only tested. A flight becomes that landing just when it began on the same layout, landed, and took fewer tugs than any that's kept. Storing the draft and reading it back is only tested.
 - **The page.** It removes one of My lots only after a yes to its question. Only its code for Land records a score, so building, receiving or deleting a lot doesn't. That a test flight's landing records none is only tested.
 
