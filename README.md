@@ -103,15 +103,15 @@ These hold for any lot, for calls that return. It isn't proved that the code nev
 - **Kept games.** Whatever was stored, a game that comes back is one that the rules reach from that lot's start, in just the number of tugs that it counts. That a game does come back, as it was left, is only tested.
 - **Hints.** Whoever makes a hint's tug gets another hint with fewer tugs to go, apart from at most one switch onto the lot's own solution. So hints can't go round in circles. Every hint's plan ends with room to land, provided that the lot's own solution does. That the ship can fly to each spot in a plan is only tested.
 - **Going back.** The undos that a hint asks for are the fewest that reach the lot's solution or the latest hint's plan, and Undo can make them all. It asks for a restart only if there's no such number. After either, asking again finds a way.
-- **Scores.** Recording a score keeps the better of the new and the old for that lot, and changes no other lot's. Par or better earns three stars, up to three more tugs two, and any other landing one.
-- **My lots.** Any lot that passes the check for Save, a link or storage has a par of 1 to 50, and the rules land it in just that many tugs. There's no spot where its ship could land without a tug. Its size, gate and number of cars are within the workshop's limits, its lampposts are inside the fence, and its name is at most 2,000 bytes. That a good lot does pass is only tested.
-- **Edits.** An edit that changes the layout keeps the test landing just when it's out of the ship's way and the flight passes a replay, and one that passes still lands in the same count. A reset or a copy that changes the layout never keeps it, and a new name alone always does. No edit alters a landing or brings one back. That every good flight passes the replay is only tested. So is that the page tells an edit from a reset or a copy, and undoes each as what it was.
-- **The draft.** If it passes Save's check, the lot's par is its test landing's count. That the workshop shows that count is only tested. A flight becomes that landing just when it began on the same layout, landed, and took fewer tugs than any that's kept. Storing the draft and reading it back is only tested.
-- **The page.** It removes one of My lots only after a yes to its question. Only its code for Land records a score, so building, receiving or deleting a lot doesn't. That a test flight's landing records none is only tested.
+- **Scores.** Recording a score keeps the better of the new and the old for that lot, and changes no other lot's. Par or better earns three stars, up to three more tugs two, and any other landing one. That two different lots never share a score is only tested.
+- **My lots.** Save, a link and storage put a lot through the same check. One that passes can be landed in just its par, which is 1 to 50, and nowhere without a tug. Its size, gate and number of cars are within the workshop's limits, its lampposts are inside the fence, and its name is at most 2,000 bytes. That a good lot does pass is only tested.
+- **Test flights.** A flight sets the test landing's count just when it began on the draft's present layout, landed, and took fewer tugs than any landing that's kept. If the draft then passes Save's check, that count is the new lot's par. That the tugs and spots which are kept are the ones that were flown is only tested.
+- **Edits.** An edit of the layout keeps the test landing just when it's out of the ship's way and a replay of the flight succeeds. A landing that's kept is unchanged, and still lands in the same count. A reset or a copy that changes the layout always costs it, a new name never does, and no edit brings one back. That the replay accepts every good flight is only tested.
+- **The page.** The code that deletes one of My lots runs only after a yes to a question, and only the code for Land calls the code that records a score. That Delete removes the lot that it asked about is only tested. So is that a test flight, or building, receiving or deleting a lot, leaves the scores alone.
 
 The words that these rules share with the code, such as a car's squares, "caught", "empty", "beside" and "blocked", are each proved to match a separate definition in plain coordinates.
 
-Otherwise the proofs stop at the page. None says that it passes the rules the right lot, score or earlier hint, or draws and says what they answer. They also take each ship's shape as given, and the reading of a lot from its text plan.
+Otherwise the proofs stop at the page. None says that it passes the rules the right lot, score or earlier hint, that it tells an edit from a reset or a copy, or that it draws and says what the rules answer, such as the test landing's count. None says that what's stored or put in a link is read back the same, and the draft is stored and read back at every edit. They also take each ship's shape as given, and the reading of a lot from its text plan.
 
 ## What's checked as it runs
 
@@ -130,7 +130,7 @@ Each Daily Special's solution is replayed by the rules before the lot is given o
 - Random edits agree with a separate model, in what they do and when they're refused. A lot is the same in whatever order it's built. The workshop is tried by mouse, touch and keys, in two tabs, and on a phone.
 - Random edits and undos of the fifteen lots keep the test landing just when a separate model does. A kept landing is tried with reloads and two tabs, and then saved. That an edit leaves a saved lot alone is tried on one lot.
 - Links give back the same lot, name and par, for random lots and names, and one that's cut short anywhere is refused. One link is pinned, so that those already sent go on working. Hints land random lots whose solutions waste tugs.
-- That each of My lots has its own best and game, and that adding or deleting one leaves the rest alone. They're tried with two tabs, damaged lots and full storage.
+- That each of My lots has its own best and game, and that adding or deleting one leaves the rest alone. They're tried with two tabs, damaged lots and full storage. Delete is tried only on a list of one lot.
 - That sounds are played unless they're muted, and what's said when a hint or a Daily Special can't be loaded, or a link can't be copied. These tests stand in for the speaker, the failed download and the refusal.
 - The page: dragging, touch, keys, small screens and what it says.
 - The picture, from the canvas's pixels: the cars, lampposts and gate of all fifteen lots, and each ship's dough, beam and outline. Forecasts, halos, warnings and the landing are each read on a lot or two.
