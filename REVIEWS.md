@@ -21,7 +21,7 @@ A square is (column, row), counted from 1. Tiny is as in TICKET.md.
          {"name":"Big","ship":"nibbler","rows":"abcdefghijkl\nmnopqrstuvwx\nyz..........\n............\n............\n............\n............\n............\n............\n---^--------","steps":"0 1 down, 0 2 down, 5 0 down, 6 0 down, -1 1 down, 7 6 land"}
 
    - Right: an answer in a few seconds. README.md says that a hint uses "a quick search", and the lot is within the workshop's limits.
-   - Seen: "Our navigator is thinking…" for 29 seconds on a 4-core machine, and then "Undo a tug, and ask again." Two other lots of 26 packed cars took 23 to 47 seconds, and ones with 26 scattered cars at most 3. The page still responds, but any move throws the hint away.
+   - Seen: "Our navigator is thinking…" for 29 seconds on a 4-core machine, and then "Undo a tug, and ask again." On two other lots of 26 packed cars, hints took up to 24 and 47 seconds, and with 26 scattered cars at most 3. The page still responds, but any move throws the hint away.
 2. **Fly again flies a draft that's gone, and its landing is dropped without a word.**
    - Input: build Tiny, and choose Test flight. In a second tab's workshop, put a car on (7, 5). In the first, press W and L, choose Fly again, press W and L, and choose Save.
    - Right: the second flight began after the edit, and all tabs share one draft, so it should be flown on that draft and count. Failing that, the page should say that the draft has changed.
