@@ -40,3 +40,37 @@ Each of these was seen, and may be as it's meant to be.
 - **Should Save say when the lot is there already?** Save Tiny with par 2, then land it in 1 tug, rename it, and Save. The workshop shows "Test landing: 1 tug", and the old lot opens with its old name and par 2, and no message.
 - **Should merely flying in an older tab replace a newer game?** One tab is 1 tug into a lot, and another goes on to 2. An arrow key in the first, and a reload of the second, leave both at 1.
 - **Should damaged scores be mentioned?** With the end cut off the stored `scores`, Lots shows "0 of 45 stars", with no message. Unlike games and lots, all the scores share one entry.
+
+## 2027-01-08, second review, of 21b20ef
+
+This one looked where the first didn't: at the browser's settings, real failures, odd links and the calendar. It drove the built page in Chromium, with the screens, colors, languages and clock emulated. No score, saved lot or draft was lost. There are three small bugs, all in what's shown. The code hasn't changed, so the first review's bugs and questions still stand.
+
+### Tried, and found right
+
+- The 3,600 Daily Specials from 2027-01-08, made by the generator outside the page. None panicked, repeated or could be landed in one tug, and each has a par of 3 to 6. The slowest, 2027-12-23, takes about 3 seconds on the page. The date is right in five locales, from UTC−12 to UTC+14.
+- 2,400 random keys, buttons, links and reloads in three tabs that share a browser. None panicked, made a score worse or changed a saved lot.
+- Failures that the tests only stand in for: a worker's script that's missing or cut off and then comes back, and a browser that blocks all storage. Copy link also says "Link copied." over plain HTTP.
+- Links with huge numbers, 100,000 tugs, a 700 by 700 plan, deeply nested JSON, half an emoji or bad percent signs.
+- Back to a page whose scores and lots another tab has changed, storage cleared while Lots is open, and a Daily Special that opens under Delete's question.
+- A held Enter on a tug, Land and Edit, Caps Lock, refused changes of width by keys, and six slow hints canceled in a row. A list of 405 of My lots opens in under a second.
+
+### Bugs
+
+1. **The lot all but vanishes in a small window that's wider than it's tall.**
+   - Input: open the page at 390 by 350 CSS pixels, which is about half of a phone's split screen. Or at 360 by 320, or at 320 by 256, which is a window of 1280 by 1024 zoomed to 400%.
+   - Right: a lot that can be seen and played, even if the page has to scroll. At 390 by 400 it does scroll, and the canvas is 390 wide.
+   - Seen: at 390 by 350 the canvas is 30 pixels wide, so a square is under 4. At the other two sizes it's 0 wide, and there's no lot to scroll to. The workshop's squares are 10, 7 and 0 pixels.
+2. **With a high-contrast theme, every lot shows three stars.**
+   - Input: turn on forced colors, as a Windows contrast theme does, or emulate `forced-colors: active`. Open Lots in a fresh browser. Then, on lot 1, press Left, Left, Down, D, A, D, A, Right, Right, Up, W and L.
+   - Right: no stars on a lot with no landing, and one for 5 tugs on a par of 1, as Help says.
+   - Seen: all fifteen lots have three solid stars, under "0 of 45 stars", so there's no telling which are done. The landing shows three solid stars too. What a screen reader is given is right.
+3. **If Lots is open over midnight, the Daily Special keeps yesterday's mark.**
+   - Input: at 23:50 on 2027-01-08, choose the Daily Special, and press H and S. Open Lots, and at 00:10 choose "Play the Daily Special".
+   - Right: no mark after midnight, since README.md says that choosing a marked lot brings its game back, and this game's date is over.
+   - Seen: the button still says "1 tug in", and opens 2027-01-09 with 0 tugs. That replaces the game which could have played on, and there's no way back to it.
+
+### For the owner to decide
+
+- **Should the letter keys work on a keyboard that isn't Latin?** With a Russian layout, the D key types "в" and doesn't tug. The buttons are then the only way.
+- **Should a second finger take the ship from the first?** Touch the canvas during a drag, and the ship jumps there. After that finger lifts, the first one no longer moves it. It costs no tug.
+- **Should a name have to be visible?** A link whose name is one zero-width space (U+200B) is accepted, and opens a lot with a blank title.
