@@ -147,6 +147,12 @@ pub fn play(tab: BrowserTab, keys: Str) {
   }
 }
 
+pub fn hold(tab: BrowserTab, key: Str, repeats: Int) {
+  tab.key_down(key)
+  for _ in 0..repeats { tab.key_repeat(key) }
+  tab.key_up(key)
+}
+
 // Flies the ship out past the top left corner, where it hides nothing, and sizes the window so that
 // a square is still 80 pixels. The view takes in the ship, so this gives how many squares the lot
 // has moved from where `pixel` looks for it.

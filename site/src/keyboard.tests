@@ -1,5 +1,6 @@
 import test_tabs { css, wait }
-import ./driver { choose, open_game, score, status }
+import ./builder { build_tiny, drafted, fly_and_edit, square, test_landing }
+import ./driver { choose, hold, open_game, score, status }
 
 with test_tabs
 
@@ -55,13 +56,23 @@ test "each key tugs or flies its own way" {
 
 test "a held key keeps flying, but tugs only once" {
   tab = open_game()
-  for key in ["a", "down"] {
-    tab.key_down(key)
-    tab.key_repeat(key)
-    tab.key_up(key)
-  }
-
+  for key in ["a", "down"] { hold(tab, key, 1) }
   expect score(tab) == "1 of 1" and status(tab) == "The ship hangs over the fence."
+}
+
+test "in the workshop, a held Z undoes one edit, and a held arrow keeps going" {
+  set_time_limit(120s)
+  tab = open_game()
+  build_tiny(tab)
+  fly_and_edit(tab, "w l")
+  tab.click(square(7, 5))
+  hold(tab, "z", 3)
+  expect drafted(tab) == "....... ..#.... ..*.*.. ....... ......."
+  expect test_landing(tab) == "Test landing: 1 tug"
+  tab.press("z")
+  expect drafted(tab) == "....... ....... ..*.*.. ....... ......."
+  hold(tab, "left", 2)
+  expect tab.is_focused(square(4, 5))
 }
 
 test "a tug with nothing in the beam says so, and is free" {
