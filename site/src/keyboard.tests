@@ -1,6 +1,6 @@
-import test_tabs { css, wait }
+import test_tabs { BrowserTab, css, wait }
 import ./builder { build_tiny, drafted, fly_and_edit, square, test_landing }
-import ./driver { choose, hold, open_game, score, status }
+import ./driver { choose, hold, open_game, play, score, status }
 
 with test_tabs
 
@@ -73,6 +73,36 @@ test "in the workshop, a held Z undoes one edit, and a held arrow keeps going" {
   expect drafted(tab) == "....... ....... ..*.*.. ....... ......."
   hold(tab, "left", 2)
   expect tab.is_focused(square(4, 5))
+}
+
+// All that a key could change.
+fn everything_in(tab: BrowserTab) -> List<Text> {
+  tab.stored_keys(:local).filter_map(key => tab.stored(:local, key)) + [tab.screen()]
+}
+
+// The keys come from the page's own lists, so one that's added later is tried too.
+test "on every screen, no key but an arrow does more for being held" {
+  set_time_limit(120s)
+  tab = open_game()
+  screen = each("play", "workshop", "test flight")
+  if screen != "play" { build_tiny(tab) }
+  if screen == "test flight" { tab.click("Test flight") }
+  listed = if screen == "workshop" {
+    workshop_commands.map(command => "{command.keys}")
+  } else {
+    commands.map(command => "{command.keys}")
+  }
+
+  for key in listed.filter(key => Direction.from_name(key) is none) + ["enter", "space"] {
+    // This leaves more than one thing to undo.
+    play(tab, if screen == "workshop" { "2 enter 8 enter 2" } else { "r a d" })
+    tab.key_down(key)
+    wait(200ms)
+    pressed = everything_in(tab)
+    for _ in 0..3 { tab.key_repeat(key) }
+    expect (key, everything_in(tab)) == (key, pressed)
+    tab.key_up(key)
+  }
 }
 
 test "a tug with nothing in the beam says so, and is free" {
