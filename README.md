@@ -30,6 +30,7 @@ The brief leaves some things open, and these are the choices made here.
 - Par is the shortest solution that a search found, so it may be possible to beat it, above all in the Daily Special. None of its tugs can just be left out. Off that solution, a hint uses a quick search, which often misses a way that exists.
 - The Daily Special goes by the player's own calendar, and a date has the same lot everywhere.
 - Undo goes back up to 1,000 tugs, and can't take back a landing.
+- A held arrow key repeats. Any other shortcut acts once, however long it's held, in play and in the workshop.
 - A hint that finds no way gives the fewest undos that put the cars back on the lot's own solution, or on the plan of the latest hint since the lot was opened. If Undo can't go back that far, it says to restart. It undoes nothing itself.
 
 ### Unfinished games
@@ -132,7 +133,7 @@ Each Daily Special's solution is replayed by the rules before the lot is given o
 - Links give back the same lot, name and par, for random lots and names, and one that's cut short anywhere is refused. One link is pinned, so that those already sent go on working. Hints land random lots whose solutions waste tugs.
 - That each of My lots has its own best and game, and that adding or deleting one leaves the rest alone. They're tried with two tabs, damaged lots and full storage. Delete is tried only on a list of one lot.
 - That sounds are played unless they're muted, and what's said when a hint or a Daily Special can't be loaded, or a link can't be copied. These tests stand in for the speaker, the failed download and the refusal.
-- The page: dragging, touch, keys, small screens and what it says.
+- The page: dragging, touch, keys, small screens and what it says. Each shortcut but the arrows is held down on each screen.
 - The picture, from the canvas's pixels: the cars, lampposts and gate of all fifteen lots, and each ship's dough, beam and outline. Forecasts, halos, warnings and the landing are each read on a lot or two.
 - That the view holds the whole lot and ship, for random sizes and spots, and that the tug buttons stay off the canvas.
 - After each lot's landing, every car's way home keeps off the ship, the lampposts and the parked cars.

@@ -47,6 +47,10 @@ pub fn press(event: KeyEvent) {
 
 fn build(event: KeyEvent) {
   chore = @listener.press(event, workshop_commands) else return
+
+  // There's no Redo, so a key that's held a little too long mustn't undo more edits.
+  if event.repeat and chore is not :step(_) { return }
+
   match chore {
     :step(direction) => board.step(direction)
     :choose(tool) => {
