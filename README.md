@@ -77,6 +77,7 @@ A game is unfinished if it has a counted tug and no landing.
 ### The picture
 
 - The tug buttons lie beside the canvas, and cover none of it.
+- In any window of at least 320 by 256 CSS pixels, the canvas is at least 200 each way, and the first draft's squares at least 24. The page may scroll down, but not sideways. A finger on the lot doesn't scroll it, so there's always room for one elsewhere.
 - The view slides and shrinks as far as it must to keep the whole ship in it, once that has flown in.
 - The hull's squares are lit and its holes are dark. A caught car has a yellow ring, and cars and lampposts show through the dough.
 
@@ -135,6 +136,7 @@ Each Daily Special's solution is replayed by the rules before the lot is given o
 - That sounds are played unless they're muted, and what's said when a hint or a Daily Special can't be loaded, or a link can't be copied. These tests stand in for the speaker, the failed download and the refusal.
 - The page: dragging, touch, keys, small screens and what it says. Each shortcut but the arrows is held down on each screen.
 - The picture, from the canvas's pixels: the cars, lampposts and gate of all fifteen lots, and each ship's dough, beam and outline. Forecasts, halos, warnings and the landing are each read on a lot or two.
+- The canvas's size, and that no control overlaps another or spills sideways, in 62 windows from 320 by 256 up. Scrolling by touch is tried in the smallest.
 - That the view holds the whole lot and ship, for random sizes and spots, and that the tug buttons stay off the canvas.
 - After each lot's landing, every car's way home keeps off the ship, the lampposts and the parked cars.
 

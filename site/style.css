@@ -256,10 +256,27 @@ dialog h3 svg { fill: var(--gold) }
 @media (aspect-ratio > 1) and (max-height: 37rem) {
   .stage canvas { width: calc(100% - 3.5rem); height: 100% }
   .tugs { inset: 0 0 0 auto; flex-direction: column; width: 3.5rem; height: auto }
-  .board { position: sticky; top: 0; height: 100dvh }
   .palette button { height: 2rem }
   .palette :is(span, svg) { display: none }
   .bench .tools button { height: 2.2rem; min-height: 0; font-size: 0.8rem }
+}
+
+/* The panel stands beside the lot only if that leaves 200 pixels for the canvas. It gives up the
+   width of a scroll bar, which a media query doesn't count. */
+
+@media (aspect-ratio > 1) and (max-height: 37rem) and (width >= 35rem) {
+  main { grid-template-columns: minmax(0, 19rem) minmax(16rem, 1fr) }
+  .board { position: sticky; top: 0; height: 100dvh }
+}
+
+/* Otherwise the page scrolls. A finger on the lot doesn't scroll it, so the lot never fills the
+   window, and where it can, it leaves room for the status and Land. */
+
+@media (aspect-ratio > 1) and (width < 35rem) {
+  main { grid-template: "header" "briefing" "stage" 1fr "helm" / 100% }
+  .stage, .board { min-height: clamp(13rem, 100svh - 7rem, 20rem) }
+  .tugs { gap: 0.5rem }
+  .test-landing { position: relative }
 }
 
 /* On a tall screen the parts are stacked, and the arrows fill their row. */
