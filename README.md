@@ -13,6 +13,7 @@ It's written in Stet, whose pages are experimental, and it has only been tried i
 
     stet run --watch    # serves the page
     stet test           # the page tests need Chromium
+    stet test --scripts # also times hints on the built page
     stet prove
 
 ## The rules
@@ -28,6 +29,7 @@ The brief leaves some things open, and these are the choices made here.
 - The gate is shut until the ship lands, so no car can be tugged out of the lot.
 - The ship may hang over the fence while it tugs. Flying is free, and so is a tug that moves nothing.
 - Par is the shortest solution that a search found, so it may be possible to beat it, above all in the Daily Special. None of its tugs can just be left out. Off that solution, a hint uses a quick search, which often misses a way that exists.
+- A hint on one of My lots comes within 5 seconds on an ordinary computer. To do that, its search stops after a fixed effort, so on a crowded lot it may give up sooner, and ask for undos. There's no such limit on the fifteen lots or the Daily Special.
 - The Daily Special goes by the player's own calendar, and a date has the same lot everywhere.
 - Undo goes back up to 1,000 tugs, and can't take back a landing.
 - A held arrow key repeats. Any other shortcut acts once, however long it's held, in play and in the workshop.
@@ -126,6 +128,7 @@ Each Daily Special's solution is replayed by the rules before the lot is given o
 - That par needs every one of its tugs, on the fifteen lots and on random dates.
 - Seven dates are pinned to their Daily Specials, and one is read back from the page in two time zones. No lot repeats in a sample month.
 - Doing as the hints say lands the ship, from the start of a few lots, and after random tugs, undos and hints on any of the fifteen.
+- That a hint comes within 5 seconds, on the built page, for ten crowded lots of the largest size. The slowest takes about 2 seconds on a 4-core machine.
 - Whatever character is typed anywhere in a sample plan, it's refused or shows in the lot.
 - Saving scores, including two tabs that play at once, and that each lot shows its own best. A browser that's killed may still lose its last minute of scores and tugs.
 - Keeping games: random ones come back as they were left, and so do ones of over 1,000 tugs. The page is tried with reloads, several tabs, midnight, damaged games and full storage, and its marks are read back.
@@ -144,6 +147,6 @@ No test hears the tones themselves. The rest of the artwork was checked by eye.
 
 ## The code
 
-It's all in site/src. rules/ has the rules and their claims. puzzles/ has the lots, the solver, the generator, the scores and the form in which a game is kept, building/ has layouts, the draft, the check of a player's lot and its link, and picture/ draws. None of those has vars or views. session.stet has the state of play and drafting.stet the workshop's, saves.stet stores unfinished games and my_lots.stet the player's lots, and the other files beside them are the page.
+It's all in site/src. rules/ has the rules and their claims. puzzles/ has the lots, the solver, the generator, the scores and the form in which a game is kept, building/ has layouts, the draft, the check of a player's lot and its link, and picture/ draws. None of those has vars or views. session.stet has the state of play and drafting.stet the workshop's, saves.stet stores unfinished games and my_lots.stet the player's lots, and the other files beside them are the page. test/ has the script that times hints.
 
 The page uses Stet's look, icons, dialog, shortcuts, toasts and extra/undo. Toasts are only for links and storage, since any other message belongs to the position or the draft, and stays in one status line. It leaves out tooltips, since they would cover the forecast that an arrow shows. extra/undo serves the workshop but not the game, since a kept game needs every tug from the start, and a History neither shows its steps nor holds them all.

@@ -2,7 +2,8 @@ import test_tabs { css }
 import ./builder { build_tiny, test_fly }
 import ./building/sample_layouts { overlong_name, tiny_rows, written_lot }
 import ./driver {
-  choose, choose_daily, heading, link_to, listed_lots, marked_lots, open_game, play, score, title,
+  choose, choose_daily, heading, link_to, listed_lots, marked_lots, open_game, play, score, status,
+  title,
 }
 
 with test_tabs
@@ -62,4 +63,16 @@ test "a link that's pasted over a dialog or a test flight shows its lot" {
   tab.visit(link_to(written_lot()))
   expect (title(tab), score(tab), tab.count(css("dialog"))) == ("Tiny", "0 of 1", 0)
   expect marked_lots(tab) == ["1 First Contact 1 tug in"]
+}
+
+const big_link = "/#lot=eyJuYW1lIjogIkJpZyIsICJzaGlwIjogIm5pYmJsZXIiLCAicm93cyI6ICJhYmNkZWZnaGlqa2xcbm1ub3BxcnN0dXZ3eFxueXouLi4uLi4uLi4uXG4uLi4uLi4uLi4uLi5cbi4uLi4uLi4uLi4uLlxuLi4uLi4uLi4uLi4uXG4uLi4uLi4uLi4uLi5cbi4uLi4uLi4uLi4uLlxuLi4uLi4uLi4uLi4uXG4tLS1eLS0tLS0tLS0iLCAic3RlcHMiOiAiMCAxIGRvd24sIDAgMiBkb3duLCA1IDAgZG93biwgNiAwIGRvd24sIC0xIDEgZG93biwgNyA2IGxhbmQifQ"
+
+// test/hint_time.mjs times the first of these hints.
+test "a hint that gives up on a crowded lot asks for an undo, and hints then land it" {
+  set_time_limit(120s)
+  tab = open_game(at: big_link)
+  play(tab, "up up s h")
+  expect status(tab) == "Our navigator sees no way from here. Undo a tug, and ask again."
+  play(tab, "z {"h s ".repeat(5)}h l")
+  expect status(tab) == "Landed in 5 tugs, right on par."
 }

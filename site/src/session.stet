@@ -234,7 +234,8 @@ pub action give_hint() {
   if @is_testing { return }
   @remark = "Our navigator is thinking…"
   (lot, puzzle, last) = (copy @game.now.lot, copy @level.puzzle, @last_hint else @level.puzzle)
-  found = await background.run(() => navigator.plan_from(lot, puzzle, last))
+  is_own = @is_homemade
+  found = await background.run(() => navigator.plan_from(lot, puzzle, last, is_homemade: is_own))
   answer = found else {
     @remark = "Our navigator couldn't be reached. Try again when you're online."
     return

@@ -106,7 +106,8 @@ test "however wastefully a lot was landed, its link works, and hints land it wit
   puzzle = lot.level().puzzle
   var game = Game(puzzle.ship, puzzle.lot), hint = copy puzzle
   for _ in 0..=lot.level().par() {
-    hint = plan_from(game.now.lot, puzzle, hint) else panic("the hints keep to the solution")
+    hint = plan_from(game.now.lot, puzzle, hint, is_homemade: true)
+      else panic("the hints keep to the solution")
     move = hint.solution.moves.first() else break
     game.hover(move.spot)
     expect game.tug(move.direction)

@@ -6,9 +6,17 @@ import ./generator { Puzzle }
 import ./solver { Move, Solution, leads_to }
 import ../rules/ship { Ship }
 
+// A full search of a player's lot can take a minute. This much takes up to about 2 seconds.
+const max_effort_on_homemade = 750_000
+
 // Finds a way to land from `lot`, and returns it as a puzzle that starts there. Pass that back as
 // `last_hint`, so that a run of hints keeps to one plan and can't go round in circles.
-pub fn plan_from(lot: Lot, puzzle: Puzzle, last_hint: Puzzle) -> Puzzle? {
+pub fn plan_from(
+  lot: Lot,
+  puzzle: Puzzle,
+  last_hint: Puzzle,
+  is_homemade: Bool = false,
+) -> Puzzle? {
   claim if result is some(hint) { identical(hint.lot, lot) and hint.ship == puzzle.ship }
 
   // If the plans that it's given end in a landing, so does the one that it gives.
@@ -30,7 +38,9 @@ pub fn plan_from(lot: Lot, puzzle: Puzzle, last_hint: Puzzle) -> Puzzle? {
   }
 
   known = rest_of(puzzle, lot) else rest_of(last_hint, lot)
-  solution = try (known else solver.solve(puzzle.ship, lot, breadth: 12, max_tugs: 8))
+  max_effort = if is_homemade { some(max_effort_on_homemade) } else { none }
+  solution = try (known
+    else solver.solve(puzzle.ship, lot, breadth: 12, max_tugs: 8, max_effort: max_effort))
   Puzzle { ship: puzzle.ship, lot, solution }
 }
 
@@ -130,14 +140,15 @@ pub proof fn hints_make_progress(
   lot: Lot,
   puzzle: Puzzle,
   last_hint: Puzzle,
+  is_homemade: Bool,
   hint: Puzzle,
   after: Lot,
   answer: Puzzle?,
 ) {
-  require identical(plan_from(lot, puzzle, last_hint), some(hint))
+  require identical(plan_from(lot, puzzle, last_hint, is_homemade), some(hint))
   require hint.solution.moves.first() is some(move)
     and identical(after, tugged(lot, puzzle.ship.hull_at(move.spot), move.direction))
-  require identical(answer, plan_from(after, puzzle, hint))
+  require identical(answer, plan_from(after, puzzle, hint, is_homemade))
 
   spec was_on_par = lots_along(puzzle).has(lot)
   spec is_on_par = lots_along(puzzle).has(after)

@@ -69,6 +69,15 @@ test "after any tug on any lot, a hint that's found leads to a landing" (seed: u
   if along.has(lot) or plan_from(lot, puzzle, puzzle) is not none { _ = follow_hints(puzzle, lot) }
 }
 
+test "a player's copy of lot 6 gets the same new solution as lot 6 does" {
+  set_time_limit(120s)
+  puzzle = levels[5].puzzle
+  beam = puzzle.ship.hull_at(Square(1, 1))
+  lot = tugged(tugged(puzzle.lot, beam, :right), beam, :up)
+  hint = plan_from(lot, puzzle, puzzle, is_homemade: true)
+  expect hint is not none and hint == plan_from(lot, puzzle, puzzle)
+}
+
 test "undos are counted to the last hint's plan, if that's nearer than the lot's solution" {
   puzzle = levels[5].puzzle
   var game = Game(puzzle.ship, puzzle.lot)

@@ -44,16 +44,24 @@ spec fn Attempt.is_sound(self, ship: Ship, start: Lot) -> Bool {
     and if @trouble == 0 { landing.may_land(@lot, ship.hull_at(@spot)) }
 }
 
-// After each round of tugs, only the `breadth` most promising lots are followed up.
-pub fn solve(ship: Ship, lot: Lot, breadth: Size, max_tugs: Int) -> Solution? {
+// After each round of tugs, only the `breadth` most promising lots are followed up. No more tugs
+// are tried once the effort passes `max_effort`. So that effort keeps roughly in step with time on
+// any lot, a tug counts 1 for each car, and judging a landing 1 for each square.
+pub fn solve(
+  ship: Ship,
+  lot: Lot,
+  breadth: Size,
+  max_tugs: Int,
+  max_effort: Int? = none,
+) -> Solution? {
   claim if result is some(found) { found.ends_in_landing(ship, lot) }
 
   sites = landing_sites(ship, lot.ground)
   if sites.is_empty() { return none }
 
   beams = every_spot(ship, lot.ground).map(spot => (spot, ship.hull_at(spot)))
-  var seen = Set.of([lot.cars])
-  var attempts: List<Attempt> = [assess(lot, [], sites)]
+  var seen = Set.of([lot.cars]), effort = 0
+  var attempts: List<Attempt> = [assess(lot, [], sites, edit effort)]
   while attempts.first() is some(best) {
     invariant every tried in attempts { tried.is_sound(ship, lot) }
 
@@ -70,10 +78,14 @@ pub fn solve(ship: Ship, lot: Lot, breadth: Size, max_tugs: Int) -> Solution? {
       for move in distinct_moves(attempt.lot, beams) {
         invariant every tried in next { tried.is_sound(ship, lot) }
 
+        if max_effort is some(most) and effort > most { break }
+        effort += lot.cars.size
         after = tugged(attempt.lot, ship.hull_at(move.spot), move.direction)
         prove move.turns(ship, attempt.lot, after)
         prove leads_to(ship, lot, attempt.moves + [move], after)
-        if seen.add(after.cars) { next.push(assess(after, attempt.moves + [move], sites)) }
+        if seen.add(after.cars) {
+          next.push(assess(after, attempt.moves + [move], sites, edit effort))
+        }
       }
     }
 
@@ -133,7 +145,7 @@ fn landing_sites(ship: Ship, ground: Ground) -> List<Site> {
   sites
 }
 
-fn assess(take lot: Lot, take moves: List<Move>, sites: [Site]) -> Attempt {
+fn assess(take lot: Lot, take moves: List<Move>, sites: [Site], edit effort: Int) -> Attempt {
   claim result.lot == old lot and result.moves == old moves
   claim if result.trouble == 0 {
     any site in sites {
@@ -143,7 +155,7 @@ fn assess(take lot: Lot, take moves: List<Move>, sites: [Site]) -> Attempt {
 
   var spot = sites[0].spot, least = Int.max_value()
   for site in sites {
-    trouble = trouble_at(site, lot)
+    trouble = trouble_at(site, lot, edit effort)
     if trouble < least { (spot, least) = (site.spot, trouble) }
   }
 
@@ -151,7 +163,7 @@ fn assess(take lot: Lot, take moves: List<Move>, sites: [Site]) -> Attempt {
 }
 
 // A guess at how much work a site still needs. It's 0 only if the rules allow the landing.
-fn trouble_at(site: Site, lot: Lot) -> Int {
+fn trouble_at(site: Site, lot: Lot, edit effort: Int) -> Int {
   claim if result == 0 { landing.may_land(lot, site.hull) }
 
   width = lot.ground.width
@@ -162,6 +174,7 @@ fn trouble_at(site: Site, lot: Lot) -> Int {
 
   if digging > 0 { return 2 * digging + 1 }
 
+  effort += width * lot.ground.height
   match landing.judge(lot, site.hull) {
     :clear => 0
     :boxes_in(cars) | :on_cars(cars) => 1 + min(cars.size, 4)
