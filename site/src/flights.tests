@@ -1,7 +1,14 @@
 // Test flights, while another tab changes the draft.
-import test_tabs { wait }
+import json
+import random
+import test_tabs { BrowserTab, wait }
 import ./builder { build_tiny, open_workshop, put, test_fly, test_landing }
+import ./building/draft { Draft }
+import ./building/layout { Layout }
+import ./building/sample_layouts { layout_of, tiny_rows }
+import ./building/written { Written }
 import ./driver { drawn_cars, open_game, play, score, status }
+import ./rules/grid { Square }
 
 with test_tabs
 
@@ -44,4 +51,65 @@ test "a flight plays on until Restart takes up the new draft, and a new name cha
   expect status(first) == "Landed in 1 tug."
   first.click("Save")
   expect score(first) == "0 of 1"
+}
+
+// Tiny, and a change to each part of a layout. W and L land on all of them.
+fn layouts() -> List<Layout> {
+  tiny = layout_of(tiny_rows)
+  [
+    tiny,
+    tiny.edited(:gate(0)),
+    tiny.edited(:width(8)),
+    tiny.edited(:height(6)),
+    tiny.edited(:add_lamppost(Square(6, 4))),
+    tiny.edited(:move(Square(2, 1), Square(4, 1))),
+    Layout.empty(),
+    Layout.empty().edited(:ship(:lopside)),
+  ]
+}
+
+fn stored_draft(tab: BrowserTab) -> Draft {
+  text = tab.stored(:local, "draft") else panic("Tiny was built")
+  Draft.read(json.decode<Written>(text)) else panic("the page stores a sound draft")
+}
+
+// The page hears this as another tab's edit.
+fn edit_elsewhere(tab: BrowserTab, name: Str, layout: Layout) {
+  var edited = stored_draft(tab)
+  edited.change(name, layout, :one_edit)
+  tab.store(:local, "draft", json.encode(edited.written()))
+}
+
+test "whenever the draft is edited, Save is offered just for a landing that was flown on it" {
+  set_time_limit(120s)
+  var rng = random.new(each(1, 2, 3))
+  tab = open_game()
+  build_tiny(tab)
+  tab.click("Test flight")
+  choices = layouts()
+  var began_on = choices[0], has_landed = false, counts = false
+  for step in 0..80 {
+    now = stored_draft(tab).layout
+    match rng.below(8) {
+      0 => edit_elsewhere(tab, "Step {step}", now)
+      1 => edit_elsewhere(tab, "Tiny", began_on)
+      2 | 3 => edit_elsewhere(tab, "Tiny", choices[rng.below(choices.size)])
+      4 | 5 => {
+        button = if has_landed { "Fly again" } else { "Restart" }
+        expect tab.is_enabled(button) == (has_landed or began_on != now)
+        if tab.is_enabled(button) { tab.press_in(button, "enter") } else { tab.press("r") }
+        (began_on, has_landed) = (now, false)
+      }
+      else => if not has_landed {
+        play(tab, "w l")
+        (has_landed, counts) = (true, began_on == now)
+        if counts { expect stored_draft(tab).landing is not none }
+      }
+    }
+
+    // An edit may cost a landing that had counted, and then it doesn't come back.
+    if stored_draft(tab).landing is none { counts = false }
+    expect tab.is_visible("Save") == (has_landed and counts)
+    expect (status(tab) == not_counted) == (has_landed and not counts)
+  }
 }
