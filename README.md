@@ -55,6 +55,7 @@ A game is unfinished if it has a counted tug and no landing.
 - Choose a tool (keys 1 to 8), and then a square, by a click, a tap, or the arrow keys and Enter. A car starts on that square. To move a thing, drag it, or choose Move, the thing and its new square.
 - Undo (Z) takes back up to 1,000 edits, resets, copies and renamings, until the page is reloaded or another tab changes the draft.
 - A test flight goes by the usual rules, with no par, Hint, score or kept game. The open lot's game waits meanwhile.
+- A flight plays on if another tab edits the draft, but Fly again and Restart begin on the draft as it is now. A landing doesn't count if the layout is then not the one that the flight began on. The page says so, and offers no Save. It does the same if another tab's edit costs the landing while that's still shown. A new name changes none of this.
 - Save refuses if the ship could land anywhere without a tug. Otherwise it needs a test landing of at most 50 tugs.
 - The shortest landing is kept and sets par, even if it wastes tugs, and the first wins a tie. Hints follow it, but skip any tugs that only bring the cars back to where they were.
 - The workshop shows that landing's count, even one over 50, or "No test landing yet".
@@ -90,6 +91,7 @@ A game is unfinished if it has a counted tug and no landing.
 - No best score is lost or made worse.
 - Every one of My lots, wherever it came from, can be landed in just its par, and not without a tug.
 - The count that the workshop shows is the par that Save gives a new lot.
+- A test landing that offers Save was flown on the draft as it then stood.
 - No edit changes a lot that's already saved.
 - A copied link gives a fresh browser the same lot, name and par.
 - Building, receiving or deleting a lot never changes a best score, or another lot's game.
@@ -134,6 +136,7 @@ Each Daily Special's solution is replayed by the rules before the lot is given o
 - Keeping games: random ones come back as they were left, and so do ones of over 1,000 tugs. The page is tried with reloads, several tabs, midnight, damaged games and full storage, and its marks are read back.
 - Random edits agree with a separate model, in what they do and when they're refused. A lot is the same in whatever order it's built. The workshop is tried by mouse, touch and keys, in two tabs, and on a phone.
 - Random edits and undos of the fifteen lots keep the test landing just when a separate model does. A kept landing is tried with reloads and two tabs, and then saved. That an edit leaves a saved lot alone is tried on one lot.
+- When a test landing offers Save, and which draft Fly again and Restart begin on, with another tab's edits at random before, during and after flights.
 - Links give back the same lot, name and par, for random lots and names, and one that's cut short anywhere is refused. One link is pinned, so that those already sent go on working. Hints land random lots whose solutions waste tugs.
 - That each of My lots has its own best and game, and that adding or deleting one leaves the rest alone. They're tried with two tabs, damaged lots and full storage. Delete is tried only on a list of one lot.
 - That sounds are played unless they're muted, and what's said when a hint or a Daily Special can't be loaded, or a link can't be copied. These tests stand in for the speaker, the failed download and the refusal.

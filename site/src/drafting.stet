@@ -21,7 +21,7 @@ pub table Tool | label: Str      | caption: Str | length: Int | is_vertical: Boo
   remove       | "Remove"        | "Remove"     | 0           | false
 }
 
-live stored = storage.slot("draft", Draft().written(), on.outside_change: forget_edits())
+live stored = storage.slot("draft", Draft().written(), on.outside_change: follow_other_tab())
 
 pub live current = Draft.read(@stored.value) else Draft()
 
@@ -42,16 +42,20 @@ pub var held: Square? = none
 // Why the last thing that the builder tried was refused.
 pub var refusal: Text? = none
 
+// Whether the test flight that has just landed counts toward Save.
+pub var flight_counts = false
+
 fn settle() {
   @held = none
   @refusal = none
   @is_renaming = false
 }
 
-// Undo mustn't wipe out what another tab has done.
-fn forget_edits() {
+// Undo mustn't wipe out what another tab has done, and that may have cost this tab's landing.
+fn follow_other_tab() {
   settle()
   @history.clear()
+  if @current.landing is none { @flight_counts = false }
 }
 
 fn step_back_to_now(scope: Scope) -> Step {
@@ -110,6 +114,7 @@ pub fn open() {
 }
 
 pub fn record(flight: Game) {
+  @flight_counts = @current.is_start_of(flight)
   var flown = copy @current
   flown.record(flight)
   @stored.set(flown.written())

@@ -66,7 +66,10 @@ view Controls() {
     <button disabled={not session.game.can_undo()} on.click={session.undo()}>
       <Icon name={icons.undo_2}/>"Undo"
     </button>
-    <button disabled={session.game.now.tugs == 0} on.click={session.restart()}>
+    <button
+      disabled={session.game.now.tugs == 0 and not session.is_on_old_draft}
+      on.click={session.restart()}
+    >
       <Icon name={icons.rotate_ccw}/>"Restart"
     </button>
     if session.is_testing {
@@ -95,12 +98,20 @@ view Result(on.next) {
 }
 
 view TestResult() {
-  <p role="status" class="clear result">
-    "Landed in {session.game.now.tugs.with_noun("tug", "tugs")}."
-  </p>
-  <button class="land ready" autofocus on.click={drafting.save()}>"Save"</button>
+  if drafting.flight_counts {
+    <p role="status" class="clear result">
+      "Landed in {session.game.now.tugs.with_noun("tug", "tugs")}."
+    </p>
+    <button class="land ready" autofocus on.click={drafting.save()}>"Save"</button>
+  } else {
+    <p role="status" class="trapped result">
+      "The draft has changed, so this landing doesn't count."
+    </p>
+  }
   <div class="tools">
-    <button on.click={session.restart()}><Icon name={icons.rotate_ccw}/>"Fly again"</button>
+    <button autofocus={not drafting.flight_counts} on.click={session.restart()}>
+      <Icon name={icons.rotate_ccw}/>"Fly again"
+    </button>
     <EditButton/>
   </div>
 }

@@ -4,7 +4,7 @@ import time { Date }
 import widgets/toasts
 import ./background
 import ./building/homemade { Homemade }
-import ./building/layout { Layout, id_prefix }
+import ./building/layout { id_prefix }
 import ./drafting
 import ./my_lots
 import ./picture/motion { Jolt, Motion }
@@ -37,6 +37,9 @@ type Activity = playing | building | testing(Game)
 var activity = Activity.playing
 pub live is_building = @activity is :building
 pub live is_testing = @activity is :testing(_)
+
+// Whether another tab has changed the layout that this test flight began on.
+pub live is_on_old_draft = @is_testing and not drafting.current.is_start_of(@game)
 
 // A reply to the player's last action, which stands in for the usual status until their next.
 var remark: Text? = none
@@ -117,9 +120,9 @@ fn turn_to(take next: Activity) {
   if replace(edit @activity, next) is :testing(waiting) { show(waiting) }
 }
 
-pub fn begin_test_flight(draft: Layout) {
+pub fn begin_test_flight() {
   if not @is_testing { @activity = :testing(@game) }
-  show(Game(draft.ship, draft.lot))
+  show(Game(drafting.current.layout.ship, drafting.current.layout.lot))
 }
 
 fn show(take shown: Game) {
@@ -221,6 +224,7 @@ pub fn undo() {
 }
 
 pub fn restart() {
+  if @is_on_old_draft { return begin_test_flight() }
   drop_advice()
   was_unfinished = @game.is_unfinished()
   @game = Game(@game.ship, @game.lot_after(0))

@@ -26,9 +26,7 @@ pub view Workshop() {
       {drafting.refusal else advice(drafting.tool, drafting.held is not none)}
     </p>
     <div class="tools">
-      <button class="land" on.click={session.begin_test_flight(drafting.current.layout)}>
-        "Test flight"
-      </button>
+      <button class="land" on.click={session.begin_test_flight()}>"Test flight"</button>
       <button
         class="land"
         class.ready={drafting.current.landing is not none}

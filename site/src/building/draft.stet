@@ -94,6 +94,10 @@ fn in_just_one<T: Equal + Copy>(these: [T], those: [T]) -> List<T> {
   these.filter(thing => not those.has(thing)) + those.filter(thing => not these.has(thing))
 }
 
+pub fn Draft.is_start_of(self, flight: Game) -> Bool {
+  flight.ship == @layout.ship and flight.lot_after(0) == @layout.lot
+}
+
 // A flight counts only if it began on this layout, which another tab may have changed meanwhile.
 pub fn Draft.record(edit self, flight: Game) {
   spec counts = flight.has_landed
@@ -112,10 +116,7 @@ pub fn Draft.record(edit self, flight: Game) {
     @landing == old @landing
   }
 
-  if not flight.has_landed or flight.ship != @layout.ship or flight.lot_after(0) != @layout.lot {
-    return
-  }
-
+  if not flight.has_landed or not @is_start_of(flight) { return }
   if @landing is some(best) and best.moves.size <= flight.now.tugs { return }
   moves = flight.history.map(made => Move { spot: made.from.spot, direction: made.direction })
   @landing = Solution { moves, landing_spot: flight.now.spot }
