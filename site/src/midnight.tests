@@ -1,7 +1,14 @@
 // Lots, left open as the date changes.
 import clock { FakeClock }
-import test_tabs { css, wait }
+import json
+import random
+import test_tabs { BrowserTab, css, wait }
+import time { Date }
 import ./driver { choose_daily, open_game, play, score, status, title }
+import ./puzzles/daily
+import ./puzzles/kept { Kept }
+import ./rules/game { Game }
+import ./rules/samples { tug_at_random }
 
 with test_tabs
 
@@ -43,4 +50,35 @@ test "yesterday's best is gone when a hidden tab is shown"
   wait(24h)
   tab.show()
   expect tab.count(css(".daily-best")) == 0
+}
+
+fn keep_game(tab: BrowserTab, day: Int, tugs: Int) {
+  level = daily.level_for(Date { year: 2027, month: 1, day })
+  var game = Game(level.puzzle.ship, level.puzzle.lot), rng = random.new(1)
+  while game.now.tugs < tugs { tug_at_random(edit game, edit rng) }
+  tab.store(:local, "game/{level.id}", Kept.of(game).map(kept => json.encode(kept)))
+}
+
+// Each date has a game with as many tugs as its day of the month, and a best of ten times that.
+test "around any player's midnight, Lots shows their own date's game and best, and opens that game"
+    with Clock = FakeClock { ms: midnight - 43_200_000 } {
+  set_time_limit(120s)
+  (zone, ahead_of_utc) = each(("Asia/Kathmandu", 345m), ("America/Los_Angeles", -8h))
+  (past_midnight, is_hidden, day) = each((-100ms, false, 8), (100ms, false, 9), (25h, true, 10))
+  tab = open_game(time_zone: zone)
+  tab.store(:local, "scores", `{"fewest_tugs":{"2027-01-08":80,"2027-01-09":90,"2027-01-10":100}}`)
+  for kept_day in 8..=10 { keep_game(tab, kept_day, tugs: kept_day) }
+  tab.click("Lots")
+  wait(500ms)
+  tab.hide()
+  chosen_at = Moment.from_ms(midnight) - ahead_of_utc + past_midnight
+  wait(chosen_at - Clock.now() - 2.5s)
+  if not is_hidden { tab.show() }
+  wait(2.5s)
+  if is_hidden { tab.show() }
+  expect tab.texts(css(".daily .tugs-in, .daily-best"))
+    == ["{day} tugs in", "Your best today is {10 * day} tugs."]
+  tab.click("Play the Daily Special")
+  wait(500ms)
+  expect title(tab) == "2027-01-{day.zero_pad(2)}" and score(tab).starts_with("{day} of ")
 }
