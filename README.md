@@ -43,6 +43,7 @@ A game is unfinished if it has a counted tug and no landing.
 - The page opens on the lot that was last open, if its game is unfinished, and otherwise on the first lot that has no landing. With several tabs, the last lot to be chosen or played in any of them counts as last open.
 - Landing, Restart or undoing every tug drops that lot's game, and no other.
 - A Daily Special's game comes back only on its own date. One that's open at midnight plays on. To open on it, the page first bakes its lot again. If that can't be loaded, it says so, opens on the first lot that has no landing, and keeps the game.
+- If Lots is open at midnight, the Daily Special's mark and "Your best today" change with the date. In a hidden tab, they change when it's shown.
 - A tab never changes the game that another is showing. On the same lot, the latest change is kept. Flying is a change, but nothing that a tab does before its first counted tug is.
 - Choosing the lot that's being played goes back to this tab's game, and its mark shows that count. If this tab has no tugs there, or has landed, it takes up any game that another has kept.
 - A kept game that can't be read, or no longer fits its lot, is dropped. If the browser refuses to save, play goes on, and games last until the page is closed or reloaded.
@@ -87,6 +88,7 @@ A game is unfinished if it has a counted tug and no landing.
 ### What must always hold
 
 - A game that comes back is one that the rules reach from that lot's start, in just the number of tugs that it shows.
+- Choosing a marked lot brings back a game with just that many tugs.
 - Whoever does as Hint says, from any position, ends by landing.
 - No best score is lost or made worse.
 - Every one of My lots, wherever it came from, can be landed in just its par, and not without a tug.
@@ -133,7 +135,7 @@ Each Daily Special's solution is replayed by the rules before the lot is given o
 - That a hint comes within 5 seconds, on the built page, for ten crowded lots of the largest size. The slowest takes about 2 seconds on a 4-core machine.
 - Whatever character is typed anywhere in a sample plan, it's refused or shows in the lot.
 - Saving scores, including two tabs that play at once, and that each lot shows its own best. A browser that's killed may still lose its last minute of scores and tugs.
-- Keeping games: random ones come back as they were left, and so do ones of over 1,000 tugs. The page is tried with reloads, several tabs, midnight, damaged games and full storage, and its marks are read back.
+- Keeping games: random ones come back as they were left, and so do ones of over 1,000 tugs. The page is tried with reloads, several tabs, midnight, damaged games and full storage, and its marks are read back. Lots is left open over midnight, shown and hidden, in three time zones.
 - Random edits agree with a separate model, in what they do and when they're refused. A lot is the same in whatever order it's built. The workshop is tried by mouse, touch and keys, in two tabs, and on a phone.
 - Random edits and undos of the fifteen lots keep the test landing just when a separate model does. A kept landing is tried with reloads and two tabs, and then saved. That an edit leaves a saved lot alone is tried on one lot.
 - When a test landing offers Save, and which draft Fly again and Restart begin on, with another tab's edits at random before, during and after flights.

@@ -1,6 +1,7 @@
 // The dialog for choosing a lot. All of them are open from the start.
 import icons { Icon }
 import storage
+import tab
 import time { Date }
 import widgets/dialog
 import ./background
@@ -72,12 +73,23 @@ view DailySpecial(on.open) {
   var is_baking = false
   var has_failed = false
 
+  // The clock or the time zone may change meanwhile, so one long sleep could miss midnight.
+  task follow_date {
+    run while tab.visible
+
+    loop {
+      @date = local_today()
+      await sleep(Duration.from_ms(1000 - Clock.now().ms().floor_mod(1000)))
+    }
+  }
+
   // A task stops with its view, so a lot that's finished late can't replace one chosen meanwhile.
   task bake {
     run while @is_baking
 
-    today = local_today()
-    baked = await background.run(() => daily.level_for(today))
+    // Going by the clock here could open another lot than the one that's marked.
+    shown = @date
+    baked = await background.run(() => daily.level_for(shown))
     @has_failed = baked is none
     if baked is some(level) {
       session.open_level(level)
@@ -98,7 +110,7 @@ view DailySpecial(on.open) {
     <span id="daily-label">
       if @is_baking { "Baking today's lot…" } else { "Play the Daily Special" }
     </span>
-    <DailyMark date={@date}/>
+    <DailyMark key={@date} date={@date}/>
   </button>
   if progress.best.fewest_tugs.get(daily.title_for(@date)) is some(tugs) {
     <p class="daily-best">"Your best today is {tugs.with_noun("tug", "tugs")}."</p>
