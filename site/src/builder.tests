@@ -59,3 +59,17 @@ pub fn fly_and_edit(tab: BrowserTab, keys: Str) {
 
 // As in "Test landing: 2 tugs".
 pub fn test_landing(tab: BrowserTab) -> Text { tab.texts(css(".test-landing")).join("") }
+
+// Names the draft, saves it and so opens it.
+pub fn save_as(tab: BrowserTab, name: Str) {
+  tab.type("Name", name)
+  tab.click("Save")
+}
+
+// Saves Tiny as One, with a par of 1, from a test landing.
+pub fn save_one(tab: BrowserTab) {
+  build_tiny(tab)
+  tab.type("Name", "One")
+  test_fly(tab, "w l")
+  tab.click("Save")
+}

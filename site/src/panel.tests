@@ -1,5 +1,6 @@
 import test_tabs { css, wait }
-import ./driver { choose, drawn_cars, open_game, play, score, status }
+import ./builder { save_one }
+import ./driver { choose, drawn_cars, heading, open_game, play, score, status }
 
 with test_tabs
 
@@ -116,4 +117,21 @@ test "a hint doesn't ask for the tugs that followed hints to be undone" {
   expect score(tab) == "4 of 4"
   play(tab, "z z h")
   expect status(tab) == "Hint: tug right from here."
+}
+
+test "a landing offers the next lot only in the campaign, even after a reload" {
+  set_time_limit(120s)
+  tab = open_game()
+  save_one(tab)
+  play(tab, "w l")
+  expect heading(tab) == "My lots"
+  wait(600ms)
+  tab.click("Choose a lot")
+  tab.click(css(".lot > span", text: "Elbow Room"))
+  play(tab, "w")
+  tab.reload()
+  play(tab, "d l")
+  expect status(tab) == "Landed in 2 tugs, right on par."
+  tab.click("Next lot")
+  expect heading(tab) == "Lot 3 of 15"
 }

@@ -1,6 +1,9 @@
 import test_tabs { BrowserTab, css, wait }
+import ./builder { drafted, open_workshop, put, save_as, save_one, test_fly, test_landing }
 import ./building/sample_layouts { written_lot }
-import ./driver { choose, copy_link, heading, link_to, listed_lots, open_game, play, score, title }
+import ./driver {
+  choose, copy_link, heading, link_to, listed_lots, marked_lots, open_game, play, score, title,
+}
 
 with test_tabs
 
@@ -69,4 +72,44 @@ test "a tab plays on if another deletes its lot, but keeps no game" {
   play(playing, "left w")
   expect title(playing) == "Tiny" and score(playing) == "2 of 1"
   expect playing.stored_keys(:local) == ["last_open"]
+}
+
+test "deleting one lot of three leaves the others, their marks and the open game" {
+  set_time_limit(120s)
+  tab = open_game()
+  save_one(tab)
+  play(tab, "a")
+  for (name, column, keys) in [("Two", 7, "w l"), ("Three", 1, "a left a")] {
+    open_workshop(tab)
+    put(tab, "Car, 1 square", [(column, 5)])
+    save_as(tab, name)
+    play(tab, keys)
+  }
+
+  tab.click("Lots")
+  tab.click(css("li:nth-child(2) > button", text: "Delete"))
+  wait(600ms)
+  expect tab.texts(css(".confirm h2")) == ["Delete “Two”?"]
+  tab.click(css(".confirm button", text: "Delete"))
+  expect tab.texts(css(".mine bdi, .mine .tugs-in")) == ["Three", "2 tugs in", "One", "1 tug in"]
+  tab.click("Close")
+  expect (title(tab), score(tab)) == ("Three", "2 of 1")
+  tab.reload()
+  expect (title(tab), score(tab)) == ("Three", "2 of 1")
+  expect listed_lots(tab) == ["Three 2 tugs in 0 of 3 stars", "One 1 tug in 0 of 3 stars"]
+}
+
+test "deleting the open lot during a test flight ends the flight, and leaves the draft" {
+  set_time_limit(120s)
+  tab = open_game()
+  save_one(tab)
+  play(tab, "a")
+  open_workshop(tab)
+  test_fly(tab, "a left a")
+  expect score(tab) == "2" and marked_lots(tab) == ["One 1 tug in"]
+  delete_the_lot(tab)
+  expect (heading(tab), score(tab)) == ("Lot 1 of 15", "0 of 1") and tab.is_visible("Hint")
+  open_workshop(tab)
+  expect drafted(tab) == "....... ..#.... ..*.*.. ....... ......." and tab.value("Name") == "One"
+  expect test_landing(tab) == "Test landing: 1 tug"
 }

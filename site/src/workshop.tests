@@ -1,6 +1,6 @@
 import test_tabs { css, wait }
 import ./builder { build_tiny, drafted, open_workshop, put, settings, square }
-import ./driver { choose, open_game, play, score, status }
+import ./driver { choose, choose_daily, heading, open_game, play, score, status }
 import ./picture/reader { expect_drawn }
 import ./puzzles/campaign { levels }
 
@@ -132,4 +132,35 @@ test "building goes on if the stored draft is damaged, or the browser refuses to
   tab.set_storage_full(true)
   build_tiny(tab)
   expect drafted(tab) == tiny
+}
+
+test "another tab's renaming drops what Move has picked up, and clears Undo" {
+  set_time_limit(120s)
+  (first, second) = (open_game(), open_game())
+  build_tiny(first)
+  put(first, "Move", [(3, 2)])
+  expect status(first) == "Choose the square to move it to."
+  open_workshop(second)
+  second.type("Name", "Renamed")
+  expect status(first) == "Choose a car or a lamppost to move." and first.is_disabled("Undo")
+  first.click(square(7, 5))
+  expect drafted(first) == tiny
+}
+
+test "the workshop waits for a Daily Special that's being reopened, and can then copy it" {
+  set_time_limit(120s)
+  tab = open_game()
+  choose_daily(tab)
+  play(tab, "w")
+  tab.reload()
+  tab.click("Lots")
+  expect tab.count(css(".baking")) == 1 and tab.is_disabled("Build a lot")
+  wait(500ms)
+  tab.click("Build a lot")
+  wait(600ms)
+  tab.click("Copy open lot")
+  expect settings(tab) == "2027-03-01, lopside, 9, 6, 6"
+  expect drafted(tab) == "......##. ##..#..*# .###....# ...*..*.# .......#. ...#...#."
+  tab.click("Leave")
+  expect (heading(tab), score(tab)) == ("Daily Special", "1 of 6")
 }
