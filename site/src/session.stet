@@ -11,9 +11,9 @@ import ./picture/motion { Jolt, Motion }
 import ./progress
 import ./puzzles/campaign { levels }
 import ./puzzles/daily
-import ./puzzles/generator { Puzzle }
 import ./puzzles/level { Level }
 import ./puzzles/navigator
+import ./puzzles/puzzle { Puzzle }
 import ./rules/game { Game }
 import ./rules/grid { Direction, Square }
 import ./saves

@@ -1,9 +1,8 @@
 // The lot that's being built.
-import ../puzzles/level { parse_solution }
-import ../puzzles/solver { Move, Solution }
 import ../rules/car { Car }
 import ../rules/game { Game }
 import ../rules/grid { Square }
+import ../rules/moves { Solution, moves_of, parse_solution }
 import ../rules/tug { is_caught }
 import ./homemade { Homemade }
 import ./layout { Layout }
@@ -31,7 +30,7 @@ pub fn Draft.change(edit self, name: Str, layout: Layout, scope: Scope = :whole_
     (@landing is not none)
       == (scope is :one_edit
         and differs_only_out_of_the_way(old @layout, layout, flight)
-        and homemade.fly(layout, flight) is not none)
+        and flight.fly(layout.ship, layout.lot) is not none)
   }
 
   // Whatever the edit, the builder is never left with a flight that it has spoiled.
@@ -68,7 +67,7 @@ spec fn is_same_under(before: Layout, after: Layout, hull: [Square]) -> Bool {
 // mustn't be promised a par that can't be made. So the flight is flown again.
 fn Draft.landing_outlasts(self, edited: Layout) -> Bool {
   flight = @landing else return false
-  is_out_of_the_way(@layout, edited, flight) and homemade.fly(edited, flight) is not none
+  is_out_of_the_way(@layout, edited, flight) and flight.fly(edited.ship, edited.lot) is not none
 }
 
 fn is_out_of_the_way(before: Layout, after: Layout, flight: Solution) -> Bool {
@@ -118,8 +117,7 @@ pub fn Draft.record(edit self, flight: Game) {
 
   if not flight.has_landed or not @is_start_of(flight) { return }
   if @landing is some(best) and best.moves.size <= flight.now.tugs { return }
-  moves = flight.history.map(made => Move { spot: made.from.spot, direction: made.direction })
-  @landing = Solution { moves, landing_spot: flight.now.spot }
+  @landing = Solution { moves: moves_of(flight), landing_spot: flight.now.spot }
 }
 
 // The test landing's count, which the workshop shows.
@@ -137,7 +135,7 @@ pub fn Draft.written(self) -> Written { Written(@name, @layout, @landing) }
 pub fn Draft.read(stored: Written) -> Draft? {
   var draft = Draft { name: stored.name, layout: try stored.layout() }
   if parse_solution(stored.steps) is some(steps)
-      and homemade.fly(draft.layout, steps) is some(flight) {
+      and steps.fly(draft.layout.ship, draft.layout.lot) is some(flight) {
     draft.record(flight)
   }
 

@@ -1,6 +1,6 @@
 import random
 import ../puzzles/campaign { levels }
-import ../puzzles/generator { Puzzle }
+import ../puzzles/puzzle { Puzzle }
 import ../rules/car { Car, Length }
 import ../rules/grid { Direction, Square }
 import ../rules/lot { Lot }
@@ -95,7 +95,7 @@ test "an edit under the hull or to the size costs the landing, though the flight
   )
   expect tugs_after([change], rows: rows) is none
   flight = parse_solution("1 1 up, 1 1 land") else panic("the steps are malformed")
-  expect homemade.fly(layout_of(rows).edited(change), flight) is not none
+  expect flight.fly(:nibbler, layout_of(rows).edited(change).lot) is not none
 }
 
 expect tugs_after([:move(Square(2, 1), Square(4, 1))]) is none

@@ -1,13 +1,13 @@
 // A lot that a player has built. There's one way to make one, which plays its solution, so a lot
 // from a link or from storage has passed the same tests as one from the workshop.
 import unicode
-import ../puzzles/generator { Puzzle }
 import ../puzzles/level { Level }
-import ../puzzles/solver { Solution, leads_to }
+import ../puzzles/puzzle { Puzzle }
 import ../rules/game { Game }
 import ../rules/grid { Square }
 import ../rules/landing
 import ../rules/lot { Lot }
+import ../rules/moves { Solution }
 import ../rules/ship { Ship }
 import ./layout { Layout }
 
@@ -51,7 +51,7 @@ pub fn Homemade.new(typed_name: Str, layout: Layout, flight: Solution?) -> Homem
   if has_room(layout) { fail Flaw.room_to_land }
   solution = flight else fail Flaw.no_landing
   if solution.moves.size > max_par { fail Flaw.no_landing }
-  flown = fly(layout, solution) else fail Flaw.no_landing
+  flown = solution.fly(layout.ship, layout.lot) else fail Flaw.no_landing
   Homemade { name: name_from(typed_name), layout, solution, flown: Frozen.of(flown) }
 }
 
@@ -92,32 +92,6 @@ fn has_room(layout: Layout) -> Bool {
   }
 
   false
-}
-
-// Gives none unless the ship can fly to each spot, each tug counts, and it then lands.
-pub fn fly(layout: Layout, solution: Solution) -> Game? {
-  claim if result is some(game) {
-    game.ship == layout.ship
-      and game.lot_after(0) == layout.lot
-      and game.has_landed
-      and game.now.tugs == solution.moves.size
-      and can_land_at(layout.ship, game.now.lot, solution.landing_spot)
-      and solution.ends_in_landing(layout.ship, layout.lot)
-  }
-
-  var game = Game(layout.ship, layout.lot)
-  for done, move in solution.moves {
-    invariant leads_to(layout.ship, layout.lot, solution.moves[..done], game.now.lot)
-
-    spec before = game.now.lot
-    game.hover(move.spot)
-    if game.now.spot != move.spot or not game.tug(move.direction) { return none }
-    prove move.turns(layout.ship, before, game.now.lot)
-  }
-
-  game.hover(solution.landing_spot)
-  if game.now.spot != solution.landing_spot or not game.land() { return none }
-  game
 }
 
 pub fn Homemade.level(self) -> Level {

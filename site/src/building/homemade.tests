@@ -1,8 +1,8 @@
 import random
 import ../puzzles/campaign { levels }
-import ../puzzles/level { parse_solution }
 import ../puzzles/navigator { plan_from }
 import ../rules/car { Car }
+import ../rules/moves { parse_solution }
 import ../rules/samples { tug_at_random }
 import ./draft { Draft }
 import ./sample_layouts { layout_of, longest_name, overlong_name, tiny_rows }

@@ -1,8 +1,7 @@
 // A player's lot as it's written down, in a link or in storage. Nothing in it is trusted.
 import codec
 import json { Json }
-import ../puzzles/level { parse_solution, write_solution }
-import ../puzzles/solver { Solution }
+import ../rules/moves { Solution, parse_solution, write_solution }
 import ../rules/plan
 import ../rules/ship { Ship }
 import ./homemade { Homemade }

@@ -1,7 +1,7 @@
+import ../rules/moves { Solution }
 import ../rules/samples { rows_of }
-import ./generator { Puzzle }
 import ./padding { expect_every_tug_needed }
-import ./solver { Solution }
+import ./puzzle { Puzzle }
 
 test "each ship's daily lot can be solved" {
   puzzle = level_for(Date { year: 2027, month: 1, day: each(1, 2, 3) }).puzzle

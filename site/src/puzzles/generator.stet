@@ -4,11 +4,11 @@ import ../rules/car { Car, Length }
 import ../rules/grid { Direction, Square }
 import ../rules/landing
 import ../rules/lot { Ground, Lot }
+import ../rules/moves { Move, Solution }
 import ../rules/ship { Ship }
 import ../rules/tug { is_caught, tugged }
-import ./solver { Move, Solution }
-
-pub data Puzzle { ship: Ship, lot: Lot, solution: Solution }
+import ./puzzle { Puzzle }
+import ./solver
 
 // `tugs` is the fewest that the puzzle's solution may have.
 pub data Recipe { ship: Ship, width: Int, height: Int, lampposts: Size, cars: Int, tugs: Int }

@@ -3,9 +3,9 @@
 import json { Json }
 import ../rules/game { Game }
 import ../rules/grid { Square }
+import ../rules/moves { Move, moves_of, replay }
 import ../rules/plan
-import ./generator { Puzzle }
-import ./solver { Move }
+import ./puzzle { Puzzle }
 
 // `rows` is the plan of the lot as it was left. The game fits a lot if its moves still lead there.
 pub data Kept { moves: List<Move>, spot: Square, undos: Int, rows: Text }
@@ -16,7 +16,7 @@ pub fn Kept.of(game: Game) -> Kept? {
 
   if not game.is_unfinished() { return none }
   Kept {
-    moves: game.history.map(made => Move { spot: made.from.spot, direction: made.direction }),
+    moves: moves_of(game),
     spot: game.now.spot,
     undos: game.undos,
     rows: plan.write(game.now.lot),
@@ -35,14 +35,8 @@ pub fn Kept.resume(self, puzzle: Puzzle) -> Game? {
       and game.undos == @undos
   }
 
-  var game = Game(puzzle.ship, puzzle.lot)
-  for move in @moves {
-    game.hover(move.spot)
-    if game.now.spot != move.spot or not game.tug(move.direction) { return none }
-  }
-
-  game.hover(@spot)
-  if game.now.spot != @spot or plan.write(game.now.lot) != @rows { return none }
+  var game = try replay(puzzle.ship, puzzle.lot, @moves, @spot)
+  if plan.write(game.now.lot) != @rows { return none }
   if not game.is_unfinished() or not (0 <= @undos <= game.undos) { return none }
   game.limit_undos(@undos)
   game

@@ -1,10 +1,11 @@
 // Works out hints.
 import ../rules/game { Game }
 import ../rules/lot { Lot }
-import ../rules/tug { tugged }
-import ./generator { Puzzle }
-import ./solver { Move, Solution, leads_to }
+import ../rules/moves { Move, Solution, leads_to }
 import ../rules/ship { Ship }
+import ../rules/tug { tugged }
+import ./puzzle { Puzzle }
+import ./solver
 
 // A full search of a player's lot can take a minute. This much takes up to about 2 seconds.
 const max_effort_on_homemade = 750_000

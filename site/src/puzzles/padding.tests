@@ -1,7 +1,7 @@
 // A slow check that a par isn't padded, for the tests of each source of lots.
 import ../rules/landing
 import ../rules/tug { tugged }
-import ./generator { Puzzle }
+import ./puzzle { Puzzle }
 
 // Plays every choice of the solution's tugs, and expects room to land just when none is left out.
 pub fn expect_every_tug_needed(puzzle: Puzzle) {

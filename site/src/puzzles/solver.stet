@@ -1,36 +1,11 @@
 // Looks for a short way to land, by a beam search. It may miss the shortest, or find none.
-import json { Json }
 import ../rules/grid { Direction, Square }
 import ../rules/landing
 import ../rules/lot { Ground, Lot }
+import ../rules/moves { Move, Solution, leads_to }
 import ../rules/reach
 import ../rules/ship { Ship }
 import ../rules/tug { is_caught, tugged }
-
-pub data Move { spot: Square, direction: Direction }
-pub Move is Json
-
-pub data Solution { moves: List<Move>, landing_spot: Square }
-
-// Whether making some moves in turn takes the cars from `start` to `end`.
-pub spec fn leads_to(ship: Ship, start: Lot, moves: [Move], end: Lot) -> Bool {
-  move = moves.last() else return start == end
-  any before: Lot {
-    leads_to(ship, start, moves[..moves.size - 1], before) and move.turns(ship, before, end)
-  }
-}
-
-pub spec fn Move.turns(self, ship: Ship, before: Lot, after: Lot) -> Bool {
-  ship.hull_at(@spot) returns _
-    and tugged(before, ship.hull_at(@spot), @direction) returns _
-    and tugged(before, ship.hull_at(@spot), @direction) == after
-}
-
-pub spec fn Solution.ends_in_landing(self, ship: Ship, start: Lot) -> Bool {
-  any end: Lot {
-    leads_to(ship, start, @moves, end) and landing.may_land(end, ship.hull_at(@landing_spot))
-  }
-}
 
 // A place where the ship could land if there were no cars. `depths` has each square's distance from
 // somewhere that a car could then be left, row by row.
@@ -180,20 +155,6 @@ fn trouble_at(site: Site, lot: Lot, edit effort: Int) -> Int {
     :boxes_in(cars) | :on_cars(cars) => 1 + min(cars.size, 4)
     :over_the_fence | :on_lampposts(_) => panic("a site is clear of the fence and the lampposts")
   }
-}
-
-// Plays a solution by the rules, and says whether it ends in a landing.
-pub fn Solution.works(self, ship: Ship, start: Lot) -> Bool {
-  claim if result { @ends_in_landing(ship, start) }
-
-  var lot = copy start
-  for done, move in @moves {
-    invariant leads_to(ship, start, @moves[..done], lot)
-
-    lot = tugged(lot, ship.hull_at(move.spot), move.direction)
-  }
-
-  landing.judge(lot, ship.hull_at(@landing_spot)) is :clear
 }
 
 // The shortest solution that's made by leaving out any of some moves, wherever it then lands. This

@@ -24,16 +24,3 @@ test "a search that has too little effort gives up, and one with enough finds th
 test "there's no solution if the ship fits nowhere" {
   expect solve(:nibbler, lot_of("..... ..*.. ....a ^----"), 5, 5) is none
 }
-
-// The other tests, and the generator, trust `works` to refuse a bad solution.
-test "a solution doesn't work if it's a tug short, or lands in the wrong place" {
-  lot = lot_of("...a. .*... ..... .*... ----^")
-  found = solve(:nibbler, lot, 5, 5) else panic("this lot can be solved")
-  expect not Solution { ..found, moves: found.moves[..each(0..3)] }.works(:nibbler, lot)
-  expect not Solution { ..found, landing_spot: Square(1, 0) }.works(:nibbler, lot)
-}
-
-test "a solution doesn't work if it boxes a car in" {
-  lot = lot_of("..... .a... ..... ..... ^----")
-  expect not Solution { moves: [], landing_spot: Square(0, 0) }.works(:nibbler, lot)
-}
