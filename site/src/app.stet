@@ -40,7 +40,7 @@ task follow_links {
 }
 
 fn move_on() {
-  if session.next_number is some(next) { session.open_lot(next) } else { @is_picking = true }
+  if session.next_level is some(next) { session.open_level(next) } else { @is_picking = true }
 }
 
 view Page() {

@@ -2,6 +2,7 @@
 import icons { Icon }
 import ./drafting
 import ./puzzles/campaign { levels }
+import ./puzzles/level { Kind }
 import ./session
 import ./wording
 
@@ -9,15 +10,7 @@ pub view Briefing() {
   <section class="briefing">
     <hgroup>
       <p>
-        if session.is_testing {
-          "Test flight"
-        } else if session.number is some(place) {
-          "Lot {place + 1} of {levels.size}"
-        } else if session.is_homemade {
-          "My lots"
-        } else {
-          "Daily Special"
-        }
+        {if session.is_testing { "Test flight" } else { heading_for(session.level.kind) }}
       </p>
       <h2>
         <bdi>
@@ -39,6 +32,14 @@ pub view Briefing() {
       <li><strong>"Land"</strong>" without boxing anyone in."</li>
     </ol>
   </section>
+}
+
+fn heading_for(kind: Kind) -> Text {
+  match kind {
+    :campaign(place) => "Lot {place + 1} of {levels.size}"
+    :daily => "Daily Special"
+    :homemade => "My lots"
+  }
 }
 
 pub view Helm(on.next) {
@@ -89,7 +90,7 @@ view Result(on.next) {
   </p>
 
   <button class="land ready" autofocus on.click={on.next()}>
-    if session.next_number is none { "Choose a lot" } else { "Next lot" }
+    if session.next_level is none { "Choose a lot" } else { "Next lot" }
     <Icon name={icons.arrow_right}/>
   </button>
   <div class="tools">

@@ -49,10 +49,10 @@ pub view Picker(on.close) {
           if level.puzzle.ship != kind { continue }
           <button
             class="lot"
-            class.current={session.number == i}
-            autofocus={session.number == i}
+            class.current={session.level.id == level.id}
+            autofocus={session.level.id == level.id}
             on.click={
-              session.open_lot(i)
+              session.open_level(level)
               on.close()
             }
           >

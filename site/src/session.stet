@@ -4,7 +4,6 @@ import time { Date }
 import widgets/toasts
 import ./background
 import ./building/homemade { Homemade }
-import ./building/layout { id_prefix }
 import ./drafting
 import ./my_lots
 import ./picture/motion { Jolt, Motion }
@@ -21,9 +20,6 @@ import ./sounds
 import ./wording
 
 pub var level: Level = opening_level()
-
-// The lot's place in the campaign, from 0. It's none for the Daily Special and My lots.
-pub var number: Int? = levels.find(@level)
 pub var game = saves.resume(@level) else new_game(@level)
 pub var animation = Motion(@game)
 
@@ -48,20 +44,14 @@ var remark: Text? = none
 pub var hinted_tug: Direction? = none
 var last_hint: Puzzle? = none
 
-pub live next_number = if @number is some(place) and place + 1 < levels.size {
-  some(place + 1)
-} else {
-  none
-}
-
-pub live is_homemade = @level.id.starts_with(id_prefix)
+pub live next_level = campaign.after(@level)
 pub live verdict = @game.verdict()
 pub live caught = @game.caught()
 pub live status = @remark else wording.describe(@verdict, @caught.size)
 
 fn opening_level() -> Level {
   if last_open_level() is some(last) and saves.resume(last) is not none { return last }
-  levels[progress.first_without_landing()]
+  progress.first_without_landing()
 }
 
 fn last_open_level() -> Level? {
@@ -90,11 +80,9 @@ task reopen_daily {
 
 fn new_game(chosen: Level) -> Game { Game(chosen.puzzle.ship, chosen.puzzle.lot) }
 
-pub fn open_lot(place: Int) { open_level(levels[place], place) }
-
 // Choosing the lot that's being played goes back to it, so that its tugs aren't lost. Only if it
 // has none does it take up a game that another tab has kept.
-pub fn open_level(chosen: Level, place: Int? = none) {
+pub fn open_level(chosen: Level) {
   @is_reopening = false
   leave_workshop()
   saves.set_last_open(chosen.id)
@@ -103,7 +91,6 @@ pub fn open_level(chosen: Level, place: Int? = none) {
     return
   }
 
-  @number = place
   @level = chosen
   @last_hint = none
   show(kept else new_game(chosen))
@@ -144,7 +131,7 @@ pub fn delete(lot: Homemade) {
   id = lot.layout.id()
   my_lots.remove(id)
   saves.drop_game(id)
-  if @level.id == id { open_lot(progress.first_without_landing()) }
+  if @level.id == id { open_level(progress.first_without_landing()) }
 }
 
 // The count that choosing a lot would bring back.
@@ -160,7 +147,7 @@ fn save() {
   if @is_testing { return }
 
   // Another tab may have deleted the lot, and its game mustn't come back.
-  if @is_homemade and not my_lots.has(@level.id) { return }
+  if @level.kind is :homemade and not my_lots.has(@level.id) { return }
   saves.update(@level.id, @game)
   saves.set_last_open(@level.id)
 }
@@ -238,8 +225,8 @@ pub action give_hint() {
   if @is_testing { return }
   @remark = "Our navigator is thinking…"
   (lot, puzzle, last) = (copy @game.now.lot, copy @level.puzzle, @last_hint else @level.puzzle)
-  is_own = @is_homemade
-  found = await background.run(() => navigator.plan_from(lot, puzzle, last, is_homemade: is_own))
+  max_effort = @level.max_hint_effort()
+  found = await background.run(() => navigator.plan_from(lot, puzzle, last, max_effort))
   answer = found else {
     @remark = "Our navigator couldn't be reached. Try again when you're online."
     return

@@ -101,6 +101,7 @@ pub fn Homemade.level(self) -> Level {
   claim result.puzzle.solution.ends_in_landing(result.puzzle.ship, result.puzzle.lot)
 
   Level {
+    kind: :homemade,
     id: @layout.id(),
     title: @name,
     message: "An Earthling laid this one out by hand. We are assured that it can be done.",

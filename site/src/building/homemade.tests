@@ -106,7 +106,7 @@ test "however wastefully a lot was landed, its link works, and hints land it wit
   puzzle = lot.level().puzzle
   var game = Game(puzzle.ship, puzzle.lot), hint = copy puzzle
   for _ in 0..=lot.level().par() {
-    hint = plan_from(game.now.lot, puzzle, hint, is_homemade: true)
+    hint = plan_from(game.now.lot, puzzle, hint, lot.level().max_hint_effort())
       else panic("the hints keep to the solution")
     move = hint.solution.moves.first() else break
     game.hover(move.spot)

@@ -1,8 +1,36 @@
-// The lots of the campaign, in order. rules/plan.stet explains the plans.
+// The lots of the campaign, in order. rules/plan.stet explains `rows`, and rules/moves.stet
+// `steps`.
+import ../rules/moves { parse_solution }
+import ../rules/plan
+import ../rules/ship { Ship }
 import ./level { Level }
+import ./puzzle { Puzzle }
 
-pub const levels: List<Level> = [
-  Level(
+pub const levels: List<Level> = List.filled_by(listings.size, level_at)
+
+// The lot that follows one of the campaign's, unless that's the last.
+pub fn after(level: Level) -> Level? {
+  :campaign(place) = level.kind else return none
+  levels.get(place + 1)
+}
+
+data Listing { title: Text, message: Text, ship: Ship, rows: Text, steps: Text }
+
+fn level_at(place: Int) -> Level {
+  Listing { title, message, ship, rows, steps } = listings[place]
+  lot = plan.parse(rows) else panic("a level's plan is malformed")
+  solution = parse_solution(steps) else panic("a level's solution is malformed")
+  Level {
+    kind: :campaign(place),
+    id: title,
+    title,
+    message,
+    puzzle: Puzzle { ship, lot, solution },
+  }
+}
+
+const listings: List<Listing> = [
+  Listing {
     title: "First Contact",
     message: "We come in peace, for the sale. Two cars are in our spot. Tug them up with an arrow button, then land.",
     ship: :nibbler,
@@ -15,8 +43,8 @@ pub const levels: List<Level> = [
       ------^
       """,
     steps: "1 1 up, 1 1 land",
-  ),
-  Level(
+  },
+  Listing {
     title: "Elbow Room",
     message: "The beam takes all that it touches. Drag the ship out over the fence to catch less.",
     ship: :nibbler,
@@ -29,8 +57,8 @@ pub const levels: List<Level> = [
       ---^---
       """,
     steps: "-1 1 left, 3 1 right, 1 1 land",
-  ),
-  Level(
+  },
+  Listing {
     title: "Common Courtesy",
     message: "There is room to land, but Earthlings honk if they can't drive home.",
     ship: :nibbler,
@@ -43,8 +71,8 @@ pub const levels: List<Level> = [
       ---^---
       """,
     steps: "-1 1 down, 1 1 land",
-  ),
-  Level(
+  },
+  Listing {
     title: "Anchors Aweigh",
     message: "A car that's against a lamppost or the fence stays put while the rest move.",
     ship: :nibbler,
@@ -57,8 +85,8 @@ pub const levels: List<Level> = [
       ^------
       """,
     steps: "3 0 right, 2 0 down, 2 0 land",
-  ),
-  Level(
+  },
+  Listing {
     title: "Lunch Rush",
     message: "Cars shunt whatever they meet, even outside the beam. First find where we fit.",
     ship: :nibbler,
@@ -71,8 +99,8 @@ pub const levels: List<Level> = [
       -----^-
       """,
     steps: "1 0 left, 2 0 down, 1 1 down, 2 0 land",
-  ),
-  Level(
+  },
+  Listing {
     title: "A Bigger Bite",
     message: "We told our friends, and they brought the Lopside. Lampposts fit through its holes.",
     ship: :lopside,
@@ -86,8 +114,8 @@ pub const levels: List<Level> = [
       ------^-
       """,
     steps: "1 1 up, 1 0 up, 0 2 land",
-  ),
-  Level(
+  },
+  Listing {
     title: "Food Court",
     message: "Our scans show a stall that sells tiny models of our ships. With mustard.",
     ship: :lopside,
@@ -101,8 +129,8 @@ pub const levels: List<Level> = [
       -^------
       """,
     steps: "1 1 left, 1 1 up, 5 0 right, 2 2 land",
-  ),
-  Level(
+  },
+  Listing {
     title: "Matinee",
     message: "The cinema has a film about us. We hear that it gets the parking all wrong.",
     ship: :lopside,
@@ -116,8 +144,8 @@ pub const levels: List<Level> = [
       --^------
       """,
     steps: "1 0 up, 2 2 right, 4 1 down, 3 0 land",
-  ),
-  Level(
+  },
+  Listing {
     title: "Double Coupons",
     message: "Forty light years, and the coupon runs out tonight.",
     ship: :lopside,
@@ -131,8 +159,8 @@ pub const levels: List<Level> = [
       -----^---
       """,
     steps: "1 1 up, 2 2 right, 1 -2 right, 1 1 up, 0 2 land",
-  ),
-  Level(
+  },
+  Listing {
     title: "The Long Way Round",
     message: "Sometimes a car has to cross the whole landing space to get out of it.",
     ship: :lopside,
@@ -146,8 +174,8 @@ pub const levels: List<Level> = [
       --^------
       """,
     steps: "1 0 left, 1 0 left, 1 0 up, 1 0 left, 2 2 right, 3 0 land",
-  ),
-  Level(
+  },
+  Listing {
     title: "Mother Is Coming",
     message: "The Mother Dough wants to see this mall for herself. Do not scratch her crust.",
     ship: :mother_dough,
@@ -162,8 +190,8 @@ pub const levels: List<Level> = [
       --------^-
       """,
     steps: "1 1 left, 2 -2 up, 2 0 down, 2 0 land",
-  ),
-  Level(
+  },
+  Listing {
     title: "Returns Desk",
     message: "The sweater had only two sleeves. We have kept the receipt.",
     ship: :mother_dough,
@@ -178,8 +206,8 @@ pub const levels: List<Level> = [
       ------^---
       """,
     steps: "2 0 left, 3 1 down, 1 2 up, 3 0 land",
-  ),
-  Level(
+  },
+  Listing {
     title: "Valet Service",
     message: "An Earthling has thrown us his keys. We think that it is a great honor.",
     ship: :mother_dough,
@@ -194,8 +222,8 @@ pub const levels: List<Level> = [
       --^-------
       """,
     steps: "2 2 down, 1 0 left, 5 2 right, 4 1 down, 3 0 land",
-  ),
-  Level(
+  },
+  Listing {
     title: "Late-Night Shopping",
     message: "We have crossed asteroid belts that were better parked than this.",
     ship: :mother_dough,
@@ -210,8 +238,8 @@ pub const levels: List<Level> = [
       -^--------
       """,
     steps: "0 1 down, 0 1 right, -1 1 down, 1 5 left, 1 3 down, 0 0 land",
-  ),
-  Level(
+  },
+  Listing {
     title: "Black Hole Friday",
     message: "Everything must go. That includes the cars.",
     ship: :mother_dough,
@@ -226,5 +254,5 @@ pub const levels: List<Level> = [
       -------^--
       """,
     steps: "5 1 right, -4 1 left, 1 -2 up, 4 1 down, 5 0 up, 0 2 land",
-  ),
+  },
 ]

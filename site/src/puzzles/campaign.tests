@@ -1,4 +1,5 @@
 import ../rules/landing
+import ./level { Kind }
 import ./padding { expect_every_tug_needed }
 import ./solver
 
@@ -32,4 +33,9 @@ test "no two lots share a title, and so a score" {
 
 test "every lot's par needs every one of its tugs" {
   expect_every_tug_needed(levels[each(0..levels.size)].puzzle)
+}
+
+test "each lot leads to the next, but the last and other kinds of lot lead nowhere" {
+  expect levels.filter_map(after) == levels[1..]
+  expect after(Level { ..levels[0], kind: each(Kind.daily, :homemade) }) is none
 }

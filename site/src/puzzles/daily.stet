@@ -16,6 +16,7 @@ pub fn title_for(date: Date) -> Text { "{date}" }
 pub fn level_for(date: Date) -> Level {
   day = Int(date.day_number())
   Level {
+    kind: :daily,
     id: title_for(date),
     title: title_for(date),
     message: "A fresh lot, baked today. Every ship in the galaxy gets this one, so compare scores.",

@@ -1,17 +1,19 @@
 // A puzzle as the player meets it, with a name and a score to aim for.
-import ../rules/moves { parse_solution }
-import ../rules/plan
-import ../rules/ship { Ship }
 import ./puzzle { Puzzle }
+
+// Where a lot comes from. `place` counts from 0.
+pub type Kind = campaign(place: Int) | daily | homemade
 
 // Its best score and its game are stored under `id`, which is the title of a lot that comes with
 // the game. `message` is what the ship's captain says about it.
-pub data Level { id: Text, title: Text, message: Text, puzzle: Puzzle }
+pub data Level { kind: Kind, id: Text, title: Text, message: Text, puzzle: Puzzle }
 
-pub fn Level.new(title: Str, message: Str, ship: Ship, rows: Str, steps: Str) -> Level {
-  lot = plan.parse(rows) else panic("a level's plan is malformed")
-  solution = parse_solution(steps) else panic("a level's solution is malformed")
-  Level { id: title, title, message, puzzle: Puzzle { ship, lot, solution } }
+// A full search of a player's lot can take a minute. This much takes up to about 2 seconds.
+const max_effort_on_homemade = 750_000
+
+// How hard a hint may search, or none if there's no limit.
+pub fn Level.max_hint_effort(self) -> Int? {
+  if @kind is :homemade { max_effort_on_homemade } else { none }
 }
 
 // Par is the shortest solution that we know of, so it may be possible to beat it.

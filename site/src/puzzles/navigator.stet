@@ -7,17 +7,9 @@ import ../rules/tug { tugged }
 import ./puzzle { Puzzle }
 import ./solver
 
-// A full search of a player's lot can take a minute. This much takes up to about 2 seconds.
-const max_effort_on_homemade = 750_000
-
 // Finds a way to land from `lot`, and returns it as a puzzle that starts there. Pass that back as
 // `last_hint`, so that a run of hints keeps to one plan and can't go round in circles.
-pub fn plan_from(
-  lot: Lot,
-  puzzle: Puzzle,
-  last_hint: Puzzle,
-  is_homemade: Bool = false,
-) -> Puzzle? {
+pub fn plan_from(lot: Lot, puzzle: Puzzle, last_hint: Puzzle, max_effort: Int? = none) -> Puzzle? {
   claim if result is some(hint) { identical(hint.lot, lot) and hint.ship == puzzle.ship }
 
   // If the plans that it's given end in a landing, so does the one that it gives.
@@ -39,7 +31,6 @@ pub fn plan_from(
   }
 
   known = rest_of(puzzle, lot) else rest_of(last_hint, lot)
-  max_effort = if is_homemade { some(max_effort_on_homemade) } else { none }
   solution = try (known
     else solver.solve(puzzle.ship, lot, breadth: 12, max_tugs: 8, max_effort: max_effort))
   Puzzle { ship: puzzle.ship, lot, solution }
@@ -141,15 +132,15 @@ pub proof fn hints_make_progress(
   lot: Lot,
   puzzle: Puzzle,
   last_hint: Puzzle,
-  is_homemade: Bool,
+  max_effort: Int?,
   hint: Puzzle,
   after: Lot,
   answer: Puzzle?,
 ) {
-  require identical(plan_from(lot, puzzle, last_hint, is_homemade), some(hint))
+  require identical(plan_from(lot, puzzle, last_hint, max_effort), some(hint))
   require hint.solution.moves.first() is some(move)
     and identical(after, tugged(lot, puzzle.ship.hull_at(move.spot), move.direction))
-  require identical(answer, plan_from(after, puzzle, hint, is_homemade))
+  require identical(answer, plan_from(after, puzzle, hint, max_effort))
 
   spec was_on_par = lots_along(puzzle).has(lot)
   spec is_on_par = lots_along(puzzle).has(after)

@@ -1,11 +1,11 @@
 import random
 import time { Date }
 import ../rules/grid { Direction, Square }
-import ../rules/plan
+import ../rules/moves { parse_solution }
 import ../rules/samples { lot_of, tug_at_random }
 import ./campaign { levels }
 import ./daily
-import ./level { Level }
+import ./level { Kind, Level }
 
 // Asks for a hint before every tug, as a player might, and returns the tugs that it took to land.
 fn follow_hints(puzzle: Puzzle, start: Lot) -> Int {
@@ -41,8 +41,9 @@ test "a hopeless lot gets no hint" {
 }
 
 test "hints skip a detour that comes back to where it began" {
-  steps = "1 1 left, 0 1 right, 1 1 up, 1 1 land"
-  puzzle = Level("Detour", "", :nibbler, plan.write(levels[0].puzzle.lot), steps).puzzle
+  solution =
+    parse_solution("1 1 left, 0 1 right, 1 1 up, 1 1 land") else panic("the steps are malformed")
+  puzzle = Puzzle { ..levels[0].puzzle, solution }
   expect puzzle.solution.works(puzzle.ship, puzzle.lot)
   expect follow_hints(puzzle, puzzle.lot) == 1
 }
@@ -74,8 +75,14 @@ test "a player's copy of lot 6 gets the same new solution as lot 6 does" {
   puzzle = levels[5].puzzle
   beam = puzzle.ship.hull_at(Square(1, 1))
   lot = tugged(tugged(puzzle.lot, beam, :right), beam, :up)
-  hint = plan_from(lot, puzzle, puzzle, is_homemade: true)
+  max_effort = Level { ..levels[5], kind: :homemade }.max_hint_effort()
+  hint = plan_from(lot, puzzle, puzzle, max_effort)
   expect hint is not none and hint == plan_from(lot, puzzle, puzzle)
+}
+
+test "only a hint on a player's lot has a limit" {
+  kinds: List<Kind> = [:campaign(5), :daily, :homemade]
+  expect kinds.map(kind => Level { ..levels[5], kind }.max_hint_effort()) == [none, none, 750_000]
 }
 
 test "undos are counted to the last hint's plan, if that's nearer than the lot's solution" {
