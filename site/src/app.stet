@@ -8,9 +8,11 @@ import ./help { Help }
 import ./keyboard
 import ./links
 import ./my_lots
+import ./open_lot
 import ./panel { Briefing, Helm }
 import ./picker { Picker }
 import ./progress
+import ./puzzles/campaign
 import ./session
 import ./sounds
 import ./stage { Stage }
@@ -40,7 +42,11 @@ task follow_links {
 }
 
 fn move_on() {
-  if session.next_level is some(next) { session.open_level(next) } else { @is_picking = true }
+  if campaign.after(open_lot.level) is some(next) {
+    session.open_level(next)
+  } else {
+    @is_picking = true
+  }
 }
 
 view Page() {

@@ -4,11 +4,11 @@ import extra/undo as steps
 import ./building/draft { Draft, Scope }
 import ./building/homemade { Homemade }
 import ./building/layout { Edit, Layout }
+import ./puzzles/level { Level }
 import ./rules/car { Car }
 import ./rules/game { Game }
 import ./rules/grid { Square }
 import ./rules/landing
-import ./session
 
 pub table Tool | label: Str      | caption: Str | length: Int | is_vertical: Bool {
   lamppost     | "Lamppost"      | "Lamppost"   | 0           | false
@@ -42,20 +42,17 @@ pub var held: Square? = none
 // Why the last thing that the builder tried was refused.
 pub var refusal: Text? = none
 
-// Whether the test flight that has just landed counts toward Save.
-pub var flight_counts = false
-
-fn settle() {
+// Forgets whatever the builder was in the middle of.
+pub fn settle() {
   @held = none
   @refusal = none
   @is_renaming = false
 }
 
-// Undo mustn't wipe out what another tab has done, and that may have cost this tab's landing.
+// Undo mustn't wipe out what another tab has done.
 fn follow_other_tab() {
   settle()
   @history.clear()
-  if @current.landing is none { @flight_counts = false }
 }
 
 fn step_back_to_now(scope: Scope) -> Step {
@@ -93,13 +90,13 @@ pub fn rename(name: Str) {
 
 pub fn reset() { make_step(Draft().name, Draft().layout, :whole_lot) }
 
-pub fn copy_open_lot() {
-  puzzle = session.level.puzzle
+pub fn copy_from(level: Level) {
+  puzzle = level.puzzle
   copied = Layout(puzzle.ship, puzzle.lot.ground, puzzle.lot.cars) catch _ {
     panic("every lot fits the workshop")
   }
 
-  make_step(session.level.title, copied, :whole_lot)
+  make_step(level.title, copied, :whole_lot)
 }
 
 pub fn undo() {
@@ -108,27 +105,18 @@ pub fn undo() {
   if @history.undo(edit earlier) { store(earlier.name, earlier.layout, earlier.scope) }
 }
 
-pub fn open() {
-  settle()
-  session.enter_workshop()
-}
-
 pub fn record(flight: Game) {
-  @flight_counts = @current.is_start_of(flight)
   var flown = copy @current
   flown.record(flight)
   @stored.set(flown.written())
 }
 
-// A refusal is shown in the workshop, where it can be put right.
-pub fn save() {
-  open()
-  lot = Homemade(@current.name, @current.layout, @current.landing) catch flaw {
+// Gives the draft as a lot that can be saved, or else sets `refusal`.
+pub fn finish() -> Homemade? {
+  Homemade(@current.name, @current.layout, @current.landing) catch flaw {
     @refusal = flaw.reason
-    return
+    return none
   }
-
-  session.add_and_open(lot)
 }
 
 pub fn choose(chosen: Tool) {

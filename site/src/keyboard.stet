@@ -4,6 +4,7 @@ import ./board
 import ./drafting { Tool }
 import ./rules/grid { Direction }
 import ./session
+import ./test_flight
 
 pub type Order = fly(Direction) | tug(Direction) | land | undo | restart | hint
 
@@ -75,6 +76,6 @@ fn steer(event: KeyEvent) {
     :land => session.land()
     :undo => session.undo()
     :restart => session.restart()
-    :hint => session.give_hint()
+    :hint => if not test_flight.is_on { session.give_hint() }
   }
 }

@@ -1,30 +1,32 @@
 // The panel beside the lot, with the score, the status and the buttons.
 import icons { Icon }
 import ./drafting
+import ./open_lot
 import ./puzzles/campaign { levels }
 import ./puzzles/level { Kind }
 import ./session
+import ./test_flight
 import ./wording
 
 pub view Briefing() {
   <section class="briefing">
     <hgroup>
       <p>
-        {if session.is_testing { "Test flight" } else { heading_for(session.level.kind) }}
+        {if test_flight.is_on { "Test flight" } else { heading_for(open_lot.level.kind) }}
       </p>
       <h2>
         <bdi>
-          {if session.is_testing { drafting.current.name } else { session.level.title }}
+          {if test_flight.is_on { drafting.current.name } else { open_lot.level.title }}
         </bdi>
       </h2>
     </hgroup>
     <dl>
       <div><dt>"Tugs"</dt><dd>{session.game.now.tugs}</dd></div>
-      if not session.is_testing { <div><dt>"Par"</dt><dd>{session.level.par()}</dd></div> }
+      if not test_flight.is_on { <div><dt>"Par"</dt><dd>{open_lot.level.par()}</dd></div> }
     </dl>
     <blockquote>
       <small>"Captain of the {session.game.ship.title}"</small>
-      {if session.is_testing { wording.test_flight_message } else { session.level.message }}
+      {if test_flight.is_on { wording.test_flight_message } else { open_lot.level.message }}
     </blockquote>
     <ol class="primer">
       <li><strong>"Drag"</strong>" the ship, or use the arrow keys."</li>
@@ -46,7 +48,7 @@ pub view Helm(on.next) {
   <section class="helm">
     if not session.game.has_landed {
       <Controls/>
-    } else if session.is_testing {
+    } else if test_flight.is_on {
       <TestResult/>
     } else {
       <Result on.next={on.next()}/>
@@ -68,12 +70,12 @@ view Controls() {
       <Icon name={icons.undo_2}/>"Undo"
     </button>
     <button
-      disabled={session.game.now.tugs == 0 and not session.is_on_old_draft}
+      disabled={session.game.now.tugs == 0 and not test_flight.is_on_old_draft}
       on.click={session.restart()}
     >
       <Icon name={icons.rotate_ccw}/>"Restart"
     </button>
-    if session.is_testing {
+    if test_flight.is_on {
       <EditButton/>
     } else {
       <button on.click={session.give_hint()}><Icon name={icons.lightbulb}/>"Hint"</button>
@@ -85,12 +87,12 @@ view Result(on.next) {
   live tugs = session.game.now.tugs
 
   <p role="status" class="clear result">
-    <Stars count={session.level.stars_for(@tugs)}/>
-    <span class="praise">{wording.praise(@tugs, session.level.par())}</span>
+    <Stars count={open_lot.level.stars_for(@tugs)}/>
+    <span class="praise">{wording.praise(@tugs, open_lot.level.par())}</span>
   </p>
 
   <button class="land ready" autofocus on.click={on.next()}>
-    if session.next_level is none { "Choose a lot" } else { "Next lot" }
+    if campaign.after(open_lot.level) is none { "Choose a lot" } else { "Next lot" }
     <Icon name={icons.arrow_right}/>
   </button>
   <div class="tools">
@@ -99,18 +101,18 @@ view Result(on.next) {
 }
 
 view TestResult() {
-  if drafting.flight_counts {
+  if test_flight.landing_counts {
     <p role="status" class="clear result">
       "Landed in {session.game.now.tugs.with_noun("tug", "tugs")}."
     </p>
-    <button class="land ready" autofocus on.click={drafting.save()}>"Save"</button>
+    <button class="land ready" autofocus on.click={session.save_draft()}>"Save"</button>
   } else {
     <p role="status" class="trapped result">
       "The draft has changed, so this landing doesn't count."
     </p>
   }
   <div class="tools">
-    <button autofocus={not drafting.flight_counts} on.click={session.restart()}>
+    <button autofocus={not test_flight.landing_counts} on.click={session.restart()}>
       <Icon name={icons.rotate_ccw}/>"Fly again"
     </button>
     <EditButton/>
@@ -118,7 +120,7 @@ view TestResult() {
 }
 
 view EditButton() {
-  <button on.click={drafting.open()}><Icon name={icons.hammer}/>"Edit"</button>
+  <button on.click={session.enter_workshop()}><Icon name={icons.hammer}/>"Edit"</button>
 }
 
 pub view Stars(count: Int) {

@@ -5,7 +5,7 @@ import tab
 import time { Date }
 import widgets/dialog
 import ./background
-import ./drafting
+import ./open_lot
 import ./panel { Stars }
 import ./progress
 import ./puzzles/campaign { levels }
@@ -19,10 +19,10 @@ import ./wording
 
 pub view Picker(on.close) {
   live stars = levels.sum(level => progress.best.stars(level))
-  var tugs_in = levels.map(level => session.tugs_into(level))
+  var tugs_in = levels.map(level => open_lot.tugs_into(level))
   live other_tabs = storage.watch(
     saves.prefix,
-    on.outside_change: @tugs_in = levels.map(level => session.tugs_into(level)),
+    on.outside_change: @tugs_in = levels.map(level => open_lot.tugs_into(level)),
   )
 
   <dialog.Dialog aria-label="Choose a lot" class="picker" on.close={on.close()}>
@@ -36,7 +36,7 @@ pub view Picker(on.close) {
       class="build"
       disabled={session.is_reopening}
       on.click={
-        drafting.open()
+        session.enter_workshop()
         on.close()
       }
     >
@@ -49,8 +49,8 @@ pub view Picker(on.close) {
           if level.puzzle.ship != kind { continue }
           <button
             class="lot"
-            class.current={session.level.id == level.id}
-            autofocus={session.level.id == level.id}
+            class.current={open_lot.level.id == level.id}
+            autofocus={open_lot.level.id == level.id}
             on.click={
               session.open_level(level)
               on.close()
@@ -123,12 +123,12 @@ view DailySpecial(on.open) {
 // A kept game can only be checked against its lot. Until that's baked, this takes the game's word.
 view DailyMark(date: Date) {
   live title = daily.title_for(date)
-  var baked: Level? = if session.level.id == @title { session.level } else { none }
+  var baked: Level? = if open_lot.level.id == @title { open_lot.level } else { none }
   var tugs_in = count_tugs()
   live other_tabs = storage.watch(saves.prefix, on.outside_change: @tugs_in = count_tugs())
 
   fn count_tugs() -> Int {
-    if @baked is some(lot) { session.tugs_into(lot) } else { saves.tugs_kept(@title) }
+    if @baked is some(lot) { open_lot.tugs_into(lot) } else { saves.tugs_kept(@title) }
   }
 
   task check {

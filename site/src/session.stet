@@ -6,36 +6,33 @@ import ./background
 import ./building/homemade { Homemade }
 import ./drafting
 import ./my_lots
+import ./open_lot
 import ./picture/motion { Jolt, Motion }
 import ./progress
-import ./puzzles/campaign { levels }
 import ./puzzles/daily
 import ./puzzles/level { Level }
 import ./puzzles/navigator
 import ./puzzles/puzzle { Puzzle }
 import ./rules/game { Game }
 import ./rules/grid { Direction, Square }
+import ./rules/maneuver { Maneuver }
 import ./saves
 import ./sounds
+import ./test_flight
 import ./wording
 
-pub var level: Level = opening_level()
-pub var game = saves.resume(@level) else new_game(@level)
+// The game that's on the screen.
+pub live game = test_flight.flight?.game else open_lot.game
 pub var animation = Motion(@game)
 
-// Whether the page is waiting to open on the Daily Special, whose lot can take seconds to bake. No
-// game is shown or played meanwhile.
-pub var is_reopening = was_left_on(daily.title_for(local_today()))
+// While the page is `reopening`, it waits to open on the Daily Special, whose lot can take seconds
+// to bake, and no game is shown or played. A test flight is a part of the `workshop`.
+type Screen = reopening | playing | workshop
 
-// The lot stays open meanwhile. A test flight takes its game's place, so `testing` holds that game.
-type Activity = playing | building | testing(Game)
+var screen: Screen = if was_left_on(daily.title_for(local_today())) { :reopening } else { :playing }
 
-var activity = Activity.playing
-pub live is_building = @activity is :building
-pub live is_testing = @activity is :testing(_)
-
-// Whether another tab has changed the layout that this test flight began on.
-pub live is_on_old_draft = @is_testing and not drafting.current.is_start_of(@game)
+pub live is_reopening = @screen is :reopening
+pub live is_building = @screen is :workshop and not test_flight.is_on
 
 // A reply to the player's last action, which stands in for the usual status until their next.
 var remark: Text? = none
@@ -44,21 +41,9 @@ var remark: Text? = none
 pub var hinted_tug: Direction? = none
 var last_hint: Puzzle? = none
 
-pub live next_level = campaign.after(@level)
 pub live verdict = @game.verdict()
 pub live caught = @game.caught()
 pub live status = @remark else wording.describe(@verdict, @caught.size)
-
-fn opening_level() -> Level {
-  if last_open_level() is some(last) and saves.resume(last) is not none { return last }
-  progress.first_without_landing()
-}
-
-fn last_open_level() -> Level? {
-  id = try saves.last_open()
-  if levels.first_where(known => known.id == id) is some(known) { return known }
-  my_lots.find(id)?.lot.level()
-}
 
 pub fn local_today() -> Date {
   locale.local_date(Clock.now()) else panic("the clock is outside the calendar")
@@ -75,47 +60,48 @@ task reopen_daily {
     some(baked) => if saves.resume(baked) is not none { open_level(baked) }
   }
 
-  @is_reopening = false
+  @screen = :playing
 }
 
-fn new_game(chosen: Level) -> Game { Game(chosen.puzzle.ship, chosen.puzzle.lot) }
-
-// Choosing the lot that's being played goes back to it, so that its tugs aren't lost. Only if it
-// has none does it take up a game that another tab has kept.
-pub fn open_level(chosen: Level) {
-  @is_reopening = false
-  leave_workshop()
-  saves.set_last_open(chosen.id)
-  kept = saves.resume(chosen)
-  if chosen == @level and not @game.has_landed and (@game.is_unfinished() or kept is none) {
-    return
+fn turn_to(screen: Screen) {
+  @screen = screen
+  if test_flight.is_on {
+    test_flight.end()
+    show_afresh()
   }
+}
 
-  @level = chosen
-  @last_hint = none
-  show(kept else new_game(chosen))
+pub fn open_level(chosen: Level) {
+  turn_to(:playing)
+  if open_lot.choose(chosen) {
+    @last_hint = none
+    show_afresh()
+  }
 }
 
 pub fn enter_workshop() {
+  drafting.settle()
   drop_advice()
-  turn_to(:building)
+  turn_to(:workshop)
 }
 
 pub fn leave_workshop() { turn_to(:playing) }
 
-fn turn_to(take next: Activity) {
-  if replace(edit @activity, next) is :testing(waiting) { show(waiting) }
-}
-
 pub fn begin_test_flight() {
-  if not @is_testing { @activity = :testing(@game) }
-  show(Game(drafting.current.layout.ship, drafting.current.layout.lot))
+  test_flight.begin()
+  show_afresh()
 }
 
-fn show(take shown: Game) {
+// This has to follow any change of lot, so that the picture has the right cars. The ship flies in.
+fn show_afresh() {
   drop_advice()
-  @game = shown
   @animation = Motion(@game)
+}
+
+// A refusal is shown in the workshop, where it can be put right.
+pub fn save_draft() {
+  enter_workshop()
+  if drafting.finish() is some(lot) { add_and_open(lot) }
 }
 
 pub fn add_and_open(lot: Homemade) {
@@ -131,25 +117,7 @@ pub fn delete(lot: Homemade) {
   id = lot.layout.id()
   my_lots.remove(id)
   saves.drop_game(id)
-  if @level.id == id { open_level(progress.first_without_landing()) }
-}
-
-// The count that choosing a lot would bring back.
-pub fn tugs_into(chosen: Level) -> Int {
-  own = if @activity is :testing(waiting) { waiting } else { @game }
-  if chosen == @level and own.is_unfinished() { return own.now.tugs }
-  saves.resume(chosen)?.now.tugs else 0
-}
-
-// This is only for a change that begins, alters or ends an unfinished game. Saving at any other
-// time could wipe what another tab has kept.
-fn save() {
-  if @is_testing { return }
-
-  // Another tab may have deleted the lot, and its game mustn't come back.
-  if @level.kind is :homemade and not my_lots.has(@level.id) { return }
-  saves.update(@level.id, @game)
-  saves.set_last_open(@level.id)
+  if open_lot.level.id == id { open_level(progress.first_without_landing()) }
 }
 
 pub fn animate(seconds: F64) {
@@ -160,26 +128,20 @@ pub fn animate(seconds: F64) {
   }
 }
 
-pub fn fly_to(spot: Square) {
-  if not move_ship(spot) { return }
-  drop_advice()
-  sounds.play(:glide)
+fn make(maneuver: Maneuver) -> Bool {
+  if test_flight.is_on { test_flight.make(maneuver) } else { open_lot.make(maneuver) }
 }
 
-// Returns false if the ship stays where it is.
-fn move_ship(spot: Square) -> Bool {
-  before = @game.now.spot
-  @game.hover(spot)
-  if @game.now.spot == before { return false }
-  if @game.is_unfinished() { save() }
-  true
+pub fn fly_to(spot: Square) {
+  if not make(:fly_to(spot)) { return }
+  drop_advice()
+  sounds.play(:glide)
 }
 
 pub fn pull(direction: Direction) {
   drop_advice()
   (before, held) = (copy @game.now.lot.cars, copy @caught)
-  if @game.tug(direction) {
-    save()
+  if make(:tug(direction)) {
     sounds.play(:tug)
   } else {
     @remark = wording.nothing_moved(held.size)
@@ -192,10 +154,8 @@ pub fn pull(direction: Direction) {
 
 pub fn land() {
   drop_advice()
-  if @game.land() {
-    // Dropping the game first makes room for the score, if storage is nearly full.
-    save()
-    if @is_testing { drafting.record(@game) } else { progress.record(@level.id, @game.now.tugs) }
+  has_landed = if test_flight.is_on { test_flight.land() } else { open_lot.land() }
+  if has_landed {
     sounds.play(:fanfare)
   } else {
     @remark = "Can't land. {wording.describe(@verdict, @caught.size)}"
@@ -205,27 +165,26 @@ pub fn land() {
 
 pub fn undo() {
   drop_advice()
-  if not @game.can_undo() { return }
-  @game.undo()
-  save()
+  _ = make(:undo)
 }
 
 pub fn restart() {
-  if @is_on_old_draft { return begin_test_flight() }
   drop_advice()
-  was_unfinished = @game.is_unfinished()
-  @game = Game(@game.ship, @game.lot_after(0))
-  if was_unfinished { save() }
+  before = (@game.ship, copy @game.lot_after(0))
+  if test_flight.is_on { test_flight.begin() } else { open_lot.restart() }
+
+  // The cars glide back to where they began, unless this is another lot.
+  if (@game.ship, copy @game.lot_after(0)) != before { show_afresh() }
 }
 
 // Flies the ship to where its next step should be made, and leaves that step to the player.
 pub action give_hint() {
   skip if running
 
-  if @is_testing { return }
   @remark = "Our navigator is thinking…"
-  (lot, puzzle, last) = (copy @game.now.lot, copy @level.puzzle, @last_hint else @level.puzzle)
-  max_effort = @level.max_hint_effort()
+  (lot, puzzle, last) =
+    (copy @game.now.lot, copy open_lot.level.puzzle, @last_hint else open_lot.level.puzzle)
+  max_effort = open_lot.level.max_hint_effort()
   found = await background.run(() => navigator.plan_from(lot, puzzle, last, max_effort))
   answer = found else {
     @remark = "Our navigator couldn't be reached. Try again when you're online."
@@ -238,7 +197,8 @@ pub action give_hint() {
   }
 
   next = hint.solution.moves.first()
-  _ = move_ship(next?.spot else hint.solution.landing_spot)
+  spot = next?.spot else hint.solution.landing_spot
+  _ = open_lot.make(:fly_to(spot))
   @hinted_tug = next?.direction
   @remark = next.map(move => "Hint: tug {move.direction.name} from here.")
   @last_hint = hint

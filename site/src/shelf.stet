@@ -8,6 +8,7 @@ import ./building/homemade { Homemade }
 import ./building/layout { id_prefix }
 import ./links
 import ./my_lots { Entry }
+import ./open_lot
 import ./panel { Stars }
 import ./picker { TugsIn }
 import ./progress
@@ -20,7 +21,7 @@ data Row { entry: Entry, level: Level, tugs_in: Int }
 fn read_rows() -> List<Row> {
   my_lots.newest_first().map(entry => {
     level = entry.lot.level()
-    Row { entry, tugs_in: session.tugs_into(level), level }
+    Row { entry, tugs_in: open_lot.tugs_into(level), level }
   })
 }
 
@@ -71,8 +72,8 @@ view MyLot(row: Row, on.open, on.delete) {
   <li>
     <button
       class="mine"
-      class.current={session.level.id == row.level.id}
-      autofocus={session.level.id == row.level.id}
+      class.current={open_lot.level.id == row.level.id}
+      autofocus={open_lot.level.id == row.level.id}
       on.click={
         session.open_level(row.level)
         on.open()

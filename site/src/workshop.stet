@@ -4,6 +4,7 @@ import ./board { Board }
 import ./building/homemade
 import ./building/layout { max_height, max_width, min_height, min_width }
 import ./drafting { Tool }
+import ./open_lot
 import ./picker { Silhouette }
 import ./rules/ship { Ship }
 import ./session
@@ -30,7 +31,7 @@ pub view Workshop() {
       <button
         class="land"
         class.ready={drafting.current.landing is not none}
-        on.click={drafting.save()}
+        on.click={session.save_draft()}
       >
         "Save"
       </button>
@@ -38,7 +39,7 @@ pub view Workshop() {
     <div class="tools">
       <button disabled={not drafting.can_undo} on.click={drafting.undo()}>"Undo"</button>
       <button on.click={drafting.reset()}>"Reset"</button>
-      <button on.click={drafting.copy_open_lot()}>"Copy open lot"</button>
+      <button on.click={drafting.copy_from(open_lot.level)}>"Copy open lot"</button>
       <button on.click={session.leave_workshop()}>"Leave"</button>
     </div>
   </section>
