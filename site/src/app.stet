@@ -11,6 +11,7 @@ import ./my_lots
 import ./open_lot
 import ./panel { Briefing, Helm }
 import ./picker { Picker }
+import ./piloting
 import ./progress
 import ./puzzles/campaign
 import ./session
@@ -26,7 +27,7 @@ with sounds.Speaker = sounds.WebAudio {}
 claim before my_lots.remove(_) { dialog.confirm returned true }
 
 // Only a landing records a score, so building, receiving and deleting a lot can't.
-claim never uses progress.record except [session.land]
+claim never uses progress.record except [piloting.land]
 
 var is_picking = false
 var is_reading_help = false
@@ -42,11 +43,8 @@ task follow_links {
 }
 
 fn move_on() {
-  if campaign.after(open_lot.level) is some(next) {
-    session.open_level(next)
-  } else {
-    @is_picking = true
-  }
+  next = campaign.after(open_lot.level)
+  if next is some(level) { session.open_level(level) } else { @is_picking = true }
 }
 
 view Page() {

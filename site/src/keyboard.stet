@@ -1,7 +1,9 @@
 // The keys. The same lists drive both the page and the help, so they can't disagree.
 import widgets/shortcuts { Command }
+import ./advice
 import ./board
 import ./drafting { Tool }
+import ./piloting
 import ./rules/grid { Direction }
 import ./session
 import ./test_flight
@@ -65,17 +67,17 @@ fn build(event: KeyEvent) {
 fn steer(event: KeyEvent) {
   order = @listener.press(event, commands) else return
   if session.is_reopening { return }
-  if session.game.has_landed and order is not :restart { return }
+  if piloting.game.has_landed and order is not :restart { return }
 
   // A key that's held a little too long mustn't cost extra tugs.
   if event.repeat and order is not :fly(_) { return }
 
   match order {
-    :fly(direction) => session.fly_to(session.game.now.spot.step(direction))
-    :tug(direction) => session.pull(direction)
-    :land => session.land()
-    :undo => session.undo()
-    :restart => session.restart()
-    :hint => if not test_flight.is_on { session.give_hint() }
+    :fly(direction) => piloting.fly_to(piloting.game.now.spot.step(direction))
+    :tug(direction) => piloting.pull(direction)
+    :land => piloting.land()
+    :undo => piloting.undo()
+    :restart => piloting.restart()
+    :hint => if not test_flight.is_on { advice.give_hint() }
   }
 }

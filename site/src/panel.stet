@@ -1,7 +1,9 @@
 // The panel beside the lot, with the score, the status and the buttons.
 import icons { Icon }
+import ./advice
 import ./drafting
 import ./open_lot
+import ./piloting
 import ./puzzles/campaign { levels }
 import ./puzzles/level { Kind }
 import ./session
@@ -21,11 +23,11 @@ pub view Briefing() {
       </h2>
     </hgroup>
     <dl>
-      <div><dt>"Tugs"</dt><dd>{session.game.now.tugs}</dd></div>
+      <div><dt>"Tugs"</dt><dd>{piloting.game.now.tugs}</dd></div>
       if not test_flight.is_on { <div><dt>"Par"</dt><dd>{open_lot.level.par()}</dd></div> }
     </dl>
     <blockquote>
-      <small>"Captain of the {session.game.ship.title}"</small>
+      <small>"Captain of the {piloting.game.ship.title}"</small>
       {if test_flight.is_on { wording.test_flight_message } else { open_lot.level.message }}
     </blockquote>
     <ol class="primer">
@@ -46,7 +48,7 @@ fn heading_for(kind: Kind) -> Text {
 
 pub view Helm(on.next) {
   <section class="helm">
-    if not session.game.has_landed {
+    if not piloting.game.has_landed {
       <Controls/>
     } else if test_flight.is_on {
       <TestResult/>
@@ -57,34 +59,34 @@ pub view Helm(on.next) {
 }
 
 view Controls() {
-  live is_clear = session.verdict is :clear
+  live is_clear = piloting.verdict is :clear
 
-  <p role="status" class.clear={@is_clear} class.trapped={session.verdict is :boxes_in(_)}>
-    {session.status}
+  <p role="status" class.clear={@is_clear} class.trapped={piloting.verdict is :boxes_in(_)}>
+    {piloting.status}
   </p>
-  <button class="land" class.ready={@is_clear} on.click={session.land()}>
+  <button class="land" class.ready={@is_clear} on.click={piloting.land()}>
     <Icon name={icons.arrow_down_to_line}/>"Land"
   </button>
   <div class="tools">
-    <button disabled={not session.game.can_undo()} on.click={session.undo()}>
+    <button disabled={not piloting.game.can_undo()} on.click={piloting.undo()}>
       <Icon name={icons.undo_2}/>"Undo"
     </button>
     <button
-      disabled={session.game.now.tugs == 0 and not test_flight.is_on_old_draft}
-      on.click={session.restart()}
+      disabled={piloting.game.now.tugs == 0 and not test_flight.is_on_old_draft}
+      on.click={piloting.restart()}
     >
       <Icon name={icons.rotate_ccw}/>"Restart"
     </button>
     if test_flight.is_on {
       <EditButton/>
     } else {
-      <button on.click={session.give_hint()}><Icon name={icons.lightbulb}/>"Hint"</button>
+      <button on.click={advice.give_hint()}><Icon name={icons.lightbulb}/>"Hint"</button>
     }
   </div>
 }
 
 view Result(on.next) {
-  live tugs = session.game.now.tugs
+  live tugs = piloting.game.now.tugs
 
   <p role="status" class="clear result">
     <Stars count={open_lot.level.stars_for(@tugs)}/>
@@ -96,14 +98,14 @@ view Result(on.next) {
     <Icon name={icons.arrow_right}/>
   </button>
   <div class="tools">
-    <button on.click={session.restart()}><Icon name={icons.rotate_ccw}/>"Play again"</button>
+    <button on.click={piloting.restart()}><Icon name={icons.rotate_ccw}/>"Play again"</button>
   </div>
 }
 
 view TestResult() {
   if test_flight.landing_counts {
     <p role="status" class="clear result">
-      "Landed in {session.game.now.tugs.with_noun("tug", "tugs")}."
+      "Landed in {piloting.game.now.tugs.with_noun("tug", "tugs")}."
     </p>
     <button class="land ready" autofocus on.click={session.save_draft()}>"Save"</button>
   } else {
@@ -112,7 +114,7 @@ view TestResult() {
     </p>
   }
   <div class="tools">
-    <button autofocus={not test_flight.landing_counts} on.click={session.restart()}>
+    <button autofocus={not test_flight.landing_counts} on.click={piloting.restart()}>
       <Icon name={icons.rotate_ccw}/>"Fly again"
     </button>
     <EditButton/>

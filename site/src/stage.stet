@@ -1,19 +1,21 @@
 // The canvas, and the tug buttons beside it.
 import browser
 import icons { Icon }
+import ./advice
 import ./picture/camera { Camera, Point }
 import ./picture/finale
 import ./picture/pen { Pen }
 import ./picture/scene
 import ./picture/traffic
+import ./piloting
 import ./rules/grid { Direction, Square }
-import ./session
 
 // The canvas's size, in CSS pixels.
 var size = Point(800.0, 600.0)
 
-live view_of_lot =
-  Camera.with_ship(session.game.now.lot.ground, @size, session.game.ship, session.animation.focus)
+live view_of_lot = Camera.with_ship(
+  piloting.game.now.lot.ground, @size, piloting.game.ship, piloting.animation.focus,
+)
 
 // The pointer that's dragging the ship, and the point of the ship that it holds. A drag goes by the
 // camera that it began with, or the ship and the view would chase each other.
@@ -24,17 +26,17 @@ var grip: Grip? = none
 // The tug whose button the player has pointed at, or tabbed to.
 var aim: Direction? = none
 
-live survey = scene.Survey(session.game)
+live survey = scene.Survey(piloting.game)
 
-live trips = if session.game.has_landed {
-  some(traffic.plan_trips(session.game.now.lot, session.game.hull()))
+live trips = if piloting.game.has_landed {
+  some(traffic.plan_trips(piloting.game.now.lot, piloting.game.hull()))
 } else {
   none
 }
 
 // A landing takes the buttons away, so they never hear the pointer leave.
 task forget_aim {
-  restart on session.game.has_landed
+  restart on piloting.game.has_landed
 
   @aim = none
 }
@@ -51,7 +53,7 @@ pub view Stage() {
       on.pointerup={let_go(event)}
       on.pointercancel={let_go(event)}
     ></canvas>
-    if not session.game.has_landed {
+    if not piloting.game.has_landed {
       <div class="tugs">
         for direction in [Direction.left, :up, :down, :right] { <TugButton direction={direction}/> }
       </div>
@@ -62,7 +64,7 @@ pub view Stage() {
 view TugButton(direction: Direction) {
   <button
     class="tug"
-    class.hinted={session.hinted_tug == direction}
+    class.hinted={advice.hinted_tug == direction}
     aria-label="Tug {direction.name}"
     on.pointerenter={@aim = direction}
     on.pointerleave={@aim = none}
@@ -70,7 +72,7 @@ view TugButton(direction: Direction) {
     on.blur={@aim = none}
     on.click={
       @aim = none
-      session.pull(direction)
+      piloting.pull(direction)
     }
   >
     match direction {
@@ -86,8 +88,8 @@ view TugButton(direction: Direction) {
 fn grab(event: PointerEvent) {
   if event.button != 0 { return }
   at = @view_of_lot.from_pixels(event.x, event.y)
-  spot = session.game.now.spot
-  (width, height) = (F64(session.game.ship.width), F64(session.game.ship.height))
+  spot = piloting.game.now.spot
+  (width, height) = (F64(piloting.game.ship.width), F64(piloting.game.ship.height))
   (x, y) = (at.x - F64(spot.x), at.y - F64(spot.y))
   is_on_ship = 0.0 <= x <= width and 0.0 <= y <= height
   offset = if is_on_ship { Point(x, y) } else { Point(width / 2.0, height / 2.0) }
@@ -99,7 +101,7 @@ fn drag(event: PointerEvent) {
   held = @grip else return
   if held.pointer != event.id { return }
   at = held.camera.from_pixels(event.x, event.y)
-  session.fly_to(Square(rounded(at.x - held.offset.x), rounded(at.y - held.offset.y)))
+  piloting.fly_to(Square(rounded(at.x - held.offset.x), rounded(at.y - held.offset.y)))
 }
 
 fn let_go(event: PointerEvent) {
@@ -113,14 +115,14 @@ fn animate(canvas: HTMLCanvasElement) {
   var last_frame = await Window.next_frame()
   loop {
     now = await Window.next_frame()
-    session.animate((now - last_frame) / 1000.0)
+    piloting.animate((now - last_frame) / 1000.0)
     last_frame = now
     @size = size_of(canvas)
     fit(canvas, pen, @view_of_lot)
     if @trips is some(trips) {
-      finale.draw(pen, session.game, trips, session.animation)
+      finale.draw(pen, piloting.game, trips, piloting.animation)
     } else {
-      scene.draw(pen, session.game, @survey, session.animation, @aim)
+      scene.draw(pen, piloting.game, @survey, piloting.animation, @aim)
     }
   }
 }
