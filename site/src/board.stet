@@ -3,9 +3,9 @@ import browser
 import ./drafting
 import ./picture/camera { Camera, Point }
 import ./picture/scene
+import ./picture/surface
 import ./rules/grid { Direction, Square }
 import ./rules/landing
-import ./stage
 import ./wording
 
 // The canvas's size, in CSS pixels.
@@ -104,8 +104,8 @@ view SquareButton(square: Square) {
 fn paint(canvas: HTMLCanvasElement) {
   pen = canvas.get_context("2d") else return
   loop {
-    @size = stage.size_of(canvas)
-    stage.fit(canvas, pen, @view_of_lot)
+    @size = surface.size_of(canvas)
+    surface.fit(canvas, pen, @view_of_lot)
     scene.draw_draft(pen, @lot, drafting.held)
     _ = await Window.next_frame()
   }

@@ -1,6 +1,7 @@
 // The panel beside the lot, with the score, the status and the buttons.
 import icons { Icon }
 import ./advice
+import ./badges { Stars }
 import ./drafting
 import ./open_lot
 import ./piloting
@@ -123,12 +124,4 @@ view TestResult() {
 
 view EditButton() {
   <button on.click={session.enter_workshop()}><Icon name={icons.hammer}/>"Edit"</button>
-}
-
-pub view Stars(count: Int) {
-  <span class="stars" role="img" aria-label="{count} of 3 stars">
-    for i in 0..3 {
-      <span class.earned={i < count}><Icon name={icons.star}/></span>
-    }
-  </span>
 }

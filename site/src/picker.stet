@@ -5,8 +5,8 @@ import tab
 import time { Date }
 import widgets/dialog
 import ./background
+import ./badges { Silhouette, Stars, TugsIn }
 import ./open_lot
-import ./panel { Stars }
 import ./progress
 import ./puzzles/campaign { levels }
 import ./puzzles/daily
@@ -140,19 +140,4 @@ view DailyMark(date: Date) {
   }
 
   <span id="daily-mark"><TugsIn count={@tugs_in}/></span>
-}
-
-// Marks a lot that has an unfinished game.
-pub view TugsIn(count: Int) {
-  if count > 0 {
-    <small class="tugs-in">"{count.with_noun("tug", "tugs")} in"</small>
-  }
-}
-
-pub view Silhouette(kind: Ship) {
-  <svg viewBox="0 0 {kind.width} {kind.height}" width={kind.width * 6} aria-hidden="true">
-    for i, square in kind.rope() key i {
-      <rect x={square.x} y={square.y} width="1" height="1" rx="0.25"/>
-    }
-  </svg>
 }

@@ -4,13 +4,12 @@ import icons { Icon }
 import storage
 import widgets/dialog
 import widgets/toasts
+import ./badges { Stars, TugsIn }
 import ./building/homemade { Homemade }
 import ./building/layout { id_prefix }
 import ./links
 import ./my_lots { Entry }
 import ./open_lot
-import ./panel { Stars }
-import ./picker { TugsIn }
 import ./progress
 import ./puzzles/level { Level }
 import ./saves

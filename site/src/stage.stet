@@ -2,10 +2,10 @@
 import browser
 import icons { Icon }
 import ./advice
-import ./picture/camera { Camera, Point }
+import ./picture/camera { Camera, Point, rounded }
 import ./picture/finale
-import ./picture/pen { Pen }
 import ./picture/scene
+import ./picture/surface
 import ./picture/traffic
 import ./piloting
 import ./rules/grid { Direction, Square }
@@ -108,8 +108,6 @@ fn let_go(event: PointerEvent) {
   if @grip?.pointer == event.id { @grip = none }
 }
 
-fn rounded(number: F64) -> Int { number.round().to_int() else panic("a length isn't finite") }
-
 fn animate(canvas: HTMLCanvasElement) {
   pen = canvas.get_context("2d") else return
   var last_frame = await Window.next_frame()
@@ -117,29 +115,12 @@ fn animate(canvas: HTMLCanvasElement) {
     now = await Window.next_frame()
     piloting.animate((now - last_frame) / 1000.0)
     last_frame = now
-    @size = size_of(canvas)
-    fit(canvas, pen, @view_of_lot)
+    @size = surface.size_of(canvas)
+    surface.fit(canvas, pen, @view_of_lot)
     if @trips is some(trips) {
       finale.draw(pen, piloting.game, trips, piloting.animation)
     } else {
       scene.draw(pen, piloting.game, @survey, piloting.animation, @aim)
     }
   }
-}
-
-pub fn size_of(canvas: HTMLCanvasElement) -> Point {
-  Point(F64(max(canvas.client_width, 1)), F64(max(canvas.client_height, 1)))
-}
-
-// Gives the canvas a pixel for each of the screen's, and makes the pen measure in squares.
-pub fn fit(canvas: HTMLCanvasElement, pen: Pen, camera: Camera) {
-  shown = size_of(canvas)
-  ratio = window.device_pixel_ratio
-  width = rounded(shown.x * ratio)
-  height = rounded(shown.y * ratio)
-  if canvas.width != width { canvas.width = width }
-  if canvas.height != height { canvas.height = height }
-
-  Camera { origin, scale } = camera
-  pen.set_transform(scale * ratio, 0, 0, scale * ratio, origin.x * ratio, origin.y * ratio)
 }

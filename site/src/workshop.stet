@@ -1,11 +1,11 @@
 // The screen on which a lot is built.
 import icons { Icon }
+import ./badges { Silhouette }
 import ./board { Board }
 import ./building/homemade
 import ./building/layout { max_height, max_width, min_height, min_width }
 import ./drafting { Tool }
 import ./open_lot
-import ./picker { Silhouette }
 import ./rules/ship { Ship }
 import ./session
 

@@ -62,3 +62,5 @@ pub fn Camera.to_pixels(self, point: Point) -> Point {
 pub fn Camera.from_pixels(self, x: F64, y: F64) -> Point {
   Point((x - @origin.x) / @scale, (y - @origin.y) / @scale)
 }
+
+pub fn rounded(number: F64) -> Int { number.round().to_int() else panic("a length isn't finite") }
