@@ -10,13 +10,6 @@ pub view Stars(count: Int) {
   </span>
 }
 
-// Marks a lot that has an unfinished game.
-pub view TugsIn(count: Int) {
-  if count > 0 {
-    <small class="tugs-in">"{count.with_noun("tug", "tugs")} in"</small>
-  }
-}
-
 pub view Silhouette(kind: Ship) {
   <svg viewBox="0 0 {kind.width} {kind.height}" width={kind.width * 6} aria-hidden="true">
     for i, square in kind.rope() key i {

@@ -4,6 +4,7 @@ import json { Json }
 import ./building/homemade { Homemade }
 import ./building/layout { id_prefix }
 import ./building/written { Written }
+import ./puzzles/level { Level }
 
 // A newer lot has a higher rank, whatever the clock has done.
 data Stored { rank: Int, lot: Written }
@@ -25,15 +26,20 @@ fn check(lot: Written) -> Homemade? {
   if @checked.get(lot) is some(known) { known } else { lot.homemade() }
 }
 
-pub data Entry { rank: Int, lot: Homemade, is_stored: Bool }
+pub data Entry { rank: Int, lot: Homemade, level: Level, is_stored: Bool }
+
+fn Entry.new(rank: Int, take lot: Homemade, is_stored: Bool) -> Entry {
+  Entry { rank, level: lot.level(), lot, is_stored }
+}
 
 pub fn find(id: Str) -> Entry? {
-  if stored(id) is some(found) and check(found.lot) is some(lot) and lot.layout.id() == id {
-    return Entry { rank: found.rank, lot, is_stored: true }
+  if stored(id) is some(found) and check(found.lot) is some(lot) {
+    entry = Entry(found.rank, lot, is_stored: true)
+    if entry.level.id == id { return entry }
   }
 
   held = try @refused.get(id)
-  Entry { rank: held.rank, lot: try check(held.lot), is_stored: false }
+  Entry(held.rank, try check(held.lot), is_stored: false)
 }
 
 pub fn newest_first() -> List<Entry> {
@@ -46,7 +52,7 @@ pub fn newest_first() -> List<Entry> {
 // If the lot is there already, that one is kept, and returned.
 pub fn add(lot: Homemade) -> Entry {
   id = lot.layout.id()
-  var entry = find(id) else Entry { rank: next_rank(), lot, is_stored: false }
+  var entry = find(id) else Entry(next_rank(), lot, is_stored: false)
   if entry.is_stored { return entry }
 
   record = Stored { rank: entry.rank, lot: Written.of(entry.lot) }

@@ -18,7 +18,7 @@ fn opening_level() -> Level {
 fn last_open_level() -> Level? {
   id = try saves.last_open()
   if levels.first_where(known => known.id == id) is some(known) { return known }
-  my_lots.find(id)?.lot.level()
+  my_lots.find(id)?.level
 }
 
 fn new_game(chosen: Level) -> Game { Game(chosen.puzzle.ship, chosen.puzzle.lot) }

@@ -1,29 +1,23 @@
 // The dialog for choosing a lot. All of them are open from the start.
 import icons { Icon }
-import storage
 import tab
 import time { Date }
 import widgets/dialog
-import ./background
-import ./badges { Silhouette, Stars, TugsIn }
+import ./badges { Silhouette, Stars }
+import ./bakery
 import ./open_lot
 import ./progress
 import ./puzzles/campaign { levels }
 import ./puzzles/daily
 import ./puzzles/level { Level }
 import ./rules/ship { Ship }
-import ./saves
-import ./session { local_today }
+import ./session
 import ./shelf { Shelf }
+import ./tugs_in { TugsIn }
 import ./wording
 
 pub view Picker(on.close) {
   live stars = levels.sum(level => progress.best.stars(level))
-  var tugs_in = levels.map(level => open_lot.tugs_into(level))
-  live other_tabs = storage.watch(
-    saves.prefix,
-    on.outside_change: @tugs_in = levels.map(level => open_lot.tugs_into(level)),
-  )
 
   <dialog.Dialog aria-label="Choose a lot" class="picker" on.close={on.close()}>
     <header>
@@ -58,7 +52,7 @@ pub view Picker(on.close) {
           >
             <strong>{i + 1}</strong>
             <span>{level.title}</span>
-            <TugsIn count={@tugs_in[i]}/>
+            <TugsIn id={level.id} level={level}/>
             <Stars count={progress.best.stars(level)}/>
           </button>
         }
@@ -69,7 +63,7 @@ pub view Picker(on.close) {
 }
 
 view DailySpecial(on.open) {
-  var date = local_today()
+  var date = bakery.today()
   var is_baking = false
   var has_failed = false
 
@@ -78,18 +72,17 @@ view DailySpecial(on.open) {
     run while tab.visible
 
     loop {
-      @date = local_today()
+      @date = bakery.today()
       await sleep(Duration.from_ms(1000 - Clock.now().ms().floor_mod(1000)))
     }
   }
 
   // A task stops with its view, so a lot that's finished late can't replace one chosen meanwhile.
-  task bake {
+  task open_when_baked {
     run while @is_baking
 
     // Going by the clock here could open another lot than the one that's marked.
-    shown = @date
-    baked = await background.run(() => daily.level_for(shown))
+    baked = await bakery.bake(@date)
     @has_failed = baked is none
     if baked is some(level) {
       session.open_level(level)
@@ -120,24 +113,17 @@ view DailySpecial(on.open) {
   }
 }
 
-// A kept game can only be checked against its lot. Until that's baked, this takes the game's word.
+// Baking is slow, so the lot is baked for this only if there's a kept game to check.
 view DailyMark(date: Date) {
-  live title = daily.title_for(date)
-  var baked: Level? = if open_lot.level.id == @title { open_lot.level } else { none }
-  var tugs_in = count_tugs()
-  live other_tabs = storage.watch(saves.prefix, on.outside_change: @tugs_in = count_tugs())
+  live id = daily.title_for(date)
+  var baked: Level? = if open_lot.level.id == @id { open_lot.level } else { none }
+  var has_game = false
 
-  fn count_tugs() -> Int {
-    if @baked is some(lot) { open_lot.tugs_into(lot) } else { saves.tugs_kept(@title) }
+  task check_game {
+    run while @has_game and @baked is none
+
+    @baked = await bakery.bake(date)
   }
 
-  task check {
-    run while @tugs_in > 0 and @baked is none
-
-    day = copy date
-    @baked = await background.run(() => daily.level_for(day))
-    @tugs_in = count_tugs()
-  }
-
-  <span id="daily-mark"><TugsIn count={@tugs_in}/></span>
+  <span id="daily-mark"><TugsIn id={@id} level={@baked} on.count={@has_game = value > 0}/></span>
 }

@@ -1,12 +1,17 @@
 // The unfinished games that the browser keeps. Each has a key of its own, from its lot's id, so
 // neither a damaged game nor a tab on another lot can cost any other game, or a score.
 import json
+import storage
 import time { Date }
 import ./puzzles/kept { Kept }
 import ./puzzles/level { Level }
 import ./rules/game { Game }
 
-pub const prefix = "game/"
+const prefix = "game/"
+
+// This goes up whenever another tab may have changed a kept game.
+pub var outside_changes = 0
+live other_tabs = storage.watch(prefix, on.outside_change: @outside_changes += 1)
 
 // A game that the browser refused to save, and the stored text that it should have replaced. It
 // stands in for that text during this visit.

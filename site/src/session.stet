@@ -1,9 +1,7 @@
 // Which screen is shown, and the steps that lead to another screen or another lot.
-import locale
-import time { Date }
 import widgets/toasts
 import ./advice
-import ./background
+import ./bakery
 import ./building/homemade { Homemade }
 import ./drafting
 import ./my_lots
@@ -20,22 +18,21 @@ import ./wording
 // to bake, and no game is shown or played. A test flight is a part of the `workshop`.
 type Screen = reopening | playing | workshop
 
-var screen: Screen = if was_left_on(daily.title_for(local_today())) { :reopening } else { :playing }
+var screen: Screen = if was_left_on(daily.title_for(bakery.today())) {
+  :reopening
+} else {
+  :playing
+}
 
 pub live is_reopening = @screen is :reopening
 pub live is_building = @screen is :workshop and not test_flight.is_on
-
-pub fn local_today() -> Date {
-  locale.local_date(Clock.now()) else panic("the clock is outside the calendar")
-}
 
 fn was_left_on(id: Str) -> Bool { saves.last_open() == id and saves.tugs_kept(id) > 0 }
 
 task reopen_daily {
   run while @is_reopening
 
-  today = local_today()
-  match await background.run(() => daily.level_for(today)) {
+  match await bakery.bake(bakery.today()) {
     none => advice.say(wording.daily_not_loaded)
     some(baked) => if saves.resume(baked) is not none { open_level(baked) }
   }
@@ -80,7 +77,7 @@ pub fn save_draft() {
 
 pub fn add_and_open(lot: Homemade) {
   entry = my_lots.add(lot)
-  open_level(entry.lot.level())
+  open_level(entry.level)
   if not entry.is_stored {
     toasts.show(wording.lot_not_stored, kind: :warning, duration: 15s)
   }

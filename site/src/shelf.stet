@@ -4,32 +4,21 @@ import icons { Icon }
 import storage
 import widgets/dialog
 import widgets/toasts
-import ./badges { Stars, TugsIn }
+import ./badges { Stars }
 import ./building/homemade { Homemade }
 import ./building/layout { id_prefix }
 import ./links
 import ./my_lots { Entry }
 import ./open_lot
 import ./progress
-import ./puzzles/level { Level }
-import ./saves
 import ./session
-
-data Row { entry: Entry, level: Level, tugs_in: Int }
-
-fn read_rows() -> List<Row> {
-  my_lots.newest_first().map(entry => {
-    level = entry.lot.level()
-    Row { entry, tugs_in: open_lot.tugs_into(level), level }
-  })
-}
+import ./tugs_in { TugsIn }
 
 pub view Shelf(on.open) {
-  var rows = List<Row>()
-  live other_lots = storage.watch(id_prefix, on.outside_change: @rows = read_rows())
-  live other_games = storage.watch(saves.prefix, on.outside_change: @rows = read_rows())
+  var entries = List<Entry>()
+  live other_lots = storage.watch(id_prefix, on.outside_change: @entries = my_lots.newest_first())
 
-  task list_lots { @rows = read_rows() }
+  task list_lots { @entries = my_lots.newest_first() }
 
   action ask_to_delete(lot: Homemade) {
     skip if running
@@ -42,28 +31,28 @@ pub view Shelf(on.open) {
       is_destructive: true,
     ) {
       session.delete(lot)
-      @rows = read_rows()
+      @entries = my_lots.newest_first()
     }
   }
 
   <h3>"My lots"</h3>
-  if @rows.is_empty() {
+  if @entries.is_empty() {
     <p class="muted">"Lots that you build or are sent will be here."</p>
   }
   <ul class="my-lots" tabindex="-1">
-    for row in @rows key row.level.id {
-      <MyLot row={row} on.open={on.open()} on.delete={ask_to_delete(row.entry.lot)}/>
+    for entry in @entries key entry.level.id {
+      <MyLot entry={entry} on.open={on.open()} on.delete={ask_to_delete(entry.lot)}/>
     }
   </ul>
 }
 
-view MyLot(row: Row, on.open, on.delete) {
+view MyLot(entry: Entry, on.open, on.delete) {
   var uncopied: Text? = none
 
   action copy_link() {
     skip if running
 
-    link = links.address_of(row.entry.lot)
+    link = links.address_of(entry.lot)
     @uncopied = if await links.to_clipboard(link) { none } else { link }
     if @uncopied is none { toasts.show("Link copied.", kind: :success) }
   }
@@ -71,17 +60,17 @@ view MyLot(row: Row, on.open, on.delete) {
   <li>
     <button
       class="mine"
-      class.current={open_lot.level.id == row.level.id}
-      autofocus={open_lot.level.id == row.level.id}
+      class.current={open_lot.level.id == entry.level.id}
+      autofocus={open_lot.level.id == entry.level.id}
       on.click={
-        session.open_level(row.level)
+        session.open_level(entry.level)
         on.open()
       }
     >
-      <bdi>{row.level.title}</bdi>
-      if not row.entry.is_stored { <small class="warning">"This visit only"</small> }
-      <TugsIn count={row.tugs_in}/>
-      <Stars count={progress.best.stars(row.level)}/>
+      <bdi>{entry.level.title}</bdi>
+      if not entry.is_stored { <small class="warning">"This visit only"</small> }
+      <TugsIn id={entry.level.id} level={entry.level}/>
+      <Stars count={progress.best.stars(entry.level)}/>
     </button>
     <button on.click={copy_link()}><Icon name={icons.link}/>"Copy link"</button>
     <button on.click={on.delete()}><Icon name={icons.trash_2}/>"Delete"</button>
