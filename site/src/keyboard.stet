@@ -48,12 +48,15 @@ pub fn press(event: KeyEvent) {
   if session.is_building { build(event) } else { steer(event) }
 }
 
+// Only an arrow repeats. Any other key that's held a little too long would cost extra tugs, or undo
+// edits that can't be redone.
+fn pressed<T: Copy>(event: KeyEvent, choices: [Command<T>]) -> T? {
+  chosen = @listener.press(event, choices)
+  if event.repeat and not event.key.starts_with("Arrow") { none } else { chosen }
+}
+
 fn build(event: KeyEvent) {
-  chore = @listener.press(event, workshop_commands) else return
-
-  // There's no Redo, so a key that's held a little too long mustn't undo more edits.
-  if event.repeat and chore is not :step(_) { return }
-
+  chore = pressed(event, workshop_commands) else return
   match chore {
     :step(direction) => board.step(direction)
     :choose(tool) => {
@@ -65,12 +68,9 @@ fn build(event: KeyEvent) {
 }
 
 fn steer(event: KeyEvent) {
-  order = @listener.press(event, commands) else return
+  order = pressed(event, commands) else return
   if session.is_reopening { return }
   if piloting.game.has_landed and order is not :restart { return }
-
-  // A key that's held a little too long mustn't cost extra tugs.
-  if event.repeat and order is not :fly(_) { return }
 
   match order {
     :fly(direction) => piloting.fly_to(piloting.game.now.spot.step(direction))

@@ -105,7 +105,7 @@ view DailySpecial(on.open) {
     </span>
     <DailyMark key={@date} date={@date}/>
   </button>
-  if progress.best.fewest_tugs.get(daily.title_for(@date)) is some(tugs) {
+  if progress.best.fewest_tugs.get(daily.id_for(@date)) is some(tugs) {
     <p class="daily-best">"Your best today is {tugs.with_noun("tug", "tugs")}."</p>
   }
   if @has_failed {
@@ -115,7 +115,7 @@ view DailySpecial(on.open) {
 
 // Baking is slow, so the lot is baked for this only if there's a kept game to check.
 view DailyMark(date: Date) {
-  live id = daily.title_for(date)
+  live id = daily.id_for(date)
   var baked: Level? = if open_lot.level.id == @id { open_lot.level } else { none }
   var has_game = false
 

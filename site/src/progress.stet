@@ -1,4 +1,4 @@
-// What the browser remembers between visits.
+// The player's best scores, which the browser keeps and all tabs share.
 import storage
 import ./puzzles/campaign { levels }
 import ./puzzles/level { Level }

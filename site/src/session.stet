@@ -18,11 +18,7 @@ import ./wording
 // to bake, and no game is shown or played. A test flight is a part of the `workshop`.
 type Screen = reopening | playing | workshop
 
-var screen: Screen = if was_left_on(daily.title_for(bakery.today())) {
-  :reopening
-} else {
-  :playing
-}
+var screen: Screen = if was_left_on(daily.id_for(bakery.today())) { :reopening } else { :playing }
 
 pub live is_reopening = @screen is :reopening
 pub live is_building = @screen is :workshop and not test_flight.is_on

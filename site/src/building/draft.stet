@@ -20,7 +20,7 @@ pub fn Draft.new() -> Draft { Draft { name: "My lot", layout: Layout.empty() } }
 // A reset or a copy replaces the whole lot, however little that changes.
 pub type Scope = one_edit | whole_lot
 
-pub fn Draft.change(edit self, name: Str, layout: Layout, scope: Scope = :whole_lot) {
+pub fn Draft.change(edit self, name: Str, layout: Layout, scope: Scope) {
   claim @name == name and @layout == layout
   claim if layout == old @layout { @landing == old @landing }
 

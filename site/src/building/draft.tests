@@ -11,7 +11,7 @@ import ./sample_layouts { layout_of, tiny_rows, written_lot }
 
 fn tiny_draft() -> Draft {
   var draft = Draft()
-  draft.change("Tiny", layout_of(tiny_rows))
+  draft.change("Tiny", layout_of(tiny_rows), :whole_lot)
   draft
 }
 
@@ -45,9 +45,9 @@ test "a draft keeps its shortest landing, and the first of a tie" {
 test "a landing outlasts a new name, but not a new lot, and counts for no other layout" {
   var draft = tiny_draft()
   draft.record(flight_by([:up]))
-  draft.change("Tinier", layout_of(tiny_rows))
+  draft.change("Tinier", layout_of(tiny_rows), :whole_lot)
   expect draft.landing is not none and Draft.read(draft.written()) == draft
-  draft.change("Tinier", draft.layout.edited(each(Edit.gate(2), :ship(:lopside))))
+  draft.change("Tinier", draft.layout.edited(each(Edit.gate(2), :ship(:lopside))), :whole_lot)
   expect draft.landing is none
   draft.record(flight_by([:up]))
   expect draft.landing is none

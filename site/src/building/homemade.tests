@@ -85,7 +85,7 @@ fn blunder_upon_a_lot(edit rng: random.Rng) -> Homemade? {
     if game.land() { break }
   }
 
-  draft.change("Blunder", layout)
+  draft.change("Blunder", layout, :whole_lot)
   draft.record(game)
   Homemade(draft.name, layout, draft.landing) catch flaw {
     expect flaw == :room_to_land or not game.has_landed or game.now.tugs > 50

@@ -47,10 +47,10 @@ fn draw_traffic(pen: Pen, game: Game, trips: [Trip], motion: Motion) {
   }
 }
 
-// The crew hops from the ship to the mall's doors, in a line that never ends.
+// The crew hops from the cockpit to the mall's doors, in a line that never ends.
 fn draw_shoppers(pen: Pen, game: Game, time: F64) {
   hull = game.hull()
-  hatch = middle_of(hull[hull.size * 11 / 20])
+  hatch = middle_of(hull[pretzel.cockpit_index(hull.size)])
   doors = Point(F64(game.now.lot.ground.width) / 2.0, -0.7)
   for i in 0..5 {
     laps = time / 4.0 - F64(i) / 5.0

@@ -7,6 +7,10 @@ import ./pen { Pen, box, disc, label, placed, stroke }
 
 const alarm = "#ff3355"
 
+// The open road has four dots to a square. At exactly a quarter, a line's last dot would fall on
+// its very end, where the browser leaves it out.
+const dot_spacing = 0.2499
+
 // The dark rim sets a halo off from the beam and the dough.
 pub fn draw_halo(pen: Pen, car: Car, at: Point, rgb: Str) {
   draw_mat(pen, "#14152a", car, at, 0.01)
@@ -34,7 +38,7 @@ pub fn draw_open_road(pen: Pen, squares: [Square]) {
   }
 
   pen.line_cap = :round
-  pen.set_line_dash([0.0, 0.2499])
+  pen.set_line_dash([0.0, dot_spacing])
   stroke(pen, "#58c98e", 0.07)
 }
 

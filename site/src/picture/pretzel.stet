@@ -58,9 +58,13 @@ pub fn draw_ship(pen: Pen, ship: Ship, plumpness: F64, time: F64) {
 
   draw_dough(pen, curve, thickness)
   draw_salt(pen, curve, thickness, time)
-  cockpit = curve[curve.size * 11 / 20]
+  cockpit = curve[cockpit_index(curve.size)]
   placed(pen, cockpit.x, cockpit.y, () => draw_cockpit(pen, 0.56 + 0.44 * plumpness, time))
 }
+
+// Which of some points along the rope has the cockpit. A little past halfway, each ship's rope is
+// on its belly, clear of the places where it crosses itself.
+pub fn cockpit_index(points: Int) -> Int { points * 11 / 20 }
 
 // A faint trace of the dough, to carry it over whatever has been painted on top of it.
 pub fn draw_ghost(pen: Pen, ship: Ship) {

@@ -16,8 +16,8 @@ test "par earns three stars, and up to three more tugs earn two" {
   expect [1, 2, 3, 5, 6, 99].map(tugs => level.stars_for(tugs)) == [3, 3, 2, 2, 1, 1]
 }
 
-// Scores are saved by title, so a new title would lose a lot's stars, and a new par would change
-// them.
+// A title here is also the id that a score is saved under, so a new one would lose a lot's stars. A
+// new par would change them.
 test "every lot keeps its title and its par" {
   expect levels.map(level => "{level.title} {level.par()}") == [
     "First Contact 1", "Elbow Room 2", "Common Courtesy 1", "Anchors Aweigh 2", "Lunch Rush 3",

@@ -10,15 +10,15 @@ const recipes: List<Recipe> = [
   Recipe { ship: :mother_dough, width: 10, height: 7, lampposts: 3, cars: 10, tugs: 4 },
 ]
 
-// A lot's best score is saved under its title.
-pub fn title_for(date: Date) -> Text { "{date}" }
+// A date's best score and game are stored under this, so they can be found without baking its lot.
+pub fn id_for(date: Date) -> Text { "{date}" }
 
 pub fn level_for(date: Date) -> Level {
   day = Int(date.day_number())
   Level {
     kind: :daily,
-    id: title_for(date),
-    title: title_for(date),
+    id: id_for(date),
+    title: "{date}",
     message: "A fresh lot, baked today. Every ship in the galaxy gets this one, so compare scores.",
     puzzle: generator.generate(recipes[day.floor_mod(recipes.size)], day),
   }
