@@ -222,14 +222,22 @@ dialog h3 svg { fill: var(--gold) }
 .help p { margin-block: 0.7rem; font-size: 0.95rem }
 .help dl { display: block; columns: 9rem 3; column-gap: 2.5rem }
 
-/* A short window has no room for the primer, and a phone needs everything smaller. */
+/* The shapes of window. A window has just one of these four, and the rules above are for the first.
 
-@media (max-height: 40rem) {
+     Roomy      wider than it's tall, and over 37rem high    the panel is beside the lot
+     Upright    no wider than it's tall                      the parts are stacked
+     Sideways   wide, up to 37rem high, and 35rem or wider   the panel is beside the lot
+     Cramped    wide, and under 35rem across                 the parts are stacked, and scroll
+
+   Each block below lies inside the one that has what it shares with other shapes. */
+
+/* Only the taller of the roomy windows have room for the primer. */
+@media (height <= 40rem) {
   .primer { display: none }
 }
 
-@media (max-aspect-ratio: 1) or (max-height: 37rem) {
-  main { grid-template-columns: 19rem minmax(0, 1fr) }
+/* Upright, sideways and cramped windows need everything smaller. */
+@media (aspect-ratio <= 1) or (height <= 37rem) {
   main > header { grid-template-columns: 1fr auto; align-items: center; padding: 0.7rem 0.9rem 0 }
   nav.tools svg { display: none }
   h1 { font-size: 1.5rem }
@@ -249,42 +257,38 @@ dialog h3 svg { fill: var(--gold) }
   .settings label svg { max-height: 20px }
   .palette button { flex-direction: row; height: 2.3rem }
   .palette svg { width: 14px; height: 14px }
-}
 
-/* A phone on its side has no height to spare, so the arrows stand beside the lot. */
+  /* Upright. The arrows fill their row. */
+  @media (aspect-ratio <= 1) {
+    main { grid-template: "header" auto "briefing" auto "stage" minmax(20rem, 1fr) "helm" auto / 100% }
+    .tugs { inset-inline: 0.9rem; align-items: end; gap: 0.5rem }
+    .tug { flex: 1; border-radius: var(--radius); box-shadow: none }
+  }
 
-@media (aspect-ratio > 1) and (max-height: 37rem) {
-  .stage canvas { width: calc(100% - 3.5rem); height: 100% }
-  .tugs { inset: 0 0 0 auto; flex-direction: column; width: 3.5rem; height: auto }
-  .palette button { height: 2rem }
-  .palette :is(span, svg) { display: none }
-  .bench .tools button { height: 2.2rem; min-height: 0; font-size: 0.8rem }
-}
+  /* Sideways and cramped windows have no height to spare, so the arrows stand beside the lot. */
+  @media (aspect-ratio > 1) {
+    .stage canvas { width: calc(100% - 3.5rem); height: 100% }
+    .tugs { inset: 0 0 0 auto; flex-direction: column; width: 3.5rem; height: auto }
+    .palette button { height: 2rem }
+    .palette :is(span, svg) { display: none }
+    .bench .tools button { height: 2.2rem; min-height: 0; font-size: 0.8rem }
 
-/* The panel stands beside the lot only if that leaves 200 pixels for the canvas. It gives up the
-   width of a scroll bar, which a media query doesn't count. */
+    /* Sideways. This width leaves 200 pixels for the canvas beside the panel, which gives up the
+       width of a scroll bar, since a media query doesn't count that. */
+    @media (width >= 35rem) {
+      main { grid-template-columns: minmax(0, 19rem) minmax(16rem, 1fr) }
+      .board { position: sticky; top: 0; height: 100dvh }
+    }
 
-@media (aspect-ratio > 1) and (max-height: 37rem) and (width >= 35rem) {
-  main { grid-template-columns: minmax(0, 19rem) minmax(16rem, 1fr) }
-  .board { position: sticky; top: 0; height: 100dvh }
-}
-
-/* Otherwise the page scrolls. A finger on the lot doesn't scroll it, so the lot never fills the
-   window, and where it can, it leaves room for the status and Land. */
-
-@media (aspect-ratio > 1) and (width < 35rem) {
-  main { grid-template: "header" "briefing" "stage" 1fr "helm" / 100% }
-  .stage, .board { min-height: clamp(13rem, 100svh - 7rem, 20rem) }
-  .tugs { gap: 0.5rem }
-  .test-landing { position: relative }
-}
-
-/* On a tall screen the parts are stacked, and the arrows fill their row. */
-
-@media (max-aspect-ratio: 1) {
-  main { grid-template: "header" auto "briefing" auto "stage" minmax(20rem, 1fr) "helm" auto / 100% }
-  .tugs { inset-inline: 0.9rem; align-items: end; gap: 0.5rem }
-  .tug { flex: 1; border-radius: var(--radius); box-shadow: none }
+    /* Cramped. A finger on the lot doesn't scroll the page, so the lot never fills the window, and
+       where it can, it leaves room for the status and Land. */
+    @media (width < 35rem) {
+      main { grid-template: "header" "briefing" "stage" 1fr "helm" / 100% }
+      .stage, .board { min-height: clamp(13rem, 100svh - 7rem, 20rem) }
+      .tugs { gap: 0.5rem }
+      .test-landing { position: relative }
+    }
+  }
 }
 
 @media (prefers-reduced-motion: reduce) {
