@@ -1,13 +1,12 @@
 import random
 import ../puzzles/campaign { levels }
 import ../puzzles/puzzle { Puzzle }
-import ../rules/car { Car, Length }
 import ../rules/grid { Direction, Square }
 import ../rules/lot { Lot }
-import ../rules/samples { squares_of }
+import ../rules/samples { random_car, squares_of }
 import ./homemade { Homemade }
 import ./layout { Edit }
-import ./sample_layouts { layout_of, tiny_rows, written_lot }
+import ./sample_layouts { across, layout_of, tiny_rows, written_lot }
 
 fn tiny_draft() -> Draft {
   var draft = Draft()
@@ -55,10 +54,6 @@ test "a landing outlasts a new name, but not a new lot, and counts for no other 
 
 test "a stored landing that doesn't work is dropped, and the rest is kept" {
   expect Draft.read(written_lot(steps: "1 1 down, 1 1 land")) == tiny_draft()
-}
-
-fn across(x: Int, y: Int, length: Length = 1) -> Edit {
-  :add_car(Car { first: Square(x, y), length, is_vertical: false })
 }
 
 // Gives the count that's left once some edits are made to a lot that has been landed.
@@ -173,7 +168,7 @@ test "random edits and undos keep the landing just when a model does, and Save g
     (width, height) = (lot.ground.width, lot.ground.height)
     at = Square(rng.below(width), rng.below(height))
     to = Square(rng.below(width), rng.below(height))
-    car = Car { first: at, length: 1 + rng.below(3), is_vertical: rng.chance(0.5) }
+    car = random_car(at, edit rng)
     change =
       [Edit.gate(at.x), :add_car(car), :add_lamppost(at), :remove(at), :move(at, to)][rng.below(5)]
     layout = draft.layout.edited(change) catch _ { continue }

@@ -1,9 +1,8 @@
 import random
 import ../puzzles/campaign { levels }
 import ../puzzles/navigator { plan_from }
-import ../rules/car { Car }
 import ../rules/moves { parse_solution }
-import ../rules/samples { tug_at_random }
+import ../rules/samples { random_car, tug_at_random }
 import ./draft { Draft }
 import ./sample_layouts { layout_of, longest_name, overlong_name, tiny_rows }
 import ./written { Written, from_fragment }
@@ -73,8 +72,7 @@ fn blunder_upon_a_lot(edit rng: random.Rng) -> Homemade? {
   Puzzle { ship, lot, solution } = levels[rng.below(5)].puzzle
   var layout = Layout(ship, lot.ground, [])
   for _ in 0..rng.between(1, 7) {
-    first = Square(rng.below(7), rng.below(5))
-    car = Car { first, length: 1 + rng.below(3), is_vertical: rng.chance(0.5) }
+    car = random_car(Square(rng.below(7), rng.below(5)), edit rng)
     layout = layout.edited(:add_car(car)) catch _ { continue }
   }
 

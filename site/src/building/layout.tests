@@ -1,16 +1,7 @@
 import random
 import ../puzzles/campaign { levels }
-import ../rules/car { Length }
-import ../rules/samples { rows_of, squares_of }
-import ./sample_layouts { layout_of }
-
-fn across(x: Int, y: Int, length: Length) -> Edit {
-  :add_car(Car { first: Square(x, y), length, is_vertical: false })
-}
-
-fn down(x: Int, y: Int, length: Length) -> Edit {
-  :add_car(Car { first: Square(x, y), length, is_vertical: true })
-}
+import ../rules/samples { random_car, rows_of, squares_of }
+import ./sample_layouts { across, down, layout_of }
 
 expect rows_of(Layout.empty().lot) == "....... ....... ....... ....... ....... ---^---"
 
@@ -75,7 +66,7 @@ test "random edits agree with a model that counts squares" (seed: Int) {
     var width = layout.lot.ground.width
     var height = layout.lot.ground.height
     (at, to) = (Square(rng.below(width), rng.below(height)), Square(rng.below(9), rng.below(7)))
-    car = Car { first: at, length: 1 + rng.below(3), is_vertical: rng.chance(0.5) }
+    car = random_car(at, edit rng)
     sizes = [Edit.width(rng.between(7, 12)), :height(rng.between(5, 9))]
     change =
       (sizes[..] + [Edit.add_car(car), :add_lamppost(at), :remove(at), :move(at, to)])[rng.below(6)]

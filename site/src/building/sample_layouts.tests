@@ -1,6 +1,8 @@
 // Lots for the tests of building and sharing.
+import ../rules/car { Car, Length }
+import ../rules/grid { Square }
 import ../rules/samples { lot_of }
-import ./layout { Layout }
+import ./layout { Edit, Layout }
 import ./written { Written }
 
 // The Nibbler lands here after one tug up.
@@ -13,6 +15,14 @@ pub const overlong_name = "a" + "\u{301}".repeat(1000)
 pub fn layout_of(rows: Str) -> Layout {
   lot = lot_of(rows)
   Layout(:nibbler, lot.ground, lot.cars)
+}
+
+pub fn across(x: Int, y: Int, length: Length = 1) -> Edit {
+  :add_car(Car { first: Square(x, y), length, is_vertical: false })
+}
+
+pub fn down(x: Int, y: Int, length: Length) -> Edit {
+  :add_car(Car { first: Square(x, y), length, is_vertical: true })
 }
 
 pub fn written_lot(

@@ -1,9 +1,9 @@
 import random
 import ../puzzles/campaign { levels }
+import ../rules/grid { Square }
+import ../rules/samples { random_car }
 import ./layout { Edit }
 import ./sample_layouts { layout_of, overlong_name, tiny_rows, written_lot }
-import ../rules/grid { Square }
-import ../rules/car { Car }
 
 // Links that have been sent must go on working, so this one is never to be changed.
 test "a link in the first form opens" {
@@ -22,7 +22,7 @@ test "a link gives back the same lot, name and solution" (typed: Text, seed: Int
   var lot = Homemade(name, Layout(puzzle.ship, puzzle.lot.ground, puzzle.lot.cars), puzzle.solution)
   for _ in 0..4 {
     at = Square(rng.below(12), rng.below(9))
-    car = Car { first: at, length: 1 + rng.below(3), is_vertical: rng.chance(0.5) }
+    car = random_car(at, edit rng)
     change =
       [Edit.width(at.x + 1), :height(at.y + 1), :add_lamppost(at), :add_car(car)][rng.below(4)]
     lot = Homemade(name, lot.layout.edited(change), lot.solution) catch _ { continue }

@@ -1,7 +1,5 @@
-import ../rules/moves { Solution }
 import ../rules/samples { rows_of }
 import ./padding { expect_every_tug_needed }
-import ./puzzle { Puzzle }
 
 test "each ship's daily lot can be solved" {
   puzzle = level_for(Date { year: 2027, month: 1, day: each(1, 2, 3) }).puzzle
@@ -31,13 +29,8 @@ test "no two days of a month have the same lot" {
   expect Set.of(lots.map(rows_of)).size == 31
 }
 
-test "par doesn't count a tug that could simply be left out" {
-  level = level_for(Date { year: 2027, month: 1, day: 8 })
-  Puzzle { ship, lot, solution } = level.puzzle
-  for skipped in 0..level.par() {
-    moves = solution.moves[..skipped] + solution.moves[skipped + 1..]
-    expect not Solution { ..solution, moves }.works(ship, lot)
-  }
+test "on 2027-01-08, par needs every one of its tugs" {
+  expect_every_tug_needed(level_for(Date { year: 2027, month: 1, day: 8 }).puzzle)
 }
 
 test "on any date, par needs every one of its tugs" (days: u16) {

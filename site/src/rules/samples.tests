@@ -15,18 +15,15 @@ pub fn rows_of(lot: Lot) -> Text { plan.write(lot).replace("\n", " ") }
 
 pub fn random_square(edit rng: random.Rng) -> Square { Square(rng.below(6), rng.below(5)) }
 
+pub fn random_car(first: Square, edit rng: random.Rng) -> Car {
+  Car { first, length: 1 + rng.below(3), is_vertical: rng.chance(0.5) }
+}
+
 // A lot of 6 by 5 squares, which is anything from empty to packed.
 pub fn random_lot(edit rng: random.Rng) -> Lot {
   lampposts = List.filled_by(rng.below(3), _ => random_square(edit rng))
   var lot = Lot(Ground { width: 6, height: 5, lampposts, exit: Square(rng.below(6), 4) })
-  for _ in 0..rng.below(25) {
-    _ = lot.park(Car {
-      first: random_square(edit rng),
-      length: 1 + rng.below(3),
-      is_vertical: rng.chance(0.5),
-    })
-  }
-
+  for _ in 0..rng.below(25) { _ = lot.park(random_car(random_square(edit rng), edit rng)) }
   lot
 }
 
