@@ -20,6 +20,9 @@ pub fn build_tiny(tab: BrowserTab) {
   put(tab, "Car, 1 square", [(3, 2)])
 }
 
+// What `drafted` gives for Tiny, or for Tiny with another bottom row.
+pub fn tiny_drafted(bottom: Str = ".......") -> Text { "....... ..#.... ..*.*.. ....... {bottom}" }
+
 // As in "My lot, nibbler, 7, 5, 4".
 pub fn settings(tab: BrowserTab) -> Text {
   ["Name", "Ship", "Width", "Height", "Gate column"].map(label => tab.value(label)).join(", ")

@@ -2,8 +2,9 @@ import json
 import test_tabs { BrowserTab, css, wait }
 import ./builder {
   build_tiny, drafted, fly_and_edit, open_workshop, put, square, test_fly, test_landing,
+  tiny_drafted,
 }
-import ./building/sample_layouts { largest_lot, longest_name, overlong_name }
+import ./building/sample_layouts { largest_lot, longest_name, overlong_name, tiny_rows }
 import ./building/written { Written }
 import ./driver {
   copy_link, fly_away, heading, listed_lots, marked_lots, open_game, play, score, status, title,
@@ -57,11 +58,11 @@ test "a lot is built, saved, and played from its link in another browser" {
 
   friend = open_game(at: copy_link(tab), browser: "friend")
   open_workshop(tab)
-  expect tab.value("Name") == name and drafted(tab) == "....... ..#.... ..*.*.. ....... ......."
+  expect tab.value("Name") == name and drafted(tab) == tiny_drafted()
   tab.close()
   expect title(friend) == name and score(friend) == "0 of 1"
   shift = fly_away(friend, :nibbler, 7, 5)
-  expect_drawn(friend, lot_of("....... ..a.... ..*.*.. ....... ....... ---^---"), shift)
+  expect_drawn(friend, lot_of(tiny_rows), shift)
   play(friend, "h")
   expect status(friend) == "Hint: tug up from here."
   play(friend, "w l")
@@ -266,7 +267,7 @@ test "adding, moving, removing, the gate and Undo keep the landing, and a new wi
   put(tab, "Remove", [(1, 5)])
   expect test_landing(tab) == one_tug
   tab.click("Undo")
-  expect test_landing(tab) == one_tug and drafted(tab) == "....... ..#.... ..*.*.. ....... #......"
+  expect test_landing(tab) == one_tug and drafted(tab) == tiny_drafted(bottom: "#......")
   tab.type("Width", "8")
   expect test_landing(tab) == no_landing
 }
@@ -326,7 +327,7 @@ test "an edit after Save makes a second lot, and leaves the first as it was" {
     expect score(tab) == "0 of 1"
     open_workshop(tab)
     tab.click("Copy open lot")
-    expect drafted(tab) == "....... ..#.... ..*.*.. ....... {bottom}"
+    expect drafted(tab) == tiny_drafted(bottom)
   }
 }
 

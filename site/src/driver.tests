@@ -147,6 +147,23 @@ pub fn play(tab: BrowserTab, keys: Str) {
   }
 }
 
+// Does as the hints say, by the buttons, and lands. Gives their tugs, as in "up left".
+pub fn follow_hints(tab: BrowserTab) -> Text {
+  var directions = List<Text>()
+  for _ in 0..20 {
+    tab.click("Hint")
+    wait(500ms)
+    if tab.count(css(".hinted")) == 0 { break }
+    direction = tab.name_of(css(".hinted")).replace("Tug ", "")
+    expect status(tab) == "Hint: tug {direction} from here."
+    tab.click(css(".hinted"))
+    directions.push(direction)
+  }
+
+  tab.click("Land")
+  directions.join(" ")
+}
+
 pub fn hold(tab: BrowserTab, key: Str, repeats: Int) {
   tab.key_down(key)
   for _ in 0..repeats { tab.key_repeat(key) }
@@ -158,10 +175,7 @@ pub fn hold(tab: BrowserTab, key: Str, repeats: Int) {
 // has moved from where `pixel` looks for it.
 pub fn fly_away(tab: BrowserTab, ship: Ship, columns: Int, rows: Int) -> (F64, F64) {
   tab.set_reduced_motion(true)
-  for _ in 0..8 {
-    for key in ["up", "left"] { tab.press(key) }
-  }
-
+  for _ in 0..8 { play(tab, "up left") }
   tab.resize(328 + 80 * (columns + ship.width), 104 + 80 * (rows + ship.height))
   wait(300ms)
   (F64(ship.width) - 1.35, F64(ship.height) - 2.6)

@@ -1,5 +1,5 @@
 import test_tabs { BrowserTab, css, wait }
-import ./builder { build_tiny, drafted, fly_and_edit, square, test_landing }
+import ./builder { build_tiny, drafted, fly_and_edit, square, test_landing, tiny_drafted }
 import ./driver { choose, hold, open_game, play, score, status }
 
 with test_tabs
@@ -7,9 +7,9 @@ with test_tabs
 test "a lot can be played by keys alone" {
   tab = open_game()
   choose(tab, "Common Courtesy")
-  for key in ["left", "left"] { tab.press(key) }
+  play(tab, "left left")
   expect status(tab) == "1 car is under the hull. The ship hangs over the fence."
-  for key in ["w", "z", "s", "right", "right", "l"] { tab.press(key) }
+  play(tab, "w z s right right l")
   expect status(tab) == "Landed in 1 tug, right on par."
   wait(1s)
   tab.press("enter")
@@ -18,7 +18,7 @@ test "a lot can be played by keys alone" {
 
 test "after a landing, only the restart key does anything" {
   tab = open_game()
-  for key in ["w", "l", "s", "z", "h", "left", "l"] { tab.press(key) }
+  play(tab, "w l s z h left l")
   expect status(tab) == "Landed in 1 tug, right on par."
   tab.press("r")
   expect status(tab) == "2 cars are under the hull." and score(tab) == "0 of 1"
@@ -36,9 +36,10 @@ test "keys don't reach the game while the help is open" {
 
 test "a hint goes when the ship moves, even if it hasn't arrived yet" {
   tab = open_game()
-  tab.press("h")
-  wait(500ms)
+  play(tab, "h")
   expect tab.count(css(".hinted")) == 1
+
+  // `play` would wait for the hint.
   for key in ["down", "h", "down"] { tab.press(key) }
   wait(500ms)
   expect tab.count(css(".hinted")) == 0 and status(tab) == "The ship hangs over the fence."
@@ -47,10 +48,7 @@ test "a hint goes when the ship moves, even if it hasn't arrived yet" {
 test "each key tugs or flies its own way" {
   tab = open_game()
   choose(tab, "Food Court")
-  for key in "a w up right right right right d left left left down down l".split(' ') {
-    tab.press(key)
-  }
-
+  play(tab, "a w up right right right right d left left left down down l")
   expect status(tab) == "Landed in 3 tugs, right on par."
 }
 
@@ -67,7 +65,7 @@ test "in the workshop, a held Z undoes one edit, and a held arrow keeps going" {
   fly_and_edit(tab, "w l")
   tab.click(square(7, 5))
   hold(tab, "z", 3)
-  expect drafted(tab) == "....... ..#.... ..*.*.. ....... ......."
+  expect drafted(tab) == tiny_drafted()
   expect test_landing(tab) == "Test landing: 1 tug"
   tab.press("z")
   expect drafted(tab) == "....... ....... ..*.*.. ....... ......."
@@ -107,12 +105,14 @@ test "on every screen, no key but an arrow does more for being held" {
 
 test "a tug with nothing in the beam says so, and is free" {
   tab = open_game()
-  for key in ["down", "down", "w"] { tab.press(key) }
+  play(tab, "down down w")
   expect status(tab) == "Nothing moved. There's no car under the hull." and score(tab) == "0 of 1"
 }
 
 test "a hint that's still being worked out doesn't outlast a tug, an undo or a restart" {
   tab = open_game()
+
+  // `play` would wait for the hint.
   for key in ["a", "h", each("a", "z", "r")] { tab.press(key) }
   wait(500ms)
   expect tab.count(css(".hinted")) == 0 and status(tab).ends_with("under the hull.")

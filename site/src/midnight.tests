@@ -4,16 +4,14 @@ import json
 import random
 import test_tabs { BrowserTab, css, wait }
 import time { Date }
-import ./driver { choose_daily, open_game, play, score, status, title }
+import ./calendar { midnight, noon, wait_a_day }
+import ./driver { choose_daily, follow_hints, open_game, play, score, status, title }
 import ./puzzles/daily
 import ./puzzles/kept { Kept }
 import ./rules/game { Game }
 import ./rules/samples { tug_at_random }
 
 with test_tabs
-
-// The start of 2027-01-09 in UTC, in milliseconds.
-const midnight = 1_799_452_800_000
 
 test "the Daily Special's mark goes at midnight, and the game that's open plays on"
     with Clock = FakeClock { ms: midnight - 600_000 } {
@@ -32,23 +30,15 @@ test "the Daily Special's mark goes at midnight, and the game that's open plays 
   expect title(tab) == "2027-01-09" and score(tab).starts_with("0 of ")
 }
 
-test "yesterday's best is gone when a hidden tab is shown"
-    with Clock = FakeClock { ms: midnight - 43_200_000 } {
+test "yesterday's best is gone when a hidden tab is shown" with Clock = FakeClock { ms: noon } {
   set_time_limit(120s)
   tab = open_game()
   choose_daily(tab)
-  for _ in 0..3 {
-    play(tab, "h")
-    tab.click(css(".hinted"))
-  }
-
-  play(tab, "h l")
+  _ = follow_hints(tab)
   expect status(tab) == "Landed in 3 tugs, right on par."
   tab.click("Lots")
   expect tab.texts(css(".daily-best")) == ["Your best today is 3 tugs."]
-  tab.hide()
-  wait(24h)
-  tab.show()
+  wait_a_day(tab)
   expect tab.count(css(".daily-best")) == 0
 }
 
@@ -61,7 +51,7 @@ fn keep_game(tab: BrowserTab, day: Int, tugs: Int) {
 
 // Each date has a game with as many tugs as its day of the month, and a best of ten times that.
 test "around any player's midnight, Lots shows their own date's game and best, and opens that game"
-    with Clock = FakeClock { ms: midnight - 43_200_000 } {
+    with Clock = FakeClock { ms: noon } {
   set_time_limit(120s)
   (zone, ahead_of_utc) = each(("Asia/Kathmandu", 345m), ("America/Los_Angeles", -8h))
   (past_midnight, is_hidden, day) = each((-100ms, false, 8), (100ms, false, 9), (25h, true, 10))

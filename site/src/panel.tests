@@ -1,6 +1,6 @@
 import test_tabs { css, wait }
 import ./builder { save_one }
-import ./driver { choose, drawn_cars, heading, open_game, play, score, status }
+import ./driver { choose, drawn_cars, follow_hints, heading, open_game, play, score, status }
 
 with test_tabs
 
@@ -45,16 +45,7 @@ test "following the hints lands the last lot on par" {
   set_time_limit(120s)
   tab = open_game()
   choose(tab, "Black Hole Friday")
-  for direction in ["right", "left", "up", "down", "up"] {
-    tab.click("Hint")
-    wait(500ms)
-    expect status(tab) == "Hint: tug {direction} from here."
-    tab.click(css(".hinted"))
-  }
-
-  tab.click("Hint")
-  wait(500ms)
-  tab.click("Land")
+  expect follow_hints(tab) == "right left up down up"
   expect status(tab) == "Landed in 5 tugs, right on par."
   tab.click("Choose a lot")
   expect tab.is_visible("3 of 45 stars")
@@ -64,17 +55,8 @@ test "after two wrong turns, the hints keep to one plan until the landing" {
   set_time_limit(120s)
   tab = open_game()
   choose(tab, "A Bigger Bite")
-  for key in ["d", "w"] { tab.press(key) }
-  for direction in "up right down right left left left down".split(' ') {
-    tab.click("Hint")
-    wait(500ms)
-    expect status(tab) == "Hint: tug {direction} from here."
-    tab.click(css(".hinted"))
-  }
-
-  tab.click("Hint")
-  wait(500ms)
-  tab.click("Land")
+  play(tab, "d w")
+  expect follow_hints(tab) == "up right down right left left left down"
   expect status(tab) == "Landed in 10 tugs. It can be done in 2."
   expect tab.count(css(".result .earned")) == 1
 }
@@ -83,12 +65,10 @@ test "a hint that finds no way says so, and finds one again after an undo" {
   set_time_limit(120s)
   tab = open_game()
   choose(tab, "Anchors Aweigh")
-  for key in ["w", "s", "h"] { tab.press(key) }
-  wait(500ms)
+  play(tab, "w s h")
   expect status(tab) == "Our navigator sees no way from here. Undo 2 tugs, and ask again."
   expect tab.count(css(".hinted")) == 0 and score(tab) == "2 of 2"
-  for key in ["z", "h"] { tab.press(key) }
-  wait(500ms)
+  play(tab, "z h")
   expect tab.count(css(".hinted")) == 1 and score(tab) == "1 of 2"
 }
 

@@ -1,5 +1,5 @@
 import test_tabs { css, wait }
-import ./driver { badge, choose, fly_away, open_game, score, status }
+import ./driver { badge, choose, choose_daily, fly_away, follow_hints, open_game, score, status }
 import ./picture/reader { expect_drawn }
 import ./rules/samples { lot_of }
 
@@ -68,17 +68,9 @@ test "saved scores that can't be read don't stop the game" {
 test "the Daily Special is today's, and hints lead to its landing" {
   set_time_limit(120s)
   tab = open_game()
-  for label in ["Lots", "Play the Daily Special"] { tab.click(label) }
-  wait(500ms)
+  choose_daily(tab)
   expect tab.is_visible("Daily Special") and tab.is_visible("2027-03-01")
-  for _ in 0..7 {
-    tab.click("Hint")
-    wait(500ms)
-    if tab.count(css(".hinted")) == 0 { break }
-    tab.click(css(".hinted"))
-  }
-
-  tab.click("Land")
+  _ = follow_hints(tab)
   expect status(tab).ends_with("right on par.")
 }
 
@@ -86,8 +78,7 @@ test "the Daily Special is today's, and hints lead to its landing" {
 test "players in different places get the same lot for a date" {
   set_time_limit(120s)
   tab = open_game(time_zone: each("Asia/Tokyo", "America/Los_Angeles"))
-  for label in ["Lots", "Play the Daily Special"] { tab.click(label) }
-  wait(500ms)
+  choose_daily(tab)
   expect tab.is_visible("2027-03-01") and score(tab) == "0 of 6"
   shift = fly_away(tab, :lopside, 9, 6)
   lot = lot_of("......bb. dc..h..*f .cgg....f ...*..*.a .......e. ...i...e. -----^---")
@@ -96,8 +87,7 @@ test "players in different places get the same lot for a date" {
 
 test "the Daily Special goes by the player's own calendar" {
   tab = open_game(time_zone: "Pacific/Honolulu")
-  for label in ["Lots", "Play the Daily Special"] { tab.click(label) }
-  wait(500ms)
+  choose_daily(tab)
   expect tab.is_visible("2027-02-28") and tab.is_visible("Captain of the Nibbler")
 }
 

@@ -1,5 +1,5 @@
 import test_tabs { css, wait }
-import ./driver { open_game, status }
+import ./driver { choose_daily, follow_hints, open_game, status }
 import ./puzzles/campaign { levels }
 
 with test_tabs
@@ -28,14 +28,8 @@ test "two tabs that play at once keep each other's best scores" {
 test "a landing on the Daily Special can be seen after a reload" {
   set_time_limit(120s)
   tab = open_game()
-  for label in ["Lots", "Play the Daily Special"] { tab.click(label) }
-  wait(500ms)
-  for step in 0..=6 {
-    tab.click("Hint")
-    wait(500ms)
-    tab.click(if step < 6 { css(".hinted") } else { "Land" })
-  }
-
+  choose_daily(tab)
+  _ = follow_hints(tab)
   tab.reload()
   tab.click("Lots")
   expect tab.is_visible("Your best today is 6 tugs.")

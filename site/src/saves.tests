@@ -1,6 +1,7 @@
 import clock { FakeClock }
 import random
 import test_tabs { BrowserTab, css, wait }
+import ./calendar { noon, wait_a_day }
 import ./driver {
   choose, choose_daily, drawn_cars, heading, marked_lots, open_game, play, score, status,
 }
@@ -155,17 +156,7 @@ test "a game that doesn't fit its lot has no mark" {
   expect marked_lots(tab) == ["1 First Contact 1 tug in"]
 }
 
-const noon_on_2027_01_08 = 1_799_409_600_000
-
-// A hidden tab draws no frames, so this is quick.
-fn wait_a_day(tab: BrowserTab) {
-  tab.hide()
-  wait(24h)
-  tab.show()
-}
-
-test "a Daily Special's game comes back only on its own date"
-    with Clock = FakeClock { ms: noon_on_2027_01_08 } {
+test "a Daily Special's game comes back only on its own date" with Clock = FakeClock { ms: noon } {
   set_time_limit(120s)
   tab = open_game()
   choose_daily(tab)

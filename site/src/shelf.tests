@@ -1,5 +1,7 @@
 import test_tabs { BrowserTab, css, wait }
-import ./builder { drafted, open_workshop, put, save_as, save_one, test_fly, test_landing }
+import ./builder {
+  drafted, open_workshop, put, save_as, save_one, test_fly, test_landing, tiny_drafted,
+}
 import ./building/sample_layouts { written_lot }
 import ./driver {
   choose, copy_link, heading, link_to, listed_lots, marked_lots, open_game, play, score, title,
@@ -110,6 +112,6 @@ test "deleting the open lot during a test flight ends the flight, and leaves the
   delete_the_lot(tab)
   expect (heading(tab), score(tab)) == ("Lot 1 of 15", "0 of 1") and tab.is_visible("Hint")
   open_workshop(tab)
-  expect drafted(tab) == "....... ..#.... ..*.*.. ....... ......." and tab.value("Name") == "One"
+  expect drafted(tab) == tiny_drafted() and tab.value("Name") == "One"
   expect test_landing(tab) == "Test landing: 1 tug"
 }

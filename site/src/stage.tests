@@ -1,6 +1,6 @@
 import test_tabs { css, wait }
 import ./driver {
-  badge, choose, color, drawn_beam, drawn_cars, has_car, is_outline, open_game, pixel, point,
+  badge, choose, color, drawn_beam, drawn_cars, has_car, is_outline, open_game, pixel, play, point,
   status,
 }
 
@@ -112,7 +112,7 @@ test "dots mark the squares that lead to the exit, and no others" {
 test "a forecast doesn't outlast a landing" {
   tab = open_game()
   tab.hover("Tug down")
-  for key in ["w", "l"] { tab.press(key) }
+  play(tab, "w l")
   tab.click("Play again")
   wait(1s)
   expect badge(tab, 2.5, 2.0) == "none"

@@ -1,5 +1,5 @@
 import test_tabs { css, wait }
-import ./builder { build_tiny, drafted, open_workshop, put, settings, square }
+import ./builder { build_tiny, drafted, open_workshop, put, settings, square, tiny_drafted }
 import ./driver { choose, choose_daily, heading, open_game, play, score, status }
 import ./picture/reader { expect_drawn }
 import ./puzzles/campaign { levels }
@@ -7,7 +7,6 @@ import ./puzzles/campaign { levels }
 with test_tabs
 
 const empty = "....... ....... ....... ....... ......."
-const tiny = "....... ..#.... ..*.*.. ....... ......."
 
 test "edits that don't fit are refused, a reset can be undone, and the draft survives a reload" {
   set_time_limit(120s)
@@ -49,7 +48,7 @@ test "things are placed, moved and removed, and each edit is one undo" {
   expect drafted(tab) == "*.....# ......# ....... ....### ....... ......."
   expect settings(tab) == "Bigger, lopside, 7, 6, 7"
   for _ in 0..10 { tab.click("Undo") }
-  expect settings(tab) == "My lot, nibbler, 7, 5, 4" and drafted(tab) == tiny
+  expect settings(tab) == "My lot, nibbler, 7, 5, 4" and drafted(tab) == tiny_drafted()
 }
 
 test "a copy is of the open lot's start, is drawn in full, and leaves its game alone" {
@@ -118,7 +117,7 @@ test "two tabs share the draft, and neither can undo the other's work" {
   build_tiny(first)
   open_workshop(second)
   put(second, "Lamppost", [(1, 1)])
-  expect drafted(first) == "*{tiny[1..]}" and first.is_disabled("Undo")
+  expect drafted(first) == "*{tiny_drafted()[1..]}" and first.is_disabled("Undo")
 }
 
 test "building goes on if the stored draft is damaged, or the browser refuses to save" {
@@ -131,7 +130,7 @@ test "building goes on if the stored draft is damaged, or the browser refuses to
   )
   tab.set_storage_full(true)
   build_tiny(tab)
-  expect drafted(tab) == tiny
+  expect drafted(tab) == tiny_drafted()
 }
 
 test "another tab's renaming drops what Move has picked up, and clears Undo" {
@@ -144,7 +143,7 @@ test "another tab's renaming drops what Move has picked up, and clears Undo" {
   second.type("Name", "Renamed")
   expect status(first) == "Choose a car or a lamppost to move." and first.is_disabled("Undo")
   first.click(square(7, 5))
-  expect drafted(first) == tiny
+  expect drafted(first) == tiny_drafted()
 }
 
 test "the workshop waits for a Daily Special that's being reopened, and can then copy it" {

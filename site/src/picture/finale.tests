@@ -1,5 +1,5 @@
 import test_tabs { wait }
-import ../driver { choose, fit_window, has_car, open_game, status }
+import ../driver { choose, fit_window, has_car, open_game, play, status }
 import ../rules/grid { Square }
 import ../rules/samples { lot_of }
 import ../rules/ship { Ship }
@@ -11,10 +11,7 @@ test "the largest ship lands on its own squares, and then the gate opens and eve
   set_time_limit(120s)
   tab = open_game()
   choose(tab, "Returns Desk")
-  for key in "right up a right down s left left down w right right up up".split(' ') {
-    tab.press(key)
-  }
-
+  play(tab, "right up a right down s left left down w right right up up")
   fit_window(tab, 10, 7)
   tab.press("l")
   wait(600ms)
