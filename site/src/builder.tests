@@ -2,6 +2,8 @@
 import test_tabs { BrowserTab, css, wait }
 import ./driver { play }
 
+pub const needs_a_landing = "Land a test flight first, in at most 50 tugs."
+
 pub fn open_workshop(tab: BrowserTab) {
   for label in ["Lots", "Build a lot"] { tab.click(label) }
   wait(600ms)

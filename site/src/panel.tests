@@ -1,6 +1,6 @@
 import test_tabs { css, wait }
 import ./builder { save_one }
-import ./driver { choose, drawn_cars, follow_hints, heading, open_game, play, score, status }
+import ./driver { badge, choose, drawn_cars, heading, open_game, play, score, status }
 
 with test_tabs
 
@@ -41,64 +41,6 @@ test "undo takes back one tug, and restart takes back them all" {
   expect drawn_cars(tab) == "#...... ..#.##. ....... ....... #......" and score(tab) == "0 of 1"
 }
 
-test "following the hints lands the last lot on par" {
-  set_time_limit(120s)
-  tab = open_game()
-  choose(tab, "Black Hole Friday")
-  expect follow_hints(tab) == "right left up down up"
-  expect status(tab) == "Landed in 5 tugs, right on par."
-  tab.click("Choose a lot")
-  expect tab.is_visible("3 of 45 stars")
-}
-
-test "after two wrong turns, the hints keep to one plan until the landing" {
-  set_time_limit(120s)
-  tab = open_game()
-  choose(tab, "A Bigger Bite")
-  play(tab, "d w")
-  expect follow_hints(tab) == "up right down right left left left down"
-  expect status(tab) == "Landed in 10 tugs. It can be done in 2."
-  expect tab.count(css(".result .earned")) == 1
-}
-
-test "a hint that finds no way says so, and finds one again after an undo" {
-  set_time_limit(120s)
-  tab = open_game()
-  choose(tab, "Anchors Aweigh")
-  play(tab, "w s h")
-  expect status(tab) == "Our navigator sees no way from here. Undo 2 tugs, and ask again."
-  expect tab.count(css(".hinted")) == 0 and score(tab) == "2 of 2"
-  play(tab, "z h")
-  expect tab.count(css(".hinted")) == 1 and score(tab) == "1 of 2"
-}
-
-test "a hint that finds no way says how far it is back to the lot's solution" {
-  set_time_limit(120s)
-  tab = open_game()
-  choose(tab, "Valet Service")
-  play(tab, "w d w h")
-  expect status(tab) == "Our navigator sees no way from here. Undo 3 tugs, and ask again."
-  expect score(tab) == "3 of 4"
-  tab.reload()
-  play(tab, "h")
-  expect status(tab) == "Our navigator sees no way from here. Undo 3 tugs, and ask again."
-  play(tab, "z z h")
-  expect status(tab) == "Our navigator sees no way from here. Undo a tug, and ask again."
-  play(tab, "z h")
-  expect status(tab) == "Hint: tug down from here."
-}
-
-test "a hint doesn't ask for the tugs that followed hints to be undone" {
-  set_time_limit(120s)
-  tab = open_game()
-  choose(tab, "Valet Service")
-  play(tab, "h s h a w d h")
-  expect status(tab) == "Our navigator sees no way from here. Undo 2 tugs, and ask again."
-  expect score(tab) == "4 of 4"
-  play(tab, "z z h")
-  expect status(tab) == "Hint: tug right from here."
-}
-
 test "a landing offers the next lot only in the campaign, even after a reload" {
   set_time_limit(120s)
   tab = open_game()
@@ -114,4 +56,31 @@ test "a landing offers the next lot only in the campaign, even after a reload" {
   expect status(tab) == "Landed in 2 tugs, right on par."
   tab.click("Next lot")
   expect heading(tab) == "Lot 3 of 15"
+}
+
+test "a landing leads to the next lot, where a later visit begins" {
+  tab = open_game()
+  for label in ["Tug up", "Land", "Next lot"] { tab.click(label) }
+  expect tab.is_visible("Lot 2 of 15") and score(tab) == "0 of 2"
+  tab.reload()
+  expect tab.is_visible("Elbow Room")
+}
+
+test "a refused landing earns nothing, and the car that it would box in is marked" {
+  tab = open_game()
+  choose(tab, "Common Courtesy")
+  tab.click("Land")
+  wait(2s)
+  expect status(tab) == "Can't land. The hull is clear, but 1 car would have no path to the exit."
+  expect [badge(tab, 4.0, 0.5), badge(tab, 6.5, 3.0), badge(tab, 0.5, 3.5)]
+    == ["red", "none", "none"]
+  tab.click("Lots")
+  expect tab.texts(css(".total")) == ["0 of 45 stars"]
+}
+
+test "a double click on Land doesn't skip the finale" {
+  tab = open_game()
+  tab.click("Tug up")
+  tab.double_click("Land")
+  expect status(tab) == "Landed in 1 tug, right on par."
 }

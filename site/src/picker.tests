@@ -1,68 +1,15 @@
 import test_tabs { css, wait }
-import ./driver { badge, choose, choose_daily, fly_away, follow_hints, open_game, score, status }
+import ./driver { choose, choose_daily, fly_away, follow_hints, open_game, score, status }
 import ./picture/reader { expect_drawn }
 import ./rules/samples { lot_of }
 
 with test_tabs
-
-test "a landing leads to the next lot, where a later visit begins" {
-  tab = open_game()
-  for label in ["Tug up", "Land", "Next lot"] { tab.click(label) }
-  expect tab.is_visible("Lot 2 of 15") and score(tab) == "0 of 2"
-  tab.reload()
-  expect tab.is_visible("Elbow Room")
-}
-
-test "stars add up, and a worse landing doesn't replace a better one" {
-  tab = open_game()
-  for label in ["Tug up", "Land", "Next lot"] { tab.click(label) }
-  roundabout = ["Tug up", "Tug down", "Tug right", "Land"]
-  for label in roundabout { tab.click(label) }
-  expect status(tab) == "Landed in 3 tugs. It can be done in 2."
-  tab.click("Lots")
-  expect tab.texts(css(".total")) == ["5 of 45 stars"]
-
-  for label in ["Close", "Play again", "Tug up", "Tug right", "Land", "Play again"] {
-    tab.click(label)
-  }
-
-  for label in roundabout { tab.click(label) }
-  tab.reload()
-  tab.click("Lots")
-  expect tab.texts(css(".total")) == ["6 of 45 stars"] and tab.count(css(".lot .earned")) == 6
-}
-
-test "a refused landing earns nothing, and the car that it would box in is marked" {
-  tab = open_game()
-  choose(tab, "Common Courtesy")
-  tab.click("Land")
-  wait(2s)
-  expect status(tab) == "Can't land. The hull is clear, but 1 car would have no path to the exit."
-  expect [badge(tab, 4.0, 0.5), badge(tab, 6.5, 3.0), badge(tab, 0.5, 3.5)]
-    == ["red", "none", "none"]
-  tab.click("Lots")
-  expect tab.texts(css(".total")) == ["0 of 45 stars"]
-}
 
 test "leaving a lot halfway leaves nothing to undo in the next" {
   tab = open_game()
   tab.click("Tug left")
   choose(tab, "Black Hole Friday")
   expect score(tab) == "0 of 5" and tab.is_disabled("Undo")
-}
-
-test "a double click on Land doesn't skip the finale" {
-  tab = open_game()
-  tab.click("Tug up")
-  tab.double_click("Land")
-  expect status(tab) == "Landed in 1 tug, right on par."
-}
-
-test "saved scores that can't be read don't stop the game" {
-  tab = open_game()
-  tab.store(:local, "scores", "not JSON")
-  tab.reload()
-  expect tab.is_visible("First Contact")
 }
 
 test "the Daily Special is today's, and hints lead to its landing" {

@@ -1,4 +1,4 @@
-import test_tabs { css, wait }
+import test_tabs { css }
 import ./driver { choose_daily, follow_hints, open_game, status }
 import ./puzzles/campaign { levels }
 
@@ -51,4 +51,30 @@ test "every lot that can be chosen shows its own best, and no other's" {
   }
 
   expect tab.texts(css(".daily-best")) == ["Your best today is {fewest}."]
+}
+
+test "stars add up, and a worse landing doesn't replace a better one" {
+  tab = open_game()
+  for label in ["Tug up", "Land", "Next lot"] { tab.click(label) }
+  roundabout = ["Tug up", "Tug down", "Tug right", "Land"]
+  for label in roundabout { tab.click(label) }
+  expect status(tab) == "Landed in 3 tugs. It can be done in 2."
+  tab.click("Lots")
+  expect tab.texts(css(".total")) == ["5 of 45 stars"]
+
+  for label in ["Close", "Play again", "Tug up", "Tug right", "Land", "Play again"] {
+    tab.click(label)
+  }
+
+  for label in roundabout { tab.click(label) }
+  tab.reload()
+  tab.click("Lots")
+  expect tab.texts(css(".total")) == ["6 of 45 stars"] and tab.count(css(".lot .earned")) == 6
+}
+
+test "saved scores that can't be read don't stop the game" {
+  tab = open_game()
+  tab.store(:local, "scores", "not JSON")
+  tab.reload()
+  expect tab.is_visible("First Contact")
 }

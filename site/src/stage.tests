@@ -80,27 +80,6 @@ test "after a landing the cars drive away, and playing again brings them back" {
   expect drawn_cars(tab) == "#...... ..#.##. ....... ....... #......"
 }
 
-test "the four arrows stay apart, in the window and off the canvas, wherever the ship is" {
-  set_time_limit(120s)
-  (width, height) = each((1280, 760), (1000, 656), (390, 800), (800, 390))
-  tab = open_game()
-  tab.resize(width, height)
-  choose(tab, "Black Hole Friday")
-  lot = tab.bounding_box(css("canvas"))
-  for (x, y) in [(0.5, 0.5), (0.01, 0.01), (0.99, 0.01), (0.01, 0.99), (0.99, 0.99)] {
-    tab.point_at(css("canvas"), x * lot.width, y * lot.height)
-    tab.pointer_down()
-    tab.pointer_up()
-    wait(200ms)
-    boxes = ["up", "down", "left", "right"].map(side => tab.bounding_box("Tug {side}"))
-    for i, a in boxes {
-      expect lot.x <= a.x <= F64(width) - a.width and 0.0 <= a.y <= F64(height) - a.height
-      expect a.x >= lot.x + lot.width or a.y >= lot.y + lot.height
-      expect boxes[..i].all(b => max((a.x - b.x).abs(), (a.y - b.y).abs()) >= a.width)
-    }
-  }
-}
-
 test "dots mark the squares that lead to the exit, and no others" {
   tab = open_game()
   choose(tab, "Common Courtesy")

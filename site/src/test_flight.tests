@@ -1,18 +1,44 @@
-// Test flights, while another tab changes the draft.
+// Test flights, alone and while another tab changes the draft.
 import json
 import random
-import test_tabs { BrowserTab, wait }
+import test_tabs { BrowserTab, css, wait }
 import ./builder { build_tiny, open_workshop, put, test_fly, test_landing }
 import ./building/draft { Draft }
 import ./building/layout { Layout }
 import ./building/sample_layouts { layout_of, tiny_rows }
 import ./building/written { Written }
-import ./driver { drawn_cars, open_game, play, score, status }
+import ./driver { choose, drawn_cars, heading, marked_lots, open_game, play, score, status }
 import ./rules/grid { Square }
 
 with test_tabs
 
 const not_counted = "The draft has changed, so this landing doesn't count."
+
+test "a test flight has no par, hint, score or kept game, and the open lot's game waits" {
+  set_time_limit(120s)
+  tab = open_game()
+  play(tab, "a a")
+  kept = tab.stored(:local, "game/First Contact")
+  build_tiny(tab)
+  test_fly(tab, "a z d r h")
+  expect (heading(tab), score(tab), status(tab)) == ("Test flight", "0", "1 car is under the hull.")
+  expect not tab.is_visible("Hint")
+  play(tab, "w")
+  expect marked_lots(tab) == ["1 First Contact 2 tugs in"]
+  play(tab, "l")
+  expect status(tab) == "Landed in 1 tug." and tab.count(css(".stars")) == 0
+  expect tab.stored_keys(:local) == ["draft", "game/First Contact", "last_open"]
+  expect tab.stored(:local, "game/First Contact") == kept
+  if each(true, false) {
+    choose(tab, "First Contact")
+  } else {
+    tab.click("Edit")
+    wait(600ms)
+    tab.click("Leave")
+  }
+
+  expect score(tab) == "2 of 1" and tab.is_visible("Hint")
+}
 
 test "a landing on a draft that has changed doesn't count, and Fly again flies the new one" {
   set_time_limit(120s)

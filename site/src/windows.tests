@@ -1,8 +1,8 @@
-// Tries each screen in windows of all shapes, from 320 by 256 up.
+// How the page fits windows of all shapes, from 320 by 256 up.
 import random
 import test_tabs { BrowserTab, css, wait }
-import ./builder { build_tiny, open_workshop, square, test_fly }
-import ./driver { choose, open_game }
+import ./builder { build_tiny, drafted, open_workshop, put, square, test_fly }
+import ./driver { choose, open_game, status }
 
 with test_tabs
 
@@ -109,4 +109,96 @@ test "in the smallest window, a finger can scroll past the lot and back" {
   tab = open_screen(screen)
   tab.resize(320, 256)
   for label in [last, "Lots"] { expect swipe_to(tab, label, 320.0, 256.0) }
+}
+
+test "the game fits a phone that's held either way, and plays by touch" {
+  tab = open_game()
+  (width, height) = each((360, 680), (800, 390))
+  tab.resize(width, height)
+  wait(500ms)
+  expect not tab.overflows_horizontally(css("html"))
+  expect tab.bounding_box(css("main")).height <= F64(height)
+  for label in ["Tug up", "Land"] { tab.tap(label) }
+  expect status(tab) == "Landed in 1 tug, right on par."
+}
+
+test "a lot can be played and built in a small, wide window" {
+  set_time_limit(120s)
+  tab = open_game()
+  (width, height) = each((390, 350), (360, 320), (320, 256), (480, 320), (500, 480))
+  tab.resize(width, height)
+  wait(300ms)
+  canvas = tab.bounding_box(css("canvas"))
+  expect min(canvas.width, canvas.height) >= 200.0
+  expect not tab.overflows_horizontally(css("html"))
+  for label in ["Tug up", "Land"] { tab.click(label) }
+  expect status(tab) == "Landed in 1 tug, right on par."
+  open_workshop(tab)
+  corner = tab.bounding_box(square(7, 5))
+  expect min(corner.width, corner.height) >= 24.0
+  tab.click(square(7, 5))
+  expect tab.name_of(square(7, 5)) == "Column 7, row 5: lamppost"
+}
+
+test "the four arrows stay apart, in the window and off the canvas, wherever the ship is" {
+  set_time_limit(120s)
+  (width, height) = each((1280, 760), (1000, 656), (390, 800), (800, 390))
+  tab = open_game()
+  tab.resize(width, height)
+  choose(tab, "Black Hole Friday")
+  lot = tab.bounding_box(css("canvas"))
+  for (x, y) in [(0.5, 0.5), (0.01, 0.01), (0.99, 0.01), (0.01, 0.99), (0.99, 0.99)] {
+    tab.point_at(css("canvas"), x * lot.width, y * lot.height)
+    tab.pointer_down()
+    tab.pointer_up()
+    wait(200ms)
+    boxes = ["up", "down", "left", "right"].map(side => tab.bounding_box("Tug {side}"))
+    for i, a in boxes {
+      expect lot.x <= a.x <= F64(width) - a.width and 0.0 <= a.y <= F64(height) - a.height
+      expect a.x >= lot.x + lot.width or a.y >= lot.y + lot.height
+      expect boxes[..i].all(b => max((a.x - b.x).abs(), (a.y - b.y).abs()) >= a.width)
+    }
+  }
+}
+
+test "the largest draft takes 26 cars, and fits a phone" {
+  set_time_limit(120s)
+  tab = open_game()
+  open_workshop(tab)
+  tab.type("Width", "12")
+  tab.type("Height", "9")
+  put(tab, "Car, 1 square", List.filled_by(27, i => (1 + i % 12, 1 + i / 12)))
+  expect status(tab) == "A lot holds at most 26 cars."
+  tab.resize(390, 800)
+  wait(300ms)
+  box = tab.bounding_box(css(".squares"))
+  expect 0.0 < box.x < 390.0 - box.width and 0.0 < box.y < 800.0 - box.height
+  expect tab.bounding_box(css("main")).height <= 800.0
+    and not tab.overflows_horizontally(css("html"))
+  for target in ["Lamppost", square(12, 9)] { tab.tap(target) }
+  expect drafted(tab)
+    == "############ ############ ##.......... {"............ ".repeat(5)}...........*"
+}
+
+test "the workshop fits a phone on its side" {
+  tab = open_game()
+  open_workshop(tab)
+  tab.resize(800, 390)
+  wait(300ms)
+  last = tab.bounding_box("Leave")
+  expect last.x + last.width < tab.bounding_box(css(".board")).x and last.y + last.height < 390.0
+}
+
+test "the test landing's count is on the screen, and covers no square" {
+  set_time_limit(120s)
+  tab = open_game()
+  open_workshop(tab)
+  tab.type("Height", "9")
+  for (width, height) in [(1000, 712), (1366, 650), (390, 800), (800, 390)] {
+    tab.resize(width, height)
+    wait(300ms)
+    (count, squares) = (tab.bounding_box(css(".test-landing")), tab.bounding_box(css(".squares")))
+    expect squares.y + squares.height <= count.y or count.x + count.width <= squares.x
+    expect 0.0 < count.y <= F64(height) - count.height
+  }
 }

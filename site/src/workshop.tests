@@ -69,48 +69,6 @@ test "a copy is of the open lot's start, is drawn in full, and leaves its game a
   expect score(tab) == "1 of 2"
 }
 
-test "the largest draft takes 26 cars, and fits a phone" {
-  set_time_limit(120s)
-  tab = open_game()
-  open_workshop(tab)
-  tab.type("Width", "12")
-  tab.type("Height", "9")
-  put(tab, "Car, 1 square", List.filled_by(27, i => (1 + i % 12, 1 + i / 12)))
-  expect status(tab) == "A lot holds at most 26 cars."
-  tab.resize(390, 800)
-  wait(300ms)
-  box = tab.bounding_box(css(".squares"))
-  expect 0.0 < box.x < 390.0 - box.width and 0.0 < box.y < 800.0 - box.height
-  expect tab.bounding_box(css("main")).height <= 800.0
-    and not tab.overflows_horizontally(css("html"))
-  for target in ["Lamppost", square(12, 9)] { tab.tap(target) }
-  expect drafted(tab)
-    == "############ ############ ##.......... {"............ ".repeat(5)}...........*"
-}
-
-test "the workshop fits a phone on its side" {
-  tab = open_game()
-  open_workshop(tab)
-  tab.resize(800, 390)
-  wait(300ms)
-  last = tab.bounding_box("Leave")
-  expect last.x + last.width < tab.bounding_box(css(".board")).x and last.y + last.height < 390.0
-}
-
-test "the test landing's count is on the screen, and covers no square" {
-  set_time_limit(120s)
-  tab = open_game()
-  open_workshop(tab)
-  tab.type("Height", "9")
-  for (width, height) in [(1000, 712), (1366, 650), (390, 800), (800, 390)] {
-    tab.resize(width, height)
-    wait(300ms)
-    (count, squares) = (tab.bounding_box(css(".test-landing")), tab.bounding_box(css(".squares")))
-    expect squares.y + squares.height <= count.y or count.x + count.width <= squares.x
-    expect 0.0 < count.y <= F64(height) - count.height
-  }
-}
-
 test "two tabs share the draft, and neither can undo the other's work" {
   set_time_limit(120s)
   (first, second) = (open_game(), open_game())
